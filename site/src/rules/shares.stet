@@ -1,0 +1,31 @@
+// Dividing money in proportion, without losing a cent.
+
+// Divides an amount among some rooms, in proportion to their sizes. What's rounded off one share
+// is carried to the next.
+pub fn split(amount: Int, rooms: [Int]) -> List<Int> {
+  require rooms.all(room => room >= 0) and 0 <= amount <= rooms.sum()
+  claim result.size == rooms.size and result.sum() == amount
+  claim every i in 0..rooms.size { 0 <= result[i] <= rooms[i] }
+  claim if amount > 0 {
+    every i in 0..rooms.size { is_within_a_cent(result[i], amount * rooms[i], rooms.sum()) }
+  }
+
+  if amount == 0 { return List.filled(rooms.size, 0) }
+  whole = rooms.sum()
+  var shares = List<Int>(), carry: i128 = 0
+  for at, room in rooms {
+    invariant 0 <= carry < whole and shares.sum() * whole + carry == amount * rooms[..at].sum()
+
+    due = i128(amount) * room + carry
+    prove 0 <= due < whole * (room + 1)
+    prove 0 <= due / whole <= room
+    shares.push(Int(due / whole))
+    carry = due % whole
+  }
+
+  shares
+}
+
+spec fn is_within_a_cent(share: Int, numerator: Int, denominator: Int) -> Bool {
+  (share - 1) * denominator < numerator < (share + 1) * denominator
+}
