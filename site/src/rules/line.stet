@@ -1,0 +1,103 @@
+// One line of a budget, such as "Joint account -> Rent: 1,800 a month, fixed  # until June".
+import unicode
+
+import ./money { Cents }
+
+// The first spelling is the one that the page writes.
+pub table Period | times_a_year: Int | spellings: List<Text> {
+  week           | 52                | ["a week", "per week", "/week", "/wk", "weekly"]
+  two_weeks      | 26                | ["every two weeks", "every 2 weeks", "biweekly", "fortnightly"]
+  month          | 12                | ["a month", "per month", "/month", "/mo", "monthly"]
+  quarter        | 4                 | ["a quarter", "per quarter", "/quarter", "quarterly"]
+  year           | 1                 | ["a year", "per year", "/year", "/yr", "yearly", "annually"]
+}
+
+// `cents` is for the whole year, whatever period it was typed in. A fixed flow, such as rent, is
+// never trimmed to pay for another. Lines count from 1.
+pub data Flow {
+  from: Text,
+  to: Text,
+  cents: Cents,
+  period: Period = :year,
+  is_fixed: Bool = false,
+  line: Size = 1,
+}
+
+pub table Mistake | advice: Str {
+  no_arrow        | "Put one arrow between two places, as in “Pay -> Rent: 900 a month”."
+  many_arrows     | "A line has just one arrow. Give each step a line of its own."
+  no_name         | "Name a place on each side of the arrow."
+  no_amount       | "End with an amount, such as 1,200 or 45.50 a month."
+  negative        | "An amount can't be negative. Turn the arrow round instead."
+  two_numbers     | "There are two numbers here. Put a colon before the amount."
+  too_large       | "That's over a billion dollars a year, which is more than a line can carry."
+  too_many        | "The delta is full, so this line and those after it are left out."
+}
+
+// Separates a line from its comment. A # starts one at the start of the line or before a space, so
+// "Card #2" is a name.
+pub fn cut_comment(line: Str) -> (Str, Str) {
+  start = if unicode.trim(line).starts_with("#") {
+    0
+  } else {
+    "{line} ".find_bytes("# ") else line.size
+  }
+
+  (line[..start], line[start..])
+}
+
+// Gives none for a line that's blank, or only a comment.
+pub fn read(text: Str, line: Size = 1) -> Flow? {
+  content = unicode.trim(cut_comment(text).0).replace("→", "->").replace("-->", "->")
+  if content.is_empty() { return none }
+  (origin, some(rest)) = content.cut_text("->") else fail Mistake.no_arrow
+  if rest.contains("->") { fail Mistake.many_arrows }
+
+  unfixed = without_ending(rest.trim(), "fixed")
+  (unperiodic, period) = cut_period(unfixed else rest.trim())
+  (destination, amount) = cut_amount(unperiodic)
+  cents = yearly_cents(amount, period)
+  (from, to) = (tidy_name(origin), tidy_name(destination))
+  if from.is_empty() or to.is_empty() { fail Mistake.no_name }
+  Flow { from, to, cents, period, is_fixed: unfixed is not none, line }
+}
+
+// What comes before a closing phrase, if the text ends with it as words of their own.
+fn without_ending(text: Str, ending: Str) -> Text? {
+  if not text.lower_ascii().ends_with(ending) { return none }
+  before = text[..text.size - ending.size]
+  if before.lower_ascii().bytes.last() is some('a'..='z') { return none }
+  (before.trim().strip_suffix(",") else before).trim()
+}
+
+fn cut_period(text: Str) -> (Text, Period) {
+  for period in Period.all {
+    for spelling in period.spellings {
+      if without_ending(text, spelling) is some(before) { return (before, period) }
+    }
+  }
+
+  (text, :year)
+}
+
+// The amount is all that follows a colon, or else the last word. "Rent 1 200" could be read in two
+// ways, so it needs the colon.
+fn cut_amount(text: Str) -> (Str, Str) {
+  if text.cut_last(':') is (name, some(amount)) { return (name, unicode.trim(amount)) }
+  (name, some(amount)) = text.cut_last(' ') else return (text[..0], text)
+  last_word = name.trim().cut_last(' ').1 else ""
+  if money.parse(last_word) is not none and money.parse(amount) is not none {
+    fail Mistake.two_numbers
+  }
+
+  (name, amount)
+}
+
+fn yearly_cents(amount: Str, period: Period) -> Cents {
+  if ["-", "−", "$-"].any(sign => amount.starts_with(sign)) { fail Mistake.negative }
+  typed = money.parse(amount) else fail Mistake.no_amount
+  yearly = typed.checked_mul(period.times_a_year) else fail Mistake.too_large
+  Cents.of(yearly) else fail Mistake.too_large
+}
+
+fn tidy_name(name: Str) -> Text { unicode.trim(name).words().list().join(" ") }

@@ -1,0 +1,50 @@
+expect read("Pay -> Rent: 1,800 a month, fixed  # until June", line: 7)
+  == Flow { from: "Pay", to: "Rent", cents: 2_160_000, period: :month, is_fixed: true, line: 7 }
+
+test "a line can be written loosely" {
+  text = each(
+    "Joint account -> Eating out: 50 a month",
+    "  Joint   account→Eating out $50/mo\r",
+    "Joint account --> Eating out 50.00 MONTHLY",
+    "Joint account->Eating out:50 per month #",
+  )
+  expect read(text)
+    == Flow { from: "Joint account", to: "Eating out", cents: 60_000, period: :month }
+}
+
+test "every period is turned into a year" {
+  (period, dollars) = each(
+    ("", 10),
+    ("a year", 10),
+    ("quarterly", 40),
+    ("a month", 120),
+    ("every 2 weeks", 260),
+    ("biweekly", 260),
+    ("weekly", 520),
+  )
+  expect read("A -> B 10 {period}")?.cents == dollars * 100
+}
+
+test "a name can hold digits, a # or the words of a period" {
+  name = each("401k", "Card #2", "Plan 529", "Monthly pass", "Roof fixed", "Car: fuel", "Café ☕")
+  expect read("Pay -> {name}: 5") == Flow { from: "Pay", to: name, cents: 500 }
+}
+
+expect read("  ") is none
+expect read(" #Pay -> Rent 5") is none
+
+expect read("Pay Rent 5") fails Mistake.no_arrow
+expect read("Pay -> Bank -> Rent 5") fails Mistake.many_arrows
+expect read("-> Rent 5") fails Mistake.no_name
+expect read("Pay -> 5") fails Mistake.no_name
+expect read("Pay -> Rent") fails Mistake.no_amount
+expect read("Pay -> Rent: 1 200") fails Mistake.no_amount
+expect read("Pay -> Rent: 5 twice a month") fails Mistake.no_amount
+expect read("Pay -> Rent 1 200") fails Mistake.two_numbers
+expect read("Pay -> Rent -5") fails Mistake.negative
+expect read("Pay -> Rent 90,000,000 a month") fails Mistake.too_large
+expect read("Pay -> Rent 90000000000000000 a week") fails Mistake.too_large
+
+test "no text makes the reader panic" (from: Text, to: Text, ending: Text) {
+  _ = read("{from}->{to} 5 {ending}") catch _ { none }
+}
