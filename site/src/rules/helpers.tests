@@ -1,0 +1,38 @@
+// Budgets for the other tests, from text or from generated values.
+import ./budget
+import ./line { Flow, Period }
+import ./network { Network }
+
+// With so few places, generated flows often meet.
+pub type PlaceNumber = Int where 0 <= it <= 7
+pub type Amount = Int where 0 <= it <= 1_000_000_000
+
+pub data Sketch {
+  from: PlaceNumber,
+  to: PlaceNumber,
+  amount: Amount,
+  period: Period,
+  is_fixed: Bool,
+}
+
+pub fn write(sketches: [Sketch]) -> Text {
+  lines = sketches.map(sketch => {
+    amount = "{sketch.amount / 100}.{(sketch.amount % 100).zero_pad(2)}"
+    ending = if sketch.is_fixed { " fixed" } else { "" }
+    "P{sketch.from} -> P{sketch.to}: {amount} {sketch.period.spellings[0]}{ending}"
+  })
+
+  lines.join("\n")
+}
+
+// Turns every flow toward a higher number, so that there's no circle.
+pub fn write_downhill(sketches: [Sketch]) -> Text {
+  write(sketches.map(it => Sketch { ..it, from: min(it.from, it.to), to: max(it.from, it.to) + 1 }))
+}
+
+pub fn network_of(text: Str) -> Network {
+  read = budget.read(text)
+  expect read.problems.is_empty()
+  :downhill(found) = network.survey(read.flows) else panic("the budget has a circle")
+  found
+}

@@ -1,0 +1,71 @@
+// Puts a budget's flows in the order that water would reach them, or finds the circle that makes
+// that impossible. Everything that's drawn comes from a Network, so a circle is never drawn.
+import ./line { Flow }
+
+pub type Network { pub readonly flows: List<Flow> }
+  claim runs_downhill(@flows)
+
+// Each flow leads into the next, and the last leads into the first.
+pub data Circle { flows: List<Flow> }
+
+// Once money has left a place, none arrives there.
+pub spec fn runs_downhill(flows: [Flow]) -> Bool {
+  every later in 0..flows.size {
+    every earlier in 0..=later { flows[later].to != flows[earlier].from }
+  }
+}
+
+spec fn is_chain(steps: [Flow], flows: [Flow]) -> Bool {
+  steps.size > 0
+    and (every step in steps { flows.has(step) })
+    and (every i in 1..steps.size { steps[i - 1].to == steps[i].from })
+}
+
+pub spec fn is_circle(steps: [Flow], flows: [Flow]) -> Bool {
+  is_chain(steps, flows) and steps[steps.size - 1].to == steps[0].from
+}
+
+pub type Survey = downhill(Network) | circular(Circle)
+
+pub fn survey(flows: [Flow]) -> Survey {
+  claim match result {
+    :downhill(network) => is_permutation(network.flows, flows)
+    :circular(circle) => is_circle(circle.flows, flows)
+  }
+
+  var ordered = List<Flow>(), waiting: List<Flow> = flows
+  while not waiting.is_empty() {
+    invariant is_permutation(ordered + waiting, flows) and runs_downhill(ordered)
+    invariant every done in ordered { not is_fed(done, waiting) }
+
+    ready = waiting.filter(flow => not is_fed(flow, waiting))
+    if ready.is_empty() { return :circular(Circle { flows: find_circle(waiting) }) }
+    ordered.extend(ready)
+    waiting = waiting.filter(flow => is_fed(flow, waiting))
+  }
+
+  :downhill(Network { flows: ordered })
+}
+
+fn is_fed(flow: Flow, others: [Flow]) -> Bool { others.any(other => other.to == flow.from) }
+
+// Every one of these flows is fed by another, so a walk upstream has to meet its own trail.
+fn find_circle(flows: [Flow]) -> List<Flow> {
+  require not flows.is_empty()
+  claim is_circle(result, flows)
+
+  var trail: List<Flow> = [flows[0]]
+  loop {
+    source = trail[0].from
+    if trail.find_where(step => step.to == source) is some(end) { return trail[..end + 1] }
+    feeder = flows.first_where(flow => flow.to == source) else panic("a flow has no feeder")
+    trail.insert(0, feeder)
+  }
+}
+
+// As in "Checking → Savings → Checking", starting from the line that was typed first.
+pub fn Circle.name(self) -> Text {
+  start = @flows.find_where(flow => @flows.all(other => flow.line <= other.line)) else 0
+  steps = @flows[start..] + @flows[..start]
+  "{steps[0].from} → {steps.map(step => step.to).join(" → ")}"
+}
