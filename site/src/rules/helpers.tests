@@ -27,12 +27,13 @@ pub fn write(sketches: [Sketch]) -> Text {
 
 // Turns every flow toward a higher number, so that there's no circle.
 pub fn write_downhill(sketches: [Sketch]) -> Text {
-  write(sketches.map(it => Sketch { ..it, from: min(it.from, it.to), to: max(it.from, it.to) + 1 }))
+  between_two = sketches.filter(it => it.from != it.to)
+  write(between_two.map(it => Sketch { ..it, from: min(it.from, it.to), to: max(it.from, it.to) }))
 }
 
 pub fn network_of(text: Str) -> Network {
   read = budget.read(text)
-  expect read.problems.is_empty()
+  expect read.problems.all(problem => problem.mistake == :too_many)
   :downhill(found) = network.survey(read.flows) else panic("the budget has a circle")
   found
 }

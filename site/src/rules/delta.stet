@@ -1,0 +1,144 @@
+// A budget as a delta. Each flow is a channel, and each fork gets two more: one to its lagoon, for
+// money that no line explains, and one from its shortfall, for spending that nothing pays for.
+import ./parts {
+  Channel, Kind, Site, arriving, fork, income, inflow, lagoon, leaving, outflow, shortfall,
+  spending, volume,
+}
+import ./line { Flow }
+import ./network { Network }
+
+// The forks are listed upstream first.
+pub type Delta { pub readonly channels: List<Channel>, pub readonly forks: List<Text> }
+  // At every fork, the channels that arrive carry just what those that leave do.
+  claim every name in @forks {
+    arriving(@channels, fork(name)) == leaving(@channels, fork(name))
+  }
+
+pub fn Delta.new(network: Network) -> Delta {
+  spec flows = network.flows
+  claim every i in 0..flows.size { carries(result.channels[i], flows[i]) }
+  claim has_every_fork(result.forks, flows)
+  claim every name in result.forks { is_settled(result.channels, flows, name) }
+
+  forks = find_forks(network.flows)
+  var channels = channels_for(network.flows, forks)
+  for at, name in forks {
+    invariant channels.size >= flows.size
+    invariant every i in 0..flows.size { carries(channels[i], flows[i]) }
+    invariant every i in 0..at { is_settled(channels, flows, forks[i]) }
+    invariant every i in at..forks.size { is_as_typed(channels, flows, forks[i]) }
+
+    gap = inflow(channels, fork(name)) - outflow(channels, fork(name))
+    channels.push(Channel { from: fork(name), to: lagoon(name), cents: max(gap, 0) })
+    channels.push(Channel { from: shortfall(name), to: fork(name), cents: max(-gap, 0) })
+  }
+
+  Delta { channels, forks }
+}
+
+// The places that money both enters and leaves, in the order that it first leaves them.
+fn find_forks(flows: [Flow]) -> List<Text> {
+  claim has_every_fork(result, flows)
+  claim every later in 0..result.size {
+    every earlier in 0..later { result[earlier] != result[later] }
+  }
+
+  var forks = List<Text>()
+  for flow in flows {
+    is_fed = flows.any(other => other.to == flow.from)
+    if is_fed and not forks.has(flow.from) { forks.push(flow.from) }
+  }
+
+  forks
+}
+
+fn channels_for(flows: [Flow], forks: [Text]) -> List<Channel> {
+  claim result.size == flows.size and every i in 0..flows.size { carries(result[i], flows[i]) }
+  claim every name in forks { is_as_typed(result, flows, name) }
+
+  var channels = List<Channel>()
+  for at, flow in flows {
+    invariant every name in forks { is_as_typed(channels, flows[..at], name) }
+
+    from = if forks.has(flow.from) { fork(flow.from) } else { income(flow.from) }
+    to = if forks.has(flow.to) { fork(flow.to) } else { spending(flow.to) }
+    channels.push(Channel { from, to, cents: flow.cents, line: flow.line })
+  }
+
+  channels
+}
+
+pub fn Delta.volume(self, site: Site) -> Int { volume(@channels, site) }
+
+pub fn Delta.sites(self, kind: Kind) -> List<Site> {
+  var sites = List<Site>()
+  for channel in @channels {
+    for site in [channel.from, channel.to] {
+      if site.kind == kind and not sites.has(site) { sites.push(site) }
+    }
+  }
+
+  sites
+}
+
+pub fn Delta.total(self, kind: Kind) -> Int { @sites(kind).sum(site => @volume(site)) }
+
+pub data Balance { name: Text, money_in: Int, money_out: Int, surplus: Int, shortfall: Int }
+
+pub fn Delta.balance(self, name: Str) -> Balance {
+  claim result.surplus == arriving(@channels, lagoon(name))
+  claim result.shortfall == leaving(@channels, shortfall(name))
+  claim result.money_in == arriving(@channels, fork(name)) - result.shortfall
+  claim if @forks.has(name) {
+    result.money_in == result.money_out + result.surplus - result.shortfall
+  }
+
+  surplus = inflow(@channels, lagoon(name))
+  missing = outflow(@channels, shortfall(name))
+  Balance {
+    name,
+    money_in: inflow(@channels, fork(name)) - missing,
+    money_out: outflow(@channels, fork(name)) - surplus,
+    surplus,
+    shortfall: missing,
+  }
+}
+
+// What the claims above say.
+
+spec fn carries(channel: Channel, flow: Flow) -> Bool {
+  channel.from.name == flow.from
+    and channel.to.name == flow.to
+    and channel.cents == flow.cents
+    and channel.line == flow.line
+}
+
+spec fn has_every_fork(forks: [Text], flows: [Flow]) -> Bool {
+  every flow in flows {
+    if flows.any(other => other.to == flow.from) { forks.has(flow.from) }
+  }
+}
+
+// A fork's lagoon holds what its lines leave over, and its shortfall is what they overspend.
+spec fn is_settled(channels: [Channel], flows: [Flow], name: Str) -> Bool {
+  (money_in, money_out) = (typed_in(flows, name), typed_out(flows, name))
+  arriving(channels, lagoon(name)) == max(money_in - money_out, 0)
+    and leaving(channels, shortfall(name)) == max(money_out - money_in, 0)
+    and arriving(channels, fork(name)) == max(money_in, money_out)
+    and leaving(channels, fork(name)) == max(money_in, money_out)
+}
+
+spec fn is_as_typed(channels: [Channel], flows: [Flow], name: Str) -> Bool {
+  arriving(channels, lagoon(name)) == 0
+    and leaving(channels, shortfall(name)) == 0
+    and arriving(channels, fork(name)) == typed_in(flows, name)
+    and leaving(channels, fork(name)) == typed_out(flows, name)
+}
+
+spec fn typed_in(flows: [Flow], place: Str) -> Int {
+  flows.sum(flow => if flow.to == place { flow.cents } else { 0 })
+}
+
+spec fn typed_out(flows: [Flow], place: Str) -> Int {
+  flows.sum(flow => if flow.from == place { flow.cents } else { 0 })
+}
