@@ -1,0 +1,45 @@
+import ../rules/delta { Delta }
+import ../rules/helpers { Sketch, network_of, write_downhill }
+
+fn count_crossings(layers: Layers, order: Order) -> Int {
+  ranks = order.ranks()
+  shown = layers.links.filter(link => link.is_shown)
+  shown.sum(a => shown.count(b => {
+    layers.stops[a.from].column == layers.stops[b.from].column
+      and ranks[a.from] < ranks[b.from]
+      and ranks[a.to] > ranks[b.to]
+  }))
+}
+
+fn before_and_after(text: Str) -> (Int, Int) {
+  layers = Layers(Delta(network_of(text)))
+  (count_crossings(layers, as_typed(layers)), count_crossings(layers, untangle(layers)))
+}
+
+expect before_and_after("") == (0, 0)
+expect before_and_after("A -> X 1\nB -> Y 1\nC -> Z 1\nC -> X 1\nA -> W 1") == (4, 0)
+
+// Two incomes that both pay for the same two things have to cross once.
+expect before_and_after("A -> X 1\nA -> Y 1\nB -> X 1\nB -> Y 1") == (1, 1)
+
+test "untangling keeps each stop in its column, and never adds a crossing" (
+  sketches: List<Sketch>,
+) {
+  layers = Layers(Delta(network_of(write_downhill(sketches))))
+  (typed, untangled) = (as_typed(layers), untangle(layers))
+  expect untangled.columns.map(column => column.sorted()) == typed.columns
+  expect count_crossings(layers, untangled) <= count_crossings(layers, typed)
+}
+
+// Of three forks under one income, the middle one's shortfall can only reach it by crossing.
+expect before_and_after("P -> A 0\nP -> B 0\nP -> C 0\nA -> X 1\nB -> Y 1\nC -> Z 1").1 == 1
+
+// Each branch is half as wide as the one before, so there's no shortfall to join the river.
+test "a river that only branches has no crossings" (parents: [u8; 16]) {
+  var text = ""
+  for i, parent in parents {
+    text.add("P{Int(parent) % (i + 1)} -> P{i + 1} {1 << (16 - i)}\n")
+  }
+
+  expect before_and_after(text).1 == 0
+}
