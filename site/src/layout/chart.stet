@@ -1,0 +1,131 @@
+// Turns a delta into the positions and sizes that the map draws.
+import ../rules/delta { Delta }
+import ../rules/parts { Channel, Site }
+import ./course { Course, Point }
+import ./layers { Layers, Stop }
+import ./ordering { Order }
+import ./spacing { Ports, Room }
+
+// How wide all of a budget's money would be, in one channel.
+const river_width = 230.0
+const least_column_gap = 260.0
+const least_length = 720.0
+
+// Past the last column, channels run straight for this far, to end under the sea.
+pub const shore_width = 200.0
+
+// What a preview keeps from the chart that it began with, so that the two can be compared.
+pub data Plan { order: Order, scale: F64, is_stop_shown: List<Bool> }
+
+pub fn Plan.new(delta: Delta) -> Plan {
+  layers = Layers(delta)
+  scale = river_width / F64(max(delta.total(:income) + delta.total(:shortfall), 1))
+  Plan { order: ordering.untangle(layers), scale, is_stop_shown: shown_stops(layers) }
+}
+
+// `width` is that of all the water at the site.
+pub data Landmark { key site: Site, at: Point, cents: Int, width: F64 }
+
+// `number` is the channel's place in its delta.
+pub data Stream { key number: Size, channel: Channel, course: Course, width: F64 }
+
+// `scale` is the width of one cent, and `length` is where the last column lies.
+pub type Chart {
+  pub readonly landmarks: List<Landmark>,
+  pub readonly streams: List<Stream>,
+  pub readonly scale: F64,
+  pub readonly length: F64,
+  pub readonly top: F64,
+  pub readonly bottom: F64,
+}
+  // All channels share one scale. Not even the thinnest is widened to be seen.
+  claim every stream in @streams { identical(stream.width, F64(stream.channel.cents) * @scale) }
+
+pub fn Chart.new(delta: Delta, plan: Plan) -> Chart {
+  (layers, scale) = (Layers(delta), plan.scale)
+  var is_shown = shown_stops(layers)
+  for i, was_shown in plan.is_stop_shown { is_shown[i] = is_shown[i] or was_shown }
+  rooms = List.filled_by(is_shown.size, i => room_for(layers.stops[i], scale, is_shown[i]))
+  ports = spacing.stack_links(layers, plan.order, scale)
+  heights = spacing.settle(layers, plan.order, rooms, ports)
+
+  gaps = F64(layers.column_count - 1)
+  length = max(least_length, least_column_gap * gaps)
+  var points = List<Point>(), landmarks = List<Landmark>(), top = -300.0, bottom = 300.0
+  for i, stop in layers.stops {
+    at = Point { x: F64(stop.column) * length / gaps, y: heights[i] }
+    points.push(at)
+    if not is_shown[i] { continue }
+    (top, bottom) = (min(top, at.y - rooms[i].above), max(bottom, at.y + rooms[i].below))
+    site = stop.site else continue
+    landmarks.push(Landmark { site, at, cents: stop.cents, width: F64(stop.cents) * scale })
+  }
+
+  streams = streams_along(routes_of(delta, layers, points, ports), delta.channels, scale)
+  Chart { landmarks, streams, scale, length, top, bottom }
+}
+
+fn shown_stops(layers: Layers) -> List<Bool> {
+  var is_shown = List.filled(layers.stops.size, false)
+  for link in layers.links {
+    if link.is_shown { (is_shown[link.from], is_shown[link.to]) = (true, true) }
+  }
+
+  is_shown
+}
+
+// Half the height of the pool at the end of a channel, which is always large enough for its label.
+pub fn pool_radius(width: F64) -> F64 { 27.0 + width * 0.5 }
+
+fn room_for(stop: Stop, scale: F64, is_shown: Bool) -> Room {
+  if not is_shown { return Room { above: 0.0, below: 0.0 } }
+  width = F64(stop.cents) * scale
+  half = width / 2.0
+  (above, below) = match stop.site?.kind {
+    none => (half + 12.0, half + 12.0)
+    some(:income) => (half + 82.0, half + 34.0)
+    some(:fork) => (half + 60.0, half + 20.0)
+    some(:spending) => (max(half + 8.0, 21.0), max(half + 8.0, 21.0))
+    some(:lagoon | :shortfall) => (pool_radius(width) + 8.0, pool_radius(width) + 8.0)
+  }
+
+  Room { above, below }
+}
+
+// For each channel, the points that it passes, or no points if it isn't shown.
+fn routes_of(delta: Delta, layers: Layers, points: [Point], ports: [Ports]) -> List<List<Point>> {
+  var routes = List.filled(delta.channels.size, List<Point>())
+  for i, link in layers.links {
+    if not link.is_shown { continue }
+    (from, to) = (points[link.from], points[link.to])
+    edit route = routes[link.channel]
+    if route.is_empty() { route.push(Point { x: from.x, y: from.y + ports[i].leaves }) }
+    route.push(Point { x: to.x, y: to.y + ports[i].arrives })
+  }
+
+  routes
+}
+
+fn streams_along(routes: [List<Point>], channels: [Channel], scale: F64) -> List<Stream> {
+  claim every stream in result { identical(stream.width, F64(stream.channel.cents) * scale) }
+
+  var streams = List<Stream>()
+  for number, channel in channels {
+    if routes[number].is_empty() { continue }
+    width = F64(channel.cents) * scale
+
+    // As in a real delta, the thin channels wander most.
+    var course = Course(routes[number], 40.0 / (width + 6.0))
+    if channel.to.kind == :spending { course.run_on(shore_width) }
+    streams.push(Stream { number, channel, course, width })
+  }
+
+  streams
+}
+
+// A round sum for the map's key, which is at most 40 wide.
+pub fn Chart.key_cents(self) -> Int {
+  var power = 1
+  while F64(power * 10) * @scale <= 40.0 { power *= 10 }
+  power * ([5, 2].first_where(times => F64(power * times) * @scale <= 40.0) else 1)
+}

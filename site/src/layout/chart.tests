@@ -1,0 +1,54 @@
+import ../rules/helpers { Sketch, network_of, write_downhill }
+
+fn chart_of(text: Str) -> Chart {
+  delta = Delta(network_of(text))
+  Chart(delta, Plan(delta))
+}
+
+fn is_near(a: F64, b: F64) -> Bool { (a - b).abs() < 0.000001 }
+
+test "widths are in proportion, and an empty lagoon or shortfall isn't drawn" {
+  chart = chart_of("Pay -> Bank 200\nBank -> Rent 150\nBank -> Card 20\nCard -> Shoes 50")
+  expect chart.streams.map(it => it.width.round()) == [200.0, 150.0, 20.0, 50.0, 30.0, 30.0]
+  expect chart.landmarks.map(it => it.site.title())
+    == ["Pay", "Bank", "Rent", "Card", "Shoes", "Bank lagoon", "Card shortfall"]
+  expect chart.key_cents() == 2000
+}
+
+test "every cent is in a stream that's drawn" (sketches: List<Sketch>) {
+  delta = Delta(network_of(write_downhill(sketches)))
+  drawn = Chart(delta, Plan(delta)).streams.map(stream => stream.channel)
+  expect drawn == delta.channels.filter(it => it.cents > 0 or it.line is not none)
+}
+
+// Each end is the height of a stream's middle, and its width.
+fn expect_edge_to_edge(landmark: Landmark, ends: [(F64, F64)]) {
+  var edge = landmark.at.y - landmark.width / 2.0
+  for (middle, width) in ends.sorted_by(end => end.0) {
+    expect is_near(middle - width / 2.0, edge)
+    edge += width
+  }
+
+  expect ends.is_empty() or is_near(edge, landmark.at.y + landmark.width / 2.0)
+}
+
+test "the streams on each side of a site fill its width exactly" (sketches: List<Sketch>) {
+  chart = chart_of(write_downhill(sketches))
+  for landmark in chart.landmarks {
+    arriving = chart.streams.filter(it => it.channel.to == landmark.site)
+    leaving = chart.streams.filter(it => it.channel.from == landmark.site)
+    expect_edge_to_edge(landmark, arriving.map(it => (it.course.end().y, it.width)))
+    expect_edge_to_edge(landmark, leaving.map(it => (it.course.start().y, it.width)))
+    expect leaving.all(it => it.course.start().x == landmark.at.x < it.course.end().x)
+  }
+}
+
+test "sites stay apart, and inside the chart" (sketches: List<Sketch>) {
+  chart = chart_of(write_downhill(sketches))
+  for i, a in chart.landmarks {
+    expect chart.top < a.at.y - a.width / 2.0 and a.at.y + a.width / 2.0 < chart.bottom
+    for b in chart.landmarks[..i] {
+      expect a.at.x != b.at.x or (a.at.y - b.at.y).abs() > (a.width + b.width) / 2.0 + 15.0
+    }
+  }
+}
