@@ -7,6 +7,9 @@ const settling_rounds = 12
 const least_coast_length = 560.0
 const least_spring_spread = 420.0
 
+// The coast is this much longer than any column inland, which gives the delta its shape.
+const flare = 1.18
+
 // What a stop needs on each side of its middle, for its water, its label and some dry land.
 pub data Room { above: F64, below: F64 }
 
@@ -47,14 +50,11 @@ fn Pull.height(self) -> F64 { @weighted_sum / @weight }
 // The height of each stop's middle.
 pub fn settle(layers: Layers, order: Order, rooms: [Room], ports: [Ports]) -> List<F64> {
   var heights = List.filled(layers.stops.size, 0.0)
-  for x, column in order.columns {
-    fan_out(
-      edit heights,
-      column,
-      rooms,
-      if x == 0 { least_spring_spread } else { least_coast_length },
-    )
-  }
+  for column in order.columns { fan_out(edit heights, column, rooms, 0.0) }
+  coast = order.columns.size - 1
+  inland = order.columns[..coast].map(column => length_of(column, rooms)).max() else 0.0
+  fan_out(edit heights, order.columns[0], rooms, least_spring_spread)
+  fan_out(edit heights, order.columns[coast], rooms, max(least_coast_length, inland * flare))
 
   for _ in 0..settling_rounds {
     // Neighboring columns take turns, or they would chase each other.
@@ -69,9 +69,13 @@ pub fn settle(layers: Layers, order: Order, rooms: [Room], ports: [Ports]) -> Li
   heights
 }
 
+fn length_of(column: [Size], rooms: [Room]) -> F64 {
+  column.map(stop => rooms[stop].above + rooms[stop].below).sum()
+}
+
 // Centers a column on 0, and stretches every room if they'd be shorter than `least_length`.
 fn fan_out(edit heights: [F64], column: [Size], rooms: [Room], least_length: F64) {
-  length = column.map(stop => rooms[stop].above + rooms[stop].below).sum()
+  length = length_of(column, rooms)
   stretch = max(1.0, least_length / max(length, 1.0))
   var top = -length * stretch / 2.0
   for stop in column {

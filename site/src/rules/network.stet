@@ -69,3 +69,5 @@ pub fn Circle.name(self) -> Text {
   steps = @flows[start..] + @flows[..start]
   "{steps[0].from} → {steps.map(step => step.to).join(" → ")}"
 }
+
+pub fn Network.empty() -> Network { Network { flows: [] } }

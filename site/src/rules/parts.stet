@@ -47,3 +47,5 @@ pub fn outflow(channels: [Channel], site: Site) -> Int {
 pub fn volume(channels: [Channel], site: Site) -> Int {
   max(inflow(channels, site), outflow(channels, site))
 }
+
+pub fn Channel.title(self) -> Text { "{@from.title()} → {@to.title()}" }

@@ -1,0 +1,36 @@
+// What the page tests share.
+import test_tabs { BrowserTab, css, open_tab }
+
+// Bank takes in $1,000 and leaves $100 unexplained. Fun takes in $200 and is $50 short.
+pub const small_budget = """
+  Ann -> Tax: 150, fixed
+  Ann -> Bank: 600
+  Bob -> Bank: 400
+  Bank -> Rent: 400, fixed
+  Bank -> Food: 25 a month  # mostly beans
+  Bank -> Fun: 200
+  Fun -> Films: 50
+  Fun -> Trips: 200
+  """
+
+pub fn open_with(text: Str) -> BrowserTab {
+  tab = open_tab("/")
+  tab.type("Budget lines", text)
+  tab
+}
+
+pub fn channel(title: Str, part: Str = "") -> Text { css("[data-channel=\"{title}\"] {part}") }
+pub fn site(title: Str, part: Str = "") -> Text { css("[data-site=\"{title}\"] {part}") }
+
+fn stroke_width(tab: BrowserTab, target: Str) -> F64 {
+  tab.attribute(target, "stroke-width")?.to_float() else panic("that has no width")
+}
+
+// Measures a stroke against the map's key, as a reader would, and gives its worth in dollars.
+pub fn measure(tab: BrowserTab, target: Str) -> F64 {
+  caption = tab.texts(css(".key text"))[0]
+  key_dollars =
+    caption.bytes.filter(byte => byte.is_digit()).utf8_lossy().to_float() else panic("no key")
+  dollars = stroke_width(tab, target) / stroke_width(tab, css(".key path")) * key_dollars
+  (dollars * 100.0).round() / 100.0
+}

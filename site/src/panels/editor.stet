@@ -1,0 +1,55 @@
+// Where the budget is typed, with its mistakes marked and explained.
+import extra/code_view { CodeField, Mark }
+
+import ../state/document
+
+pub view Editor() {
+  var draft = document.text
+  live marked_lines = document.reading.problems.map(problem => problem.line)
+    + (document.circle?.flows.map(flow => flow.line) else [])
+
+  task follow_document {
+    restart on document.text
+
+    @draft = document.text
+  }
+
+  <div class="editor">
+    <CodeField
+      id="lines"
+      aria-label="Budget lines"
+      placeholder="Paycheck -> Rent: 900 a month"
+      value={edit @draft}
+      marks={marks_on(document.text, @marked_lines)}
+      on.input={document.set_typed(@draft)}
+    />
+  </div>
+  <ul class="problems" aria-label="Mistakes" aria-live="polite">
+    for problem in document.reading.problems {
+      <li>
+        <button class="link" on.click={go_to_line(problem.line)}>"Line {problem.line}"</button>
+        " {problem.mistake.advice}"
+      </li>
+    }
+  </ul>
+  <details class="grammar">
+    <summary>"How to write a line"</summary>
+    <p><code>"From -> To: 250 a month"</code></p>
+    <p>
+      "An amount is for the year, unless you add " <code>"a week"</code> ", "
+      <code>"every two weeks"</code> ", " <code>"a month"</code> " or " <code>"a quarter"</code>
+      ". End with " <code>"fixed"</code> " for a bill that can't be trimmed. "
+      <code>"#"</code> " and a space start a note."
+    </p>
+  </details>
+}
+
+fn marks_on(text: Str, numbers: [Size]) -> List<Mark> {
+  lines = text.lines()
+  numbers.map(line => Mark { line, start: 0, end: lines[line - 1].size })
+}
+
+pub fn go_to_line(line: Size) {
+  Window.focus("lines")
+  Window.place_caret("lines", document.text.lines()[..line].join("\n"))
+}
