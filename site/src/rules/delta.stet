@@ -1,18 +1,18 @@
 // A budget as a delta. Each flow is a channel, and each fork gets two more: one to its lagoon, for
 // money that no line explains, and one from its shortfall, for spending that nothing pays for.
 import ./parts {
-  Channel, Kind, Site, arriving, fork, income, inflow, lagoon, leaving, outflow, shortfall,
+  Channel, Kind, Site, arriving, feeds, fork, income, inflow, lagoon, leaving, outflow, shortfall,
   spending, volume,
 }
 import ./line { Flow }
-import ./network { Network }
+import ./network { Network, runs_downhill }
 
-// The forks are listed upstream first.
 pub type Delta { pub readonly channels: List<Channel>, pub readonly forks: List<Text> }
   // At every fork, the channels that arrive carry just what those that leave do.
   claim every name in @forks {
     arriving(@channels, fork(name)) == leaving(@channels, fork(name))
   }
+  claim is_upstream_first(@forks, @channels)
 
 pub fn Delta.new(network: Network) -> Delta {
   spec flows = network.flows
@@ -25,6 +25,9 @@ pub fn Delta.new(network: Network) -> Delta {
   for at, name in forks {
     invariant channels.size >= flows.size
     invariant every i in 0..flows.size { carries(channels[i], flows[i]) }
+    invariant every i in flows.size..channels.size {
+      channels[i].to.kind == :lagoon or channels[i].from.kind == :shortfall
+    }
     invariant every i in 0..at { is_settled(channels, flows, forks[i]) }
     invariant every i in at..forks.size { is_as_typed(channels, flows, forks[i]) }
 
@@ -38,13 +41,17 @@ pub fn Delta.new(network: Network) -> Delta {
 
 // The places that money both enters and leaves, in the order that it first leaves them.
 fn find_forks(flows: [Flow]) -> List<Text> {
-  claim has_every_fork(result, flows)
-  claim every later in 0..result.size {
-    every earlier in 0..later { result[earlier] != result[later] }
-  }
+  proved require runs_downhill(flows)
+  claim has_every_fork(result, flows) and are_distinct(result) and none_runs_back(result, flows)
 
   var forks = List<Text>()
-  for flow in flows {
+  for at, flow in flows {
+    invariant none_runs_back(forks, flows) and are_distinct(forks)
+    invariant every i in at..flows.size { not forks.has(flows[i].to) }
+    invariant every i in 0..at {
+      if flows.any(other => other.to == flows[i].from) { forks.has(flows[i].from) }
+    }
+
     is_fed = flows.any(other => other.to == flow.from)
     if is_fed and not forks.has(flow.from) { forks.push(flow.from) }
   }
@@ -105,6 +112,26 @@ pub fn Delta.balance(self, name: Str) -> Balance {
 }
 
 // What the claims above say.
+
+pub spec fn is_upstream_first(forks: [Text], channels: [Channel]) -> Bool {
+  are_distinct(forks) and every later in 0..forks.size {
+    every earlier in 0..=later { not feeds(channels, fork(forks[later]), fork(forks[earlier])) }
+  }
+}
+
+spec fn none_runs_back(forks: [Text], flows: [Flow]) -> Bool {
+  every later in 0..forks.size {
+    every earlier in 0..=later {
+      every i in 0..flows.size { flows[i].from != forks[later] or flows[i].to != forks[earlier] }
+    }
+  }
+}
+
+spec fn are_distinct(names: [Text]) -> Bool {
+  every later in 0..names.size {
+    every earlier in 0..later { names[earlier] != names[later] }
+  }
+}
 
 spec fn carries(channel: Channel, flow: Flow) -> Bool {
   channel.from.name == flow.from

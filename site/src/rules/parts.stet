@@ -22,6 +22,10 @@ pub fn Site.title(self) -> Text {
   }
 }
 
+pub spec fn feeds(channels: [Channel], from: Site, to: Site) -> Bool {
+  any i in 0..channels.size { channels[i].from == from and channels[i].to == to }
+}
+
 // Claims use these two in place of `inflow` and `outflow`, since they can't overflow.
 pub spec fn arriving(channels: [Channel], site: Site) -> Int {
   channels.sum(channel => if channel.to == site { channel.cents } else { 0 })
