@@ -10,6 +10,7 @@
   --land: light-dark(#f1ecd7, #1c231f);
   --sand: light-dark(#f7e7bd, #2e2f24);
   --hill: light-dark(#bfa968, #5b6444);
+  --timber: light-dark(#6b5337, #b9a583);
   --reeds: light-dark(#bcc495, #36463a);
   --bank: light-dark(#d7e0b4, #24352a);
   --water: light-dark(#9ed0de, #27596c);
@@ -20,3 +21,11 @@
   --dry-bed: light-dark(#f8d9c2, #492820);
   --drought: light-dark(#a63514, #ffa383);
 }
+
+/* Each dye has a color for the water, and one that can be read as text. */
+.dye-0 { --dye: #dc3d7f; --dye-text: light-dark(#a81456, #ff9cc5); }
+.dye-1 { --dye: #f3ae2b; --dye-text: light-dark(#7d5000, #ffd27d); }
+.dye-2 { --dye: #7445d0; --dye-text: light-dark(#5a2cb5, #c8adff); }
+.dye-3 { --dye: #58a52c; --dye-text: light-dark(#2d6310, #aae487); }
+.dye-4 { --dye: #2a53c9; --dye-text: light-dark(#1c40ab, #a5bcff); }
+.dye-5 { --dye: #96522d; --dye-text: light-dark(#7a3d1c, #e8b294); }

@@ -5,10 +5,10 @@ h1 { margin: 0; display: flex; align-items: center; gap: 0.5rem; font-size: 1.4r
 h1 :global(svg) { color: var(--primary-text); }
 
 .sidebar { display: flex; flex-direction: column; gap: 0.75rem; height: 100%; padding: 0.5rem 0.75rem 0.75rem; overflow: auto; }
-.scene { display: grid; grid-template: minmax(0, 1fr) / minmax(0, 1fr); height: 100%; }
+.scene { display: grid; grid-template: auto minmax(0, 1fr) / minmax(0, 1fr); height: 100%; }
 
 @media (max-width: 860px) {
   .app, .sidebar { height: auto; }
   header { flex-wrap: wrap; }
-  .scene { grid-template-rows: 85vw; height: auto; }
+  .scene { grid-template-rows: auto 85vw; height: auto; }
 }

@@ -2,6 +2,7 @@ import icons { Icon }
 import extra/panes { Pane, Panes }
 
 import ./map/map { DeltaMap }
+import ./panels/dye_bar { DyeBar }
 import ./panels/editor { Editor }
 
 const narrow_screen = "(max-width: 860px)"
@@ -46,5 +47,5 @@ view Sidebar() {
 }
 
 view Scene() {
-  <div class="scene"><DeltaMap/></div>
+  <div class="scene"><DyeBar/><DeltaMap/></div>
 }

@@ -1,5 +1,5 @@
 // What the page tests share.
-import test_tabs { BrowserTab, css, open_tab }
+import test_tabs { BrowserTab, css, open_blank_tab }
 
 // Bank takes in $1,000 and leaves $100 unexplained. Fun takes in $200 and is $50 short.
 pub const small_budget = """
@@ -13,8 +13,16 @@ pub const small_budget = """
   Fun -> Trips: 200
   """
 
+// Animation is slow to draw without a GPU, so most tests ask for none.
+pub fn open_page() -> BrowserTab {
+  tab = open_blank_tab()
+  tab.set_reduced_motion(true)
+  tab.visit("/")
+  tab
+}
+
 pub fn open_with(text: Str) -> BrowserTab {
-  tab = open_tab("/")
+  tab = open_page()
   tab.type("Budget lines", text)
   tab
 }

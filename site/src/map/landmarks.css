@@ -15,4 +15,21 @@ text { fill: var(--ink); text-anchor: middle; }
 .lagoon .amount, .shortfall .amount { font-weight: 700; }
 .shortfall text { fill: var(--drought); }
 
-.weir { fill: var(--ink); stroke: var(--land); stroke-width: 1.5; }
+.weir { fill: var(--timber); stroke: var(--land); stroke-width: 1.5; }
+
+.spring { cursor: pointer; }
+.spring:hover .drop { scale: 1.3; }
+.drop { fill: var(--dye); stroke: white; stroke-width: 1.5; transition: scale 0.15s; }
+.dyed .drop { fill: white; }
+.stain { fill: var(--dye); fill-opacity: 0.88; }
+.share { fill: var(--dye-text); font: 600 14.5px var(--font-sans); }
+
+@media (prefers-reduced-motion: no-preference) {
+  .dyed.spreading .drop { animation: fall 0.25s ease-in; }
+  .spreading .stain { animation: bloom 0.4s 0.2s ease-out backwards; }
+  .share.spreading { animation: appear 0.6s backwards; }
+}
+
+@keyframes fall { from { translate: 0 -60px; fill: var(--dye); } 90% { fill: var(--dye); } }
+@keyframes bloom { from { scale: 0; } }
+@keyframes appear { from { fill-opacity: 0; } }

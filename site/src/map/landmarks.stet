@@ -1,7 +1,9 @@
 // The springs, forks, pools and mouths, with their labels.
 import ../layout/chart { Chart, Landmark, pool_radius }
 import ../layout/course { Point }
-import ../rules/money { dollars }
+import ../rules/money { dollars, percent }
+import ../state/dyes
+import ./streams { arrival }
 import ./shapes { blob, coast_x }
 
 const max_label_chars = 20
@@ -15,7 +17,7 @@ pub view Landmarks(chart: Chart) {
       match kind {
         :income => <Spring landmark={landmark}/>
         :fork => <Fork landmark={landmark}/>
-        :spending => <Mouth landmark={landmark}/>
+        :spending => <Mouth landmark={landmark} dye_arrives={arrival(x, chart.length)}/>
         :lagoon => <Pool landmark={landmark} caption="unexplained"/>
         :shortfall => <Pool landmark={landmark} caption="short"/>
       }
@@ -23,11 +25,26 @@ pub view Landmarks(chart: Chart) {
   }
 }
 
+// The dye bar has a button that does the same as a click here, for those who use a keyboard.
 view Spring(landmark: Landmark) {
-  live radius = 20.0 + landmark.width * 0.52
+  live name = landmark.site.name
+  live radius = 22.0 + landmark.width * 0.5
+  live shore = blob(origin, 24.0 + landmark.width * 0.28, @radius, @name)
 
-  <path class="pool" d={blob(origin, 24.0 + landmark.width * 0.25, @radius, landmark.site.name)}/>
-  <Signpost landmark={landmark} height={@radius * 1.05}/>
+  tint = dyes.all.first_where(it => it.income == @name) else return
+
+  <g
+    role="presentation"
+    class="spring dye-{tint.color}"
+    class.dyed={tint.is_dropped}
+    class.spreading={tint.is_spreading}
+    on.click={dyes.toggle(@name)}
+  >
+    <path class="pool" d={@shore}/>
+    if tint.is_dropped { <path class="stain" d={@shore}/> }
+    <path class="drop" d="M0-13C4-7 9-2 9 4A9 9 0 0 1-9 4C-9-2-4-7 0-13Z"/>
+  </g>
+  <Signpost landmark={landmark} height={@radius * 1.06}/>
 }
 
 view Fork(landmark: Landmark) {
@@ -42,10 +59,26 @@ view Signpost(landmark: Landmark, height: F64) {
   <text class="amount" y={-height - 8.0}>{dollars(landmark.cents)}</text>
 }
 
-view Mouth(landmark: Landmark) {
-  <text x="26" y="6">
+view Mouth(landmark: Landmark, dye_arrives: F64) {
+  live tints = dyes.dropped.filter(tint => tint.dye.at(landmark.site) > 0)
+
+  <text x="38" y={if @tints.is_empty() { 6 } else { -2 }}>
     <tspan class="name">{shortened(landmark.site.name)}</tspan>
     <tspan class="amount" dx="8">{dollars(landmark.cents)}</tspan>
+  </text>
+  <text x="30" y="16">
+    for tint in @tints {
+      cents = tint.dye.at(landmark.site)
+      share = percent(cents, landmark.cents)
+      <tspan
+        class="share dye-{tint.color}"
+        class.spreading={tint.is_spreading}
+        dx="8"
+        style.animation-delay="{dye_arrives}s"
+      >
+        if dyes.dropped.size == 1 { "● {share} · {dollars(cents)}" } else { "● {share}" }
+      </tspan>
+    }
   </text>
 }
 

@@ -9,7 +9,7 @@ import ../rules/network { Circle }
 import ../state/document
 import ./landmarks { Landmarks, shortened }
 import ./scenery { Land, Sea }
-import ./streams { Banks, Water }
+import ./streams { Banks, Plumes, Water }
 
 const left_margin = 115.0
 
@@ -50,8 +50,11 @@ view Drawing(chart: Chart) {
   >
     <Land chart={chart}/>
     <Banks streams={chart.streams}/>
-    for stream in chart.streams { <Water stream={stream}/> }
+    for stream in chart.streams {
+      <Water stream={stream} scale={chart.scale} length={chart.length}/>
+    }
     <Sea chart={chart}/>
+    <Plumes chart={chart}/>
     <Landmarks chart={chart}/>
     <ScaleKey chart={chart}/>
   </svg>

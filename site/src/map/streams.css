@@ -1,4 +1,4 @@
-path { fill: none; stroke-linejoin: round; }
+.banks, .stream { fill: none; stroke-linejoin: round; }
 .banks { stroke: var(--bank); }
 .edge { stroke: var(--water-edge); }
 .water { stroke: var(--water); }
@@ -6,3 +6,20 @@ path { fill: none; stroke-linejoin: round; }
 /* A shortfall is a dry bed, where there ought to be water. */
 .dry .edge { stroke: var(--drought); stroke-dasharray: 5 4; }
 .dry .water { stroke: var(--dry-bed); }
+.unused .edge { stroke-dasharray: 2 5; }
+
+.stripe { stroke: var(--dye); stroke-opacity: 0.88; }
+.ripple { stroke: white; stroke-opacity: 0.4; stroke-width: 1.2; stroke-linecap: round; stroke-dasharray: 18 70 7 85; }
+
+@media (prefers-reduced-motion: no-preference) {
+  .stripe.spreading { animation: spread 1s linear backwards; }
+  .plume.spreading { animation: seep 0.6s backwards; }
+
+  /* The water only runs while it's being looked at, so an idle page costs nothing. */
+  .ripple { animation: drift 9s linear infinite paused; }
+  :global(#delta:is(:hover, :has(.spreading))) .ripple { animation-play-state: running; }
+}
+
+@keyframes drift { to { stroke-dashoffset: -180; } }
+@keyframes seep { from { opacity: 0; } }
+@keyframes spread { from { stroke-dasharray: 0 2; } to { stroke-dasharray: 1 2; } }

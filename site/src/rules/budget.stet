@@ -35,3 +35,15 @@ pub fn read(text: Str) -> Budget {
 fn first_spelling(edit spellings: Map<Text, Text>, name: Str) -> Text {
   spellings.get_or_insert(unicode.name_key(name.replace("’", "'")), name)
 }
+
+// Writes these flows over the lines that they came from. Indents, comments and other lines stay.
+pub fn rewrite(text: Str, flows: [Flow]) -> Text {
+  var lines = List<Text>()
+  for content in text.split('\n') { lines.push(content) }
+  for flow in flows {
+    (content, comment) = line.cut_comment(lines[flow.line - 1])
+    lines[flow.line - 1] = content.replace(content.trim(), line.write(flow)) + comment
+  }
+
+  lines.join("\n")
+}

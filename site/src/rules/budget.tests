@@ -1,3 +1,6 @@
+import ./helpers { Sketch, write }
+import ./money { Cents }
+
 test "a line with a mistake is reported, and the others are kept" {
   budget = read("# Ours\nPay -> Bank 10\n\nBank -> Rent\nBank -> Food 4")
   expect budget.flows.map(flow => (flow.line, flow.cents)) == [(2, 1000), (5, 400)]
@@ -17,3 +20,17 @@ test "the first line past the limit says that the rest are left out" {
 }
 
 expect read("") == Budget {}
+
+test "a rewritten line keeps its indent, its comment and, if it can, its period" {
+  text = "# Ours\n  pay→rent 5/mo fixed  # due on the 1st\npay→food 1/wk\npay→hat 3\n"
+  flows = read(text).flows
+  expect rewrite(text, [Flow { ..flows[0], cents: 7212 }, Flow { ..flows[1], cents: 5000 }])
+    == "# Ours\n  pay -> rent: 6.01 a month, fixed  # due on the 1st\npay -> food: 50 a year\npay→hat 3\n"
+}
+
+test "rewritten lines read back with just the new amounts" (sketches: [Sketch; 6], cents: Cents) {
+  text = write(sketches)
+  changed = read(text).flows.map(flow => Flow { ..flow, cents })
+  expected = changed.map(flow => Flow { ..flow, period: flow.exact_period() })
+  expect read(rewrite(text, changed)) == Budget { flows: expected }
+}

@@ -28,6 +28,7 @@ pub fn Delta.new(network: Network) -> Delta {
     invariant every i in flows.size..channels.size {
       channels[i].to.kind == :lagoon or channels[i].from.kind == :shortfall
     }
+
     invariant every i in 0..at { is_settled(channels, flows, forks[i]) }
     invariant every i in at..forks.size { is_as_typed(channels, flows, forks[i]) }
 
@@ -115,14 +116,18 @@ pub fn Delta.balance(self, name: Str) -> Balance {
 
 pub spec fn is_upstream_first(forks: [Text], channels: [Channel]) -> Bool {
   are_distinct(forks) and every later in 0..forks.size {
-    every earlier in 0..=later { not feeds(channels, fork(forks[later]), fork(forks[earlier])) }
+    every earlier in 0..=later {
+      not feeds(channels, fork(forks[later]), fork(forks[earlier]))
+    }
   }
 }
 
 spec fn none_runs_back(forks: [Text], flows: [Flow]) -> Bool {
   every later in 0..forks.size {
     every earlier in 0..=later {
-      every i in 0..flows.size { flows[i].from != forks[later] or flows[i].to != forks[earlier] }
+      every i in 0..flows.size {
+        flows[i].from != forks[later] or flows[i].to != forks[earlier]
+      }
     }
   }
 }

@@ -101,3 +101,14 @@ fn yearly_cents(amount: Str, period: Period) -> Cents {
 }
 
 fn tidy_name(name: Str) -> Text { unicode.trim(name).words().list().join(" ") }
+
+// An amount keeps the period that it was typed in, unless that would take a fraction of a cent.
+pub fn Flow.exact_period(self) -> Period {
+  if @cents % @period.times_a_year == 0 { @period } else { :year }
+}
+
+pub fn write(flow: Flow) -> Text {
+  period = flow.exact_period()
+  amount = "{money.digits(flow.cents / period.times_a_year)} {period.spellings[0]}"
+  "{flow.from} -> {flow.to}: {amount}{if flow.is_fixed { ", fixed" } else { "" }}"
+}

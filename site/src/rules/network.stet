@@ -1,6 +1,7 @@
 // Puts a budget's flows in the order that water would reach them, or finds the circle that makes
 // that impossible. Everything that's drawn comes from a Network, so a circle is never drawn.
 import ./line { Flow }
+import ./money { Cents }
 
 pub type Network { pub readonly flows: List<Flow> }
   claim runs_downhill(@flows)
@@ -71,3 +72,12 @@ pub fn Circle.name(self) -> Text {
 }
 
 pub fn Network.empty() -> Network { Network { flows: [] } }
+
+// The same connections, carrying other amounts.
+pub fn Network.with_amounts(self, amounts: [Cents]) -> Network {
+  require amounts.size == @flows.size
+  claim result.flows.size == @flows.size
+  claim every i in 0..@flows.size { result.flows[i] == Flow { ..@flows[i], cents: amounts[i] } }
+
+  Network { flows: List.filled_by(@flows.size, i => Flow { ..@flows[i], cents: amounts[i] }) }
+}

@@ -12,9 +12,13 @@ pub fn split(amount: Int, rooms: [Int]) -> List<Int> {
 
   if amount == 0 { return List.filled(rooms.size, 0) }
   whole = rooms.sum()
-  var shares = List<Int>(), carry: i128 = 0
+
+  // Starting with half a cent rounds each running total to the nearest cent, and not down.
+  half = whole / 2
+  var shares = List<Int>(), carry: i128 = half
   for at, room in rooms {
-    invariant 0 <= carry < whole and shares.sum() * whole + carry == amount * rooms[..at].sum()
+    invariant 0 <= carry < whole
+      and shares.sum() * whole + carry == amount * rooms[..at].sum() + half
 
     due = i128(amount) * room + carry
     prove 0 <= due < whole * (room + 1)

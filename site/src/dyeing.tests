@@ -1,0 +1,41 @@
+import test_tabs { css, open_tab }
+
+import ./pages { channel, measure, open_with, site, small_budget }
+
+with test_tabs
+
+test "the page opens with dye in the first income" {
+  tab = open_tab("/")
+  expect tab.texts(css(".dye-bar [aria-pressed=true]")) == ["Maya's pay"]
+
+  // Maya puts in 4,150 of the joint account's 7,250, and the rent is $27,600.
+  expect tab.texts(site("Rent", ".share")) == ["● 57% · $15,798.62"]
+}
+
+test "dye takes its share of every channel, and a shortfall dilutes it" {
+  tab = open_with(small_budget)
+  tab.click(site("Bob", ".drop"))
+  expected = [
+    ("Bob → Bank", 400.0), ("Bank → Rent", 160.0), ("Bank → Food", 120.0), ("Bank → Fun", 80.0),
+    ("Bank → Bank lagoon", 40.0), ("Fun → Films", 16.0), ("Fun → Trips", 64.0),
+  ]
+  expect tab.count(css(".stripe")) == expected.size
+  for (title, dollars) in expected { expect measure(tab, channel(title, ".stripe")) == dollars }
+  expect tab.texts(site("Trips", ".share")) == ["● 32% · $64"]
+  expect tab.texts(site("Tax", ".share")).is_empty()
+}
+
+test "two dyes run side by side, and a second press rinses one out" {
+  tab = open_with(small_budget)
+  tab.click("Dye Bob")
+  tab.click("Dye Ann")
+  expect tab.texts(site("Trips", ".share")) == ["● 48%", "● 32%"]
+  (ann, bob) = (channel("Bank → Rent", ".dye-0"), channel("Bank → Rent", ".dye-1"))
+  expect (measure(tab, ann), measure(tab, bob)) == (240.0, 160.0)
+  beside_ann = tab.bounding_box(bob).y
+  expect tab.bounding_box(ann).y < beside_ann
+
+  tab.click("Dye Ann")
+  expect tab.count(ann) == 0 and measure(tab, bob) == 160.0
+  expect tab.bounding_box(bob).y < beside_ann
+}
