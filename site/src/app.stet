@@ -1,9 +1,12 @@
 import icons { Icon }
 import extra/panes { Pane, Panes }
+import widgets/toasts
 
 import ./map/map { DeltaMap }
 import ./panels/dye_bar { DyeBar }
 import ./panels/editor { Editor }
+import ./panels/trial { TrialPanel }
+import ./state/preview
 
 const narrow_screen = "(max-width: 860px)"
 
@@ -22,7 +25,7 @@ task follow_window {
 }
 
 view Page() {
-  <div class="app">
+  <div class="app" on.keydown.escape={preview.discard()}>
     <header>
       <h1><Icon name={icons.waves}/>"The Household Delta"</h1>
       <p class="muted wide-only">"A year of money, from where it springs to where it goes."</p>
@@ -39,11 +42,18 @@ view Page() {
         </Panes>
       }
     </main>
+    <toasts.ToastList/>
   </div>
 }
 
 view Sidebar() {
-  <div class="sidebar"><Editor/></div>
+  <div class="sidebar" tabindex="-1">
+    if preview.trial is some(trial) {
+      <TrialPanel key={trial.flow.line} trial={trial}/>
+    } else {
+      <Editor/>
+    }
+  </div>
 }
 
 view Scene() {

@@ -14,9 +14,14 @@ pub const small_budget = """
   """
 
 // Animation is slow to draw without a GPU, so most tests ask for none.
-pub fn open_page() -> BrowserTab {
+pub fn open_page(is_phone: Bool = false) -> BrowserTab {
   tab = open_blank_tab()
   tab.set_reduced_motion(true)
+  if is_phone {
+    tab.add_touch_screen()
+    tab.resize(390, 800)
+  }
+
   tab.visit("/")
   tab
 }

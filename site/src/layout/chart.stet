@@ -8,6 +8,10 @@ import ./spacing { Ports, Room }
 
 // How wide all of a budget's money would be, in one channel.
 const river_width = 230.0
+
+// A preview can swell the river this much, before all of it is drawn to a smaller scale.
+const max_flood = 1.3
+
 const least_column_gap = 260.0
 const least_length = 720.0
 
@@ -19,8 +23,15 @@ pub data Plan { order: Order, scale: F64, is_stop_shown: List<Bool> }
 
 pub fn Plan.new(delta: Delta) -> Plan {
   layers = Layers(delta)
-  scale = river_width / F64(max(delta.total(:income) + delta.total(:shortfall), 1))
-  Plan { order: ordering.untangle(layers), scale, is_stop_shown: shown_stops(layers) }
+  Plan {
+    order: ordering.untangle(layers),
+    scale: scale_for(delta),
+    is_stop_shown: shown_stops(layers),
+  }
+}
+
+fn scale_for(delta: Delta) -> F64 {
+  river_width / F64(max(delta.total(:income) + delta.total(:shortfall), 1))
 }
 
 // `width` is that of all the water at the site.
@@ -42,7 +53,7 @@ pub type Chart {
   claim every stream in @streams { identical(stream.width, F64(stream.channel.cents) * @scale) }
 
 pub fn Chart.new(delta: Delta, plan: Plan) -> Chart {
-  (layers, scale) = (Layers(delta), plan.scale)
+  (layers, scale) = (Layers(delta), min(plan.scale, scale_for(delta) * max_flood))
   var is_shown = shown_stops(layers)
   for i, was_shown in plan.is_stop_shown { is_shown[i] = is_shown[i] or was_shown }
   rooms = List.filled_by(is_shown.size, i => room_for(layers.stops[i], scale, is_shown[i]))

@@ -14,6 +14,10 @@ text { fill: var(--ink); text-anchor: middle; }
 .shortfall .pool { fill: var(--dry-bed); stroke: var(--drought); stroke-dasharray: 5 4; }
 .lagoon .amount, .shortfall .amount { font-weight: 700; }
 .shortfall text { fill: var(--drought); }
+.emptied .pool { fill: var(--land); stroke-dasharray: 2 5; }
+
+.change { fill: var(--lagoon-edge); font: 700 16px var(--font-sans); }
+.change.less { fill: var(--drought); }
 
 .weir { fill: var(--timber); stroke: var(--land); stroke-width: 1.5; }
 

@@ -1,8 +1,9 @@
 // The springs, forks, pools and mouths, with their labels.
 import ../layout/chart { Chart, Landmark, pool_radius }
 import ../layout/course { Point }
-import ../rules/money { dollars, percent }
+import ../rules/money { dollars, percent, signed }
 import ../state/dyes
+import ../state/preview
 import ./streams { arrival }
 import ./shapes { blob, coast_x }
 
@@ -13,13 +14,24 @@ pub view Landmarks(chart: Chart) {
   for landmark in chart.landmarks {
     (kind, y) = (landmark.site.kind, landmark.at.y)
     x = if kind == :spending { coast_x(chart, y) } else { landmark.at.x }
-    <g class={kind.name} data-site={landmark.site.title()} transform="translate({x} {y})">
+    <g
+      class={kind.name}
+      class.emptied={landmark.cents == 0}
+      data-site={landmark.site.title()}
+      transform="translate({x} {y})"
+    >
       match kind {
         :income => <Spring landmark={landmark}/>
         :fork => <Fork landmark={landmark}/>
         :spending => <Mouth landmark={landmark} dye_arrives={arrival(x, chart.length)}/>
-        :lagoon => <Pool landmark={landmark} caption="unexplained"/>
-        :shortfall => <Pool landmark={landmark} caption="short"/>
+        :lagoon => <Pool
+          landmark={landmark}
+          caption={if landmark.cents > 0 { "unexplained" } else { "drained" }}
+        />
+        :shortfall => <Pool
+          landmark={landmark}
+          caption={if landmark.cents > 0 { "short" } else { "covered" }}
+        />
       }
     </g>
   }
@@ -60,12 +72,19 @@ view Signpost(landmark: Landmark, height: F64) {
 }
 
 view Mouth(landmark: Landmark, dye_arrives: F64) {
-  live tints = dyes.dropped.filter(tint => tint.dye.at(landmark.site) > 0)
+  live change = preview.change_at(landmark.site)
 
-  <text x="38" y={if @tints.is_empty() { 6 } else { -2 }}>
+  // During a preview, the second line is for what has changed.
+  live tints =
+    dyes.dropped.filter(tint => not preview.has_changes and tint.dye.at(landmark.site) > 0)
+
+  <text x="38" y={if @tints.is_empty() and @change == 0 { 6 } else { -2 }}>
     <tspan class="name">{shortened(landmark.site.name)}</tspan>
     <tspan class="amount" dx="8">{dollars(landmark.cents)}</tspan>
   </text>
+  if @change != 0 {
+    <text class="change" class.less={@change < 0} x="38" y="17">{signed(@change)}</text>
+  }
   <text x="30" y="16">
     for tint in @tints {
       cents = tint.dye.at(landmark.site)

@@ -1,5 +1,6 @@
 .map { position: relative; display: grid; grid-template: minmax(0, 1fr) / minmax(0, 1fr); overflow: hidden; background: var(--land); color: var(--ink); }
 #delta { overflow: visible; user-select: none; }
+#delta.trying { touch-action: none; }
 
 .key path { stroke: var(--water); }
 .key text { fill: var(--ink); font: italic 17px var(--font-heading); }

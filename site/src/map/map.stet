@@ -7,6 +7,8 @@ import ../panels/editor { go_to_line }
 import ../rules/money { dollars }
 import ../rules/network { Circle }
 import ../state/document
+import ../state/preview
+import ./grip { Ruler }
 import ./landmarks { Landmarks, shortened }
 import ./scenery { Land, Sea }
 import ./streams { Banks, Plumes, Water }
@@ -29,7 +31,7 @@ pub view DeltaMap() {
       </div>
     } else {
       <Zoomable label="The delta" fills={true}>
-        <Drawing chart={Chart(document.typed_delta, document.plan)}/>
+        <Drawing chart={preview.shown_chart}/>
       </Zoomable>
       if @left_out > 0 {
         <p class="left-out">"Some lines aren't on the map. See the note under the budget."</p>
@@ -44,10 +46,12 @@ view Drawing(chart: Chart) {
 
   <svg
     id="delta"
+    class.trying={preview.trial is not none}
     viewBox="{-left_margin} {chart.top - 10.0} {@width} {@height}"
     role="group"
     aria-label="Map"
   >
+    <Ruler/>
     <Land chart={chart}/>
     <Banks streams={chart.streams}/>
     for stream in chart.streams {

@@ -1,6 +1,9 @@
 // The channels, and the dye in them.
 import ../layout/chart { Chart, Stream, shore_width }
 import ../state/dyes { Tint }
+import ../state/document
+import ../state/preview
+import ./grip { Grip }
 import ./shapes { coast_x }
 
 const seconds_to_the_sea = 2.4
@@ -18,14 +21,20 @@ pub view Water(stream: Stream, scale: F64, length: F64) {
   live path = stream.course.path()
   live channel = stream.channel
   live is_dry = @channel.from.kind == :shortfall
+  live typed_cents = document.typed_delta.channels[stream.number].cents
   live start = arrival(stream.course.start().x, length)
 
   <g
     class="stream"
     class.dry={@is_dry}
+    class.chosen={@channel.line is not none and @channel.line == preview.chosen_line}
+    class.unaffected={preview.has_changes and @typed_cents == @channel.cents}
     class.unused={@channel.cents == 0}
     data-channel={@channel.title()}
   >
+    if @typed_cents > @channel.cents {
+      <path class="former-bed" d={@path} stroke-width={F64(@typed_cents) * scale}/>
+    }
     <path class="edge" d={@path} stroke-width={stream.width + 2.0}/>
     <path class="water" d={@path} stroke-width={stream.width}/>
     for stripe in stripes(stream, dyes.dropped, scale) {
@@ -40,6 +49,7 @@ pub view Water(stream: Stream, scale: F64, length: F64) {
       />
     }
     if not @is_dry { <Ripples stream={stream}/> }
+    if @channel.line is some(line) { <Grip stream={stream} line={line}/> }
   </g>
 }
 

@@ -16,5 +16,10 @@ pub view DyeBar() {
         <Icon name={icons.droplet}/>{tint.income}
       </button>
     }
+    if not dyes.all.is_empty() {
+      <span class="hint muted wide-only">
+        <Icon name={icons.move_vertical}/>"Drag a channel's bank to try it wider"
+      </span>
+    }
   </div>
 }

@@ -1,6 +1,7 @@
 // Which incomes have had dye dropped into them.
 import ../rules/dye { Dye }
 import ./document
+import ./preview
 
 // style.css has a class for each of these, from dye-0 on.
 pub const color_count = 6
@@ -13,7 +14,7 @@ var dyed_incomes: List<Text> = []
 pub data Tint { key income: Text, color: Int, is_dropped: Bool, is_spreading: Bool, dye: Dye }
 
 // Every income has one, whether or not it has been dropped.
-pub live all = tints_for(dye.follow_all(document.typed_delta))
+pub live all = tints_for(dye.follow_all(preview.shown_delta))
 pub live dropped = @all.filter(tint => tint.is_dropped)
 
 fn tints_for(dyes: [Dye]) -> List<Tint> {

@@ -1,0 +1,1 @@
+.grip { stroke: transparent; outline: none; cursor: ns-resize; }

@@ -1,0 +1,120 @@
+// The controls for a channel that's being tried at another width, and a list of what it changes.
+import fields
+import extra/data_table
+
+import ../rules/money { Cents, digits, dollars, signed }
+import ../rules/parts { Kind }
+import ../state/document
+import ../state/preview { Trial }
+
+pub view TrialPanel(trial: Trial) {
+  live flow = trial.flow
+  live times = @flow.period.times_a_year
+  live period = @flow.period.spellings[0]
+
+  <form class="trial" aria-label="What if" on.submit={preview.keep()}>
+    <hgroup>
+      <p class="muted">"What if this channel changed?"</p>
+      <h2>"{@flow.from} → {@flow.to}"</h2>
+    </hgroup>
+    <AmountField cents={trial.cents} times={@times} period={@period}>
+      <input
+        type="range"
+        aria-label="Width"
+        aria-valuetext="{dollars(trial.cents / @times)} {@period}"
+        min="0"
+        max={trial.dial.ceiling}
+        step={trial.dial.step}
+        value={trial.cents}
+        on.input={preview.set_cents(value)}
+      />
+      <p class="muted was">"The budget says {dollars(@flow.cents / @times)} {@period}."</p>
+    </AmountField>
+  </form>
+  if preview.has_changes { <Changes/> }
+  <p class="muted rule">
+    "A wider channel drains its fork's lagoon first. Then the other branches give way in "
+    "proportion, unless they're marked "
+    <code>"fixed"</code>
+    ", and pass the squeeze on downstream."
+  </p>
+}
+
+// What's typed stays in the field until the amount is changed in some other way. While it isn't an
+// amount, there's nothing to keep.
+view AmountField(cents: Cents, times: Int, period: Str, children: view()) {
+  var typed = ""
+  live typed_cents = read_yearly(@typed, times)
+
+  task follow_trial {
+    restart on cents
+
+    if @typed_cents != cents { @typed = digits(cents / times) }
+  }
+
+  <div class="input">
+    <span>"$"</span>
+    <input
+      id="amount"
+      aria-label="Amount"
+      aria-invalid={@typed_cents is none}
+      inputmode="decimal"
+      autocomplete="off"
+      value={edit @typed}
+      on.input={if @typed_cents is some(yearly) { preview.set_cents(yearly) }}
+    />
+    <span class="period">{period}</span>
+  </div>
+  if @typed_cents is none {
+    <p class="danger" role="alert">"Type an amount, such as 1,200 or 45.50."</p>
+  }
+  children()
+  <div class="row">
+    <button class="primary" disabled={@typed_cents is none or not preview.has_changes}>
+      "Keep this"
+    </button>
+    <button type="button" on.click={preview.discard()}>"Put it back"</button>
+  </div>
+}
+
+fn read_yearly(typed: Str, times: Int) -> Cents? {
+  Cents.of(try (try money.parse(typed.trim())).checked_mul(times))
+}
+
+data Change { id: Text, title: Text, left: Int, change: Int }
+Change is fields.Fields
+
+// A fork isn't listed, since what passes it is counted where it ends up.
+fn list_changes() -> List<Change> {
+  var changes = List<Change>()
+  for kind in Kind.all {
+    if kind == :fork { continue }
+    for site in preview.shown_delta.sites(kind) {
+      (left, change) = (preview.shown_delta.volume(site), preview.change_at(site))
+      if change != 0 {
+        changes.push(Change { id: "{kind.name} {site.name}", title: site.title(), left, change })
+      }
+    }
+  }
+
+  changes
+}
+
+view Changes() {
+  live columns = [
+    data_table.column("title", "Over the year", cell_class: "wrap"),
+    data_table.column("left", "Would be"),
+    data_table.column("change", "Change"),
+  ]
+  live table = data_table.table(list_changes(), row => row.id, @columns, is_paged: false)
+
+  <data_table.Table table={@table} label="Changes" class="changes" cards={false}>
+    view cell(row, field) {
+      match field {
+        "left" => "{dollars(row.left)}"
+        "change" => <b>{signed(row.change)}</b>
+        else => "{row.title}"
+      }
+    }
+  </data_table.Table>
+}

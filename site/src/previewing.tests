@@ -1,0 +1,145 @@
+import test_tabs { BrowserTab, css }
+
+import ./pages { channel, measure, open_page, open_with, site, small_budget }
+
+with test_tabs
+
+fn changes(tab: BrowserTab) -> Text {
+  tab.texts(css(".changes td")).filter(it => it != "").join(" | ")
+}
+
+fn try_food_at(tab: BrowserTab, amount: Str) {
+  tab.press_in("Bank → Food", "enter")
+  tab.type("Amount", amount)
+}
+
+test "a preview lists and draws what would be left, and saves nothing" {
+  tab = open_with(small_budget)
+  try_food_at(tab, "40")
+
+  // Food takes $180 more. The lagoon gives $100 and Fun $80, which Films and Trips bear 1 to 4.
+  expect changes(tab)
+    == "Food | $480 | +$180 | Films | $34 | −$16 | Trips | $136 | −$64 | Bank lagoon | $0 | −$100"
+  expect tab.texts(site("Trips", ":is(.amount, .change)")) == ["$136", "−$64"]
+  expect tab.texts(site("Bank lagoon", "text")) == ["$0", "drained"]
+  expect measure(tab, channel("Bank → Food", ".water")) == 480.0
+  expect measure(tab, channel("Bank → Fun", ".water")) == 120.0
+  expect measure(tab, channel("Bank → Fun", ".former-bed")) == 200.0
+
+  tab.click("Dye Bob")
+  expect measure(tab, channel("Bank → Food", ".stripe")) == 192.0
+  tab.click("Put it back")
+  expect measure(tab, channel("Bank → Food", ".water")) == 300.0
+  expect tab.value("Budget lines") == small_budget
+}
+
+test "keeping a preview rewrites just the lines that changed" {
+  tab = open_with(small_budget)
+  try_food_at(tab, "40")
+  tab.click("Keep this")
+  expect tab.value("Budget lines") == """
+    Ann -> Tax: 150, fixed
+    Ann -> Bank: 600
+    Bob -> Bank: 400
+    Bank -> Rent: 400, fixed
+    Bank -> Food: 40 a month  # mostly beans
+    Bank -> Fun: 120 a year
+    Fun -> Films: 34 a year
+    Fun -> Trips: 136 a year
+    """
+  expect tab.is_visible("Rewrote 4 lines of the budget.")
+}
+
+test "an amount that can't be read can't be kept, until the slider replaces it" {
+  tab = open_with(small_budget)
+  try_food_at(tab, "40")
+  tab.type("Amount", "4o")
+  tab.press("enter")
+  expect tab.is_disabled("Keep this") and tab.is_visible("Type an amount, such as 1,200 or 45.50.")
+  tab.type("Width", "36000")
+  expect tab.value("Amount") == "30" and tab.is_enabled("Keep this")
+}
+
+test "a huge amount is a shortfall, and every channel is still on one scale" {
+  tab = open_with(small_budget)
+  try_food_at(tab, "1,000")
+  expect tab.texts(site("Bank shortfall", "text")) == ["$11,400", "short"]
+  expect measure(tab, channel("Bank → Food", ".water")) == 12_000.0
+  expect measure(tab, channel("Ann → Tax", ".water")) == 150.0
+}
+
+test "the arrow keys resize a channel, and choosing another starts afresh" {
+  tab = open_with(small_budget)
+  for key in ["up", "up", "down"] { tab.press_in("Bank → Food", key) }
+  expect tab.value("Amount") == "26"
+  tab.press_in("Bob → Bank", "up")
+  expect changes(tab) == "Bob | $410 | +$10 | Bank lagoon | $110 | +$10"
+}
+
+test "a preview ends when another tab changes the budget" {
+  tab = open_with(small_budget)
+  try_food_at(tab, "40")
+  other = open_with("Pay -> Rent 5")
+  expect tab.value("Budget lines") == "Pay -> Rent 5"
+  other.type("Budget lines", small_budget)
+  expect not tab.is_visible("Keep this")
+}
+
+// The channel from Pay to Bank is level, and is as wide as all the money.
+const level_budget = "Pay -> Bank 1000\nBank -> Rent 1000"
+
+// A spot on that channel, in the pixels of the map's frame.
+data Spot { x: F64, y: F64, pixels_per_dollar: F64 }
+
+fn spot_on_river(tab: BrowserTab, dollars_below_middle: F64) -> Spot {
+  (frame, weir) = (tab.bounding_box(css(".map")), tab.bounding_box(site("Bank", ".weir")))
+  pixels_per_dollar = tab.bounding_box(css("#ruler")).width / 100.0 * 0.23
+  y = weir.y + weir.height / 2.0 - frame.y + dollars_below_middle * pixels_per_dollar
+  Spot { x: weir.x - frame.x - 30.0, y, pixels_per_dollar }
+}
+
+fn grab_and_pull(tab: BrowserTab, from: F64, dollars_down: F64) {
+  spot = spot_on_river(tab, from)
+  tab.point_at(css(".map"), spot.x, spot.y)
+  tab.pointer_down()
+  tab.point_at(css(".map"), spot.x, spot.y + dollars_down * spot.pixels_per_dollar)
+}
+
+test "pulling either bank outward widens a channel by as much as it's pulled" {
+  tab = open_with(level_budget)
+  grab_and_pull(tab, from: 400.0, dollars_down: 200.0)
+  tab.pointer_up()
+  expect tab.value("Amount") == "1,200"
+  tab.point_at(css(".map"), 300.0, 300.0)
+  expect tab.value("Amount") == "1,200"
+
+  grab_and_pull(tab, from: -400.0, dollars_down: -50.0)
+  tab.pointer_up()
+  expect tab.value("Amount") == "1,250"
+}
+
+test "pushing a bank inward narrows a channel, and Escape ends the drag" {
+  tab = open_with(level_budget)
+  grab_and_pull(tab, from: -400.0, dollars_down: 300.0)
+  expect changes(tab) == "Pay | $700 | −$300 | Rent | $700 | −$300"
+  tab.press("escape")
+  tab.point_at(css(".map"), 300.0, 100.0)
+  tab.pointer_up()
+  expect tab.texts(site("Rent", ".amount")) == ["$1,000"] and not tab.is_visible("Keep this")
+}
+
+test "on a phone, a tap chooses a channel, and a drag that's interrupted is undone" {
+  tab = open_page(is_phone: true)
+  tab.type("Budget lines", level_budget)
+  spot = spot_on_river(tab, 300.0)
+  tab.finger_down(css(".map"), spot.x, spot.y)
+  tab.finger_up()
+  expect tab.value("Amount") == "1,000"
+
+  tab.finger_down(css(".map"), spot.x, spot.y)
+  tab.finger_move(css(".map"), spot.x, spot.y + 500.0 * spot.pixels_per_dollar)
+  expect tab.value("Amount") == "1,500"
+  expect not tab.overflows_horizontally(css("html"))
+  tab.cancel_touch()
+  expect tab.value("Amount") == "1,000"
+}

@@ -1,0 +1,69 @@
+// A channel that's being tried at another width. The budget's text stays as it is until it's kept.
+import widgets/toasts
+
+import ../layout/chart { Chart }
+import ../rules/budget
+import ../rules/delta { Delta }
+import ../rules/dial { Dial }
+import ../rules/line { Flow }
+import ../rules/money { Cents }
+import ../rules/parts { Site }
+import ../rules/what_if
+import ./document
+
+// `flow` is as it was typed in `text`.
+pub data Trial { flow: Flow, cents: Cents, dial: Dial, text: Text }
+
+var latest: Trial? = none
+
+// A trial is over as soon as the text changes, since its line may then be another channel's.
+pub live trial: Trial? = if @latest?.text == document.text { @latest } else { none }
+
+task forget_when_text_changes {
+  restart on document.text
+
+  @latest = none
+}
+
+live river = match @trial {
+  some(tried) => what_if.resize(document.river, tried.flow.line, tried.cents)
+  none => document.river
+}
+
+// These are what the page shows, with or without a trial.
+pub live shown_delta = Delta(@river)
+pub live shown_chart = Chart(@shown_delta, document.plan)
+
+pub live chosen_line = @trial?.flow.line
+pub live has_changes = @trial is some(tried) and tried.cents != tried.flow.cents
+
+pub fn change_at(site: Site) -> Int {
+  @shown_delta.volume(site) - document.typed_delta.volume(site)
+}
+
+pub fn choose(line: Size) {
+  if @chosen_line == line { return }
+  index = document.river.flows.find_where(it => it.line == line) else return
+  (flow, delta) = (document.river.flows[index], document.typed_delta)
+  dial = Dial(flow, delta.volume(delta.channels[index].from))
+  @latest = Trial { flow, cents: flow.cents, dial, text: document.text }
+}
+
+pub fn set_cents(cents: Cents) {
+  if edit @latest is some(tried) { tried.cents = cents }
+}
+
+pub fn nudge(line: Size, is_wider: Bool) {
+  choose(line)
+  tried = @trial else return
+  set_cents(if is_wider { tried.dial.above(tried.cents) } else { tried.dial.below(tried.cents) })
+}
+
+pub fn discard() { @latest = none }
+
+pub fn keep() {
+  if not @has_changes { return }
+  changed = @river.flows.filter(flow => not document.river.flows.has(flow))
+  document.set_typed(budget.rewrite(document.text, changed))
+  toasts.show("Rewrote {changed.size.with_noun("line", "lines")} of the budget.", kind: :success)
+}
