@@ -29,3 +29,5 @@
 .dye-3 { --dye: #58a52c; --dye-text: light-dark(#2d6310, #aae487); }
 .dye-4 { --dye: #2a53c9; --dye-text: light-dark(#1c40ab, #a5bcff); }
 .dye-5 { --dye: #96522d; --dye-text: light-dark(#7a3d1c, #e8b294); }
+
+h2 { font-family: var(--font-heading); }

@@ -58,7 +58,7 @@ view Drawing(chart: Chart) {
       <Water stream={stream} scale={chart.scale} length={chart.length}/>
     }
     <Sea chart={chart}/>
-    <Plumes chart={chart}/>
+    if not preview.has_changes { <Plumes chart={chart}/> }
     <Landmarks chart={chart}/>
     <ScaleKey chart={chart}/>
   </svg>
