@@ -4,11 +4,10 @@ header { display: flex; align-items: center; gap: 0.25rem 1rem; padding: 0.5rem 
 h1 { margin: 0; display: flex; align-items: center; gap: 0.5rem; font-size: 1.4rem; white-space: nowrap; }
 h1 :global(svg) { color: var(--primary-text); }
 
-.sidebar { display: flex; flex-direction: column; gap: 0.75rem; height: 100%; padding: 0.5rem 0.75rem 0.75rem; overflow: auto; }
 .scene { display: grid; grid-template: auto minmax(0, 1fr) / minmax(0, 1fr); height: 100%; }
 
 @media (max-width: 860px) {
-  .app, .sidebar { height: auto; }
+  .app { height: auto; }
   header { flex-wrap: wrap; }
   .scene { grid-template-rows: auto 85vw; height: auto; }
 }

@@ -1,11 +1,12 @@
 import icons { Icon }
 import extra/panes { Pane, Panes }
 import widgets/toasts
+import widgets/tooltips
 
 import ./map/map { DeltaMap }
 import ./panels/dye_bar { DyeBar }
-import ./panels/editor { Editor }
-import ./panels/trial { TrialPanel }
+import ./panels/sidebar { Sidebar }
+import ./panels/totals { Totals }
 import ./state/preview
 
 const narrow_screen = "(max-width: 860px)"
@@ -43,19 +44,10 @@ view Page() {
       }
     </main>
     <toasts.ToastList/>
-  </div>
-}
-
-view Sidebar() {
-  <div class="sidebar" tabindex="-1">
-    if preview.trial is some(trial) {
-      <TrialPanel key={trial.flow.line} trial={trial}/>
-    } else {
-      <Editor/>
-    }
+    <tooltips.Tooltips/>
   </div>
 }
 
 view Scene() {
-  <div class="scene"><DyeBar/><DeltaMap/></div>
+  <div class="scene"><DyeBar/><DeltaMap/><Totals/></div>
 }

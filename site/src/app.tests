@@ -20,7 +20,7 @@ test "each site is labeled with its amount, down to a cent of surplus or shortfa
   tab = open_with("Pay -> Bank 100\nBank -> Card 99.99\nCard -> Shoes 100.01")
   expected = [
     ("Pay", "$100"), ("Bank", "$100"), ("Bank lagoon", "$0.01"), ("Card shortfall", "$0.02"),
-    ("Card", "$100.01"), ("Shoes", "$100.01"),
+    ("Card", "$99.99 of $100.01"), ("Shoes", "$100.01"),
   ]
   expect tab.count(css("[data-site]")) == expected.size
   for (title, amount) in expected { expect tab.texts(site(title, ".amount")) == [amount] }

@@ -47,3 +47,8 @@ pub fn measure(tab: BrowserTab, target: Str) -> F64 {
   dollars = stroke_width(tab, target) / stroke_width(tab, css(".key path")) * key_dollars
   (dollars * 100.0).round() / 100.0
 }
+
+// All of a table's cells, row after row.
+pub fn cells(tab: BrowserTab, table: Str) -> Text {
+  tab.texts(css("{table} td")).filter(text => text != "").join(" | ")
+}

@@ -1,12 +1,8 @@
 import test_tabs { BrowserTab, css }
 
-import ./pages { channel, measure, open_page, open_with, site, small_budget }
+import ./pages { cells, channel, measure, open_page, open_with, site, small_budget }
 
 with test_tabs
-
-fn changes(tab: BrowserTab) -> Text {
-  tab.texts(css(".changes td")).filter(it => it != "").join(" | ")
-}
 
 fn try_food_at(tab: BrowserTab, amount: Str) {
   tab.press_in("Bank → Food", "enter")
@@ -18,7 +14,7 @@ test "a preview lists and draws what would be left, and saves nothing" {
   try_food_at(tab, "40")
 
   // Food takes $180 more. The lagoon gives $100 and Fun $80, which Films and Trips bear 1 to 4.
-  expect changes(tab)
+  expect cells(tab, ".changes")
     == "Food | $480 | +$180 | Films | $34 | −$16 | Trips | $136 | −$64 | Bank lagoon | $0 | −$100"
   expect tab.texts(site("Trips", ":is(.amount, .change)")) == ["$136", "−$64"]
   expect tab.texts(site("Bank lagoon", "text")) == ["$0", "drained"]
@@ -73,7 +69,7 @@ test "the arrow keys resize a channel, and choosing another starts afresh" {
   for key in ["up", "up", "down"] { tab.press_in("Bank → Food", key) }
   expect tab.value("Amount") == "26"
   tab.press_in("Bob → Bank", "up")
-  expect changes(tab) == "Bob | $410 | +$10 | Bank lagoon | $110 | +$10"
+  expect cells(tab, ".changes") == "Bob | $410 | +$10 | Bank lagoon | $110 | +$10"
 }
 
 test "a preview ends when another tab changes the budget" {
@@ -121,7 +117,7 @@ test "pulling either bank outward widens a channel by as much as it's pulled" {
 test "pushing a bank inward narrows a channel, and Escape ends the drag" {
   tab = open_with(level_budget)
   grab_and_pull(tab, from: -400.0, dollars_down: 300.0)
-  expect changes(tab) == "Pay | $700 | −$300 | Rent | $700 | −$300"
+  expect cells(tab, ".changes") == "Pay | $700 | −$300 | Rent | $700 | −$300"
   tab.press("escape")
   tab.point_at(css(".map"), 300.0, 100.0)
   tab.pointer_up()

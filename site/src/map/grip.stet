@@ -4,6 +4,7 @@ import page
 import ../layout/chart { Stream }
 import ../rules/money { Cents, dollars }
 import ../state/preview
+import ./tips
 
 // How far past its bank a channel can still be grabbed.
 const reach = 6.0
@@ -73,6 +74,7 @@ pub view Grip(stream: Stream, line: Size) {
     role="slider"
     tabindex="0"
     aria-label={stream.channel.title()}
+    data-tip={if @drag is none { tips.about_channel(stream.channel) } else { none }}
     aria-valuenow={stream.channel.cents / 100}
     aria-valuetext="{dollars(stream.channel.cents)} a year"
     on.click={if event.touch { preview.choose(line) }}

@@ -5,6 +5,7 @@ import ../rules/money { dollars, percent, signed }
 import ../state/dyes
 import ../state/preview
 import ./streams { arrival }
+import ./tips
 import ./shapes { blob, coast_x }
 
 const max_label_chars = 20
@@ -18,6 +19,7 @@ pub view Landmarks(chart: Chart) {
       class={kind.name}
       class.emptied={landmark.cents == 0}
       data-site={landmark.site.title()}
+      data-tip={tips.about_site(landmark.site)}
       transform="translate({x} {y})"
     >
       match kind {
@@ -56,19 +58,22 @@ view Spring(landmark: Landmark) {
     if tint.is_dropped { <path class="stain" d={@shore}/> }
     <path class="drop" d="M0-13C4-7 9-2 9 4A9 9 0 0 1-9 4C-9-2-4-7 0-13Z"/>
   </g>
-  <Signpost landmark={landmark} height={@radius * 1.06}/>
+  <Signpost name={@name} amount={dollars(landmark.cents)} height={@radius * 1.06}/>
 }
 
 view Fork(landmark: Landmark) {
   live half = landmark.width / 2.0 + 5.0
+  live balance = preview.shown_delta.balance(landmark.site.name)
+  live amount = dollars(@balance.money_in)
+    + (if @balance.shortfall > 0 { " of {dollars(@balance.money_out)}" } else { "" })
 
   <rect class="weir" x="-5" y={-@half} width="10" height={2.0 * @half} rx="5"/>
-  <Signpost landmark={landmark} height={@half}/>
+  <Signpost name={landmark.site.name} amount={@amount} height={@half}/>
 }
 
-view Signpost(landmark: Landmark, height: F64) {
-  <text class="name" y={-height - 27.0}>{shortened(landmark.site.name)}</text>
-  <text class="amount" y={-height - 8.0}>{dollars(landmark.cents)}</text>
+view Signpost(name: Str, amount: Str, height: F64) {
+  <text class="name" y={-height - 27.0}>{shortened(name)}</text>
+  <text class="amount" y={-height - 8.0}>{amount}</text>
 }
 
 view Mouth(landmark: Landmark, dye_arrives: F64) {

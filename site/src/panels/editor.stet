@@ -2,6 +2,7 @@
 import extra/code_view { CodeField, Mark }
 
 import ../state/document
+import ./sidebar
 
 pub view Editor() {
   var draft = document.text
@@ -50,6 +51,7 @@ fn marks_on(text: Str, numbers: [Size]) -> List<Mark> {
 }
 
 pub fn go_to_line(line: Size) {
+  sidebar.show(:budget)
   Window.focus("lines")
   Window.place_caret("lines", document.text.lines()[..line].join("\n"))
 }

@@ -92,7 +92,7 @@ fn list_changes() -> List<Change> {
     for site in preview.shown_delta.sites(kind) {
       (left, change) = (preview.shown_delta.volume(site), preview.change_at(site))
       if change != 0 {
-        changes.push(Change { id: "{kind.name} {site.name}", title: site.title(), left, change })
+        changes.push(Change { id: site.id(), title: site.title(), left, change })
       }
     }
   }

@@ -14,6 +14,8 @@ pub fn spending(name: Str) -> Site { Site { kind: :spending, name } }
 pub fn lagoon(name: Str) -> Site { Site { kind: :lagoon, name } }
 pub fn shortfall(name: Str) -> Site { Site { kind: :shortfall, name } }
 
+pub fn Site.id(self) -> Text { "{@kind.name} {@name}" }
+
 pub fn Site.title(self) -> Text {
   match @kind {
     :lagoon => "{@name} lagoon"

@@ -1,0 +1,45 @@
+import test_tabs { css, role, wait }
+
+import ./pages { cells, open_with, site, small_budget }
+
+with test_tabs
+
+test "the forks' table and the year's totals add up" {
+  tab = open_with(small_budget + "\nTrips -> Train: 200")
+  tab.click("Forks")
+  expect cells(tab, ".forks")
+    == "Bank | $1,000 | $900 | $100 spare | Fun | $200 | $250 | $50 short | Trips | $200 | $200 | even"
+  expect tab.texts(css(".totals span"))
+    == ["$1,150 earned", "= $1,100 spent or saved", "+ $100 unexplained", "− $50 short"]
+}
+
+test "the dye's table lists all that an income pays for, largest first" {
+  tab = open_with(small_budget)
+  tab.click("Where the dye goes")
+  expect tab.is_visible("Drop dye into an income, and this lists everything that it pays for.")
+  tab.click("Dye Ann")
+  expect tab.texts(css(".destinations h2")) == ["Ann, $750"]
+  expect cells(tab, ".destinations")
+    == "Rent | $240 | 60% | Food | $180 | 60% | Tax | $150 | 100% | Trips | $96 | 48% | "
+      + "Bank lagoon | $60 | 60% | Films | $24 | 48%"
+}
+
+test "resting on a fork, a lagoon or a channel gives its figures" {
+  tab = open_with(small_budget)
+  tab.click("Dye Bob")
+  tab.hover(site("Fun", ".weir"))
+  wait(1s)
+  expect tab.texts(role(:tooltip)) == ["Fun: $200 in = $250 out − $50 short"]
+  expect tab.attribute(site("Bank"), "data-tip") == "Bank: $1,000 in = $900 out + $100 unexplained"
+  expect tab.attribute(site("Bank lagoon"), "data-tip")
+    == "Bank lagoon: $100 a year (about $8.33 a month) · $40 from Bob"
+  expect tab.attribute("Bank → Food", "data-tip") == "Bank → Food: $300 a year ($25 a month)"
+}
+
+test "a circle has no figures, and its lines lead back to the editor" {
+  tab = open_with("A -> B 1\nB -> A 1")
+  tab.click("Forks")
+  expect tab.is_visible("There are no forks on the map.") and tab.count(css(".totals")) == 0
+  tab.click("Line 2")
+  expect tab.is_focused("Budget lines")
+}
