@@ -1,11 +1,13 @@
 import icons { Icon }
 import extra/panes { Pane, Panes }
+import widgets/dialog
 import widgets/toasts
 import widgets/tooltips
 
 import ./map/map { DeltaMap }
 import ./panels/dye_bar { DyeBar }
 import ./panels/sidebar { Sidebar }
+import ./panels/toolbar { Toolbar }
 import ./panels/totals { Totals }
 import ./state/preview
 
@@ -30,6 +32,7 @@ view Page() {
     <header>
       <h1><Icon name={icons.waves}/>"The Household Delta"</h1>
       <p class="muted wide-only">"A year of money, from where it springs to where it goes."</p>
+      <Toolbar/>
     </header>
     <main>
       if @is_narrow {
@@ -43,6 +46,7 @@ view Page() {
         </Panes>
       }
     </main>
+    <dialog.ConfirmDialog/>
     <toasts.ToastList/>
     <tooltips.Tooltips/>
   </div>

@@ -1,5 +1,6 @@
 // The budget's text, which is saved in the browser, and all that follows from it.
 import storage
+import extra/undo
 
 import ../layout/chart { Plan }
 import ../rules/budget
@@ -7,7 +8,11 @@ import ../rules/delta { Delta }
 import ../rules/network { Circle, Network }
 import ./examples
 
-live saved = storage.slot<Text>("budget", examples.maya_and_theo)
+var history = undo.History<Text>.new(max_steps: 200)
+
+// Undo would erase another tab's work, so a change from there clears the history.
+live saved =
+  storage.slot<Text>("budget", examples.maya_and_theo, on.outside_change: @history.clear())
 
 pub live text = @saved.value
 pub live reading = budget.read(@text)
@@ -19,4 +24,39 @@ pub live river = if @survey is :downhill(found) { found } else { Network.empty()
 pub live typed_delta = Delta(@river)
 pub live plan = Plan(@typed_delta)
 
-pub fn set_typed(typed: Str) { @saved.set(typed) }
+pub live can_undo = @history.can_undo()
+pub live can_redo = @history.can_redo()
+
+// Keys that follow each other within a moment are undone together.
+action typing() {
+  restart if running
+
+  await sleep(2s)
+}
+
+pub fn set_typed(typed: Str) {
+  if not typing.running { @history.record(@text) }
+  typing()
+  @saved.set(typed)
+}
+
+pub fn replace_text(replacement: Str) {
+  if replacement == @text { return }
+  @history.record(@text)
+  finish_step(replacement)
+}
+
+pub fn step_back() {
+  var stepped = copy @text
+  if @history.undo(edit stepped) { finish_step(stepped) }
+}
+
+pub fn step_forward() {
+  var stepped = copy @text
+  if @history.redo(edit stepped) { finish_step(stepped) }
+}
+
+fn finish_step(outcome: Str) {
+  typing.stop()
+  @saved.set(outcome)
+}

@@ -26,3 +26,55 @@ pub const maya_and_theo = """
   Fun money -> Portugal: 7,800 a year
 
   """
+
+const freelancer = """
+  # An uneven year, smoothed by paying myself a wage
+  Design clients -> Studio: 58,400 a year
+  Print shop -> Studio: 640 a month
+  Evening class -> Checking: 380 every two weeks
+
+  Studio -> Estimated tax: 3,450 a quarter, fixed
+  Studio -> Desk rental: 310 a month, fixed
+  Studio -> Software: 84.99 a month
+  Studio -> Pension: 6,000 a year
+  Studio -> Checking: 3,000 a month
+
+  Checking -> Rent: 1,650 a month, fixed
+  Checking -> Health cover: 465 a month, fixed
+  Checking -> Credit card: 1,300 a month
+
+  Credit card -> Groceries: 135 a week
+  Credit card -> Nights out: 60 a week
+  Credit card -> The dog: 145 a month
+  Credit card -> Travel: 5,200 a year
+
+  """
+
+const retired = """
+  Her pension -> Checking: 2,150 a month
+  His pension -> Checking: 1,480 a month
+  The lodger -> House fund: 700 a month
+  Dividends -> Treats: 1,100 a quarter
+
+  Checking -> House fund: 450 a month
+  Checking -> Food: 160 a week
+  Checking -> Doctors: 610 a month, fixed
+  Checking -> Treats: 800 a month
+
+  House fund -> Property tax: 4,300 a year, fixed
+  House fund -> Heating: 210 a month, fixed
+  House fund -> New roof: 11,000 a year
+  Treats -> Camper van: 7,500 a year
+  Treats -> Grandchildren: 350 a month
+  Treats -> Garden: 2,300 a year
+
+  """
+
+pub data Example { key title: Text, text: Text }
+
+pub const all = [
+  Example { title: "Two paychecks", text: maya_and_theo },
+  Example { title: "A freelancer", text: freelancer },
+  Example { title: "Retired, with a leaky roof", text: retired },
+  Example { title: "A blank page", text: "" },
+]

@@ -64,6 +64,6 @@ pub fn discard() { @latest = none }
 pub fn keep() {
   if not @has_changes { return }
   changed = @river.flows.filter(flow => not document.river.flows.has(flow))
-  document.set_typed(budget.rewrite(document.text, changed))
+  document.replace_text(budget.rewrite(document.text, changed))
   toasts.show("Rewrote {changed.size.with_noun("line", "lines")} of the budget.", kind: :success)
 }

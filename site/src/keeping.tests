@@ -1,0 +1,76 @@
+import test_tabs { css, wait }
+
+import ./pages { open_page, open_with, site, small_budget }
+import ./state/examples
+
+with test_tabs
+
+test "Undo takes back a kept preview, and Redo keeps it again" {
+  tab = open_with("Pay -> Rent 500")
+  tab.press_in("Pay → Rent", "up")
+  tab.click("Keep this")
+  tab.click("Undo")
+  expect tab.value("Budget lines") == "Pay -> Rent 500"
+  tab.click("Redo")
+  tab.reload()
+  expect tab.value("Budget lines") == "Pay -> Rent: 510 a year"
+}
+
+test "a burst of typing is one step" {
+  tab = open_with("Pay -> Rent 5")
+  wait(3s)
+  tab.type("Budget lines", "Pay -> Rent 50")
+  tab.type("Budget lines", "Pay -> Rent 500")
+  tab.click("Undo")
+  expect tab.value("Budget lines") == "Pay -> Rent 5"
+}
+
+test "Undo can't erase another tab's work" {
+  tab = open_with("Pay -> Rent 5")
+  _ = open_with("Pay -> Rent 6")
+  expect tab.is_disabled("Undo")
+}
+
+test "each example draws with no mistakes, and with dye in it" {
+  tab = open_page()
+  for title in ["A freelancer", "Retired, with a leaky roof", "Two paychecks"] {
+    tab.click("Start from")
+    tab.click(title)
+    expect tab.count(css(".problems li")) == 0 and tab.count(css(".stain")) == 1
+  }
+}
+
+test "one's own budget is only replaced after asking" {
+  tab = open_with(small_budget)
+  for answer in ["Cancel", "Replace"] {
+    expect tab.value("Budget lines") == small_budget
+    tab.click("Start from")
+    tab.click("A blank page")
+    tab.click(answer)
+  }
+
+  expect tab.is_visible("No water yet")
+  tab.click("Undo")
+  expect tab.value("Budget lines") == small_budget
+}
+
+test "a budget is opened and downloaded as text, and a picture is refused" {
+  tab = open_page()
+  tab.add_file("photo.txt", "text/plain", [0xff, 0xd8, 0xff])
+  tab.type("Open", "photo.txt")
+  expect tab.is_visible("That isn't a budget. Choose a small text file.")
+  expect tab.value("Budget lines") == examples.maya_and_theo
+
+  tab.add_file("ours.txt", "text/plain", "Pay -> Rent 5\r\nPay -> Food 2".bytes)
+  tab.type("Open", "ours.txt")
+  expect tab.texts(site("Pay", ".amount")) == ["$7"]
+  tab.click("Download")
+  expect tab.downloads().map(file => file.text()) == ["Pay -> Rent 5\nPay -> Food 2"]
+}
+
+test "the map still follows the text when the browser can't save it" {
+  tab = open_page()
+  tab.set_storage_full(true)
+  tab.type("Budget lines", "Pay -> Rent 5")
+  expect tab.texts(site("Rent", ".amount")) == ["$5"]
+}
