@@ -23,11 +23,14 @@
 }
 
 /* Each dye has a color for the water, and one that can be read as text. */
-.dye-0 { --dye: #dc3d7f; --dye-text: light-dark(#a81456, #ff9cc5); }
-.dye-1 { --dye: #f3ae2b; --dye-text: light-dark(#7d5000, #ffd27d); }
+.dye-0 { --dye: #d94f86; --dye-text: light-dark(#a81456, #ff9cc5); }
+.dye-1 { --dye: #f0b23e; --dye-text: light-dark(#7d5000, #ffd27d); }
 .dye-2 { --dye: #7445d0; --dye-text: light-dark(#5a2cb5, #c8adff); }
 .dye-3 { --dye: #58a52c; --dye-text: light-dark(#2d6310, #aae487); }
 .dye-4 { --dye: #2a53c9; --dye-text: light-dark(#1c40ab, #a5bcff); }
 .dye-5 { --dye: #96522d; --dye-text: light-dark(#7a3d1c, #e8b294); }
 
 h2 { font-family: var(--font-heading); }
+
+/* A tip mustn't keep the pointer from the channel under it. */
+[role="tooltip"] { pointer-events: none; }

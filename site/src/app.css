@@ -1,6 +1,7 @@
 .app { display: grid; grid-template: auto minmax(0, 1fr) / minmax(0, 1fr); height: 100dvh; }
 
 header { display: flex; align-items: center; gap: 0.25rem 1rem; padding: 0.5rem 1rem; border-bottom: 1px solid var(--border); }
+header p { margin: 0; }
 h1 { margin: 0; display: flex; align-items: center; gap: 0.5rem; font-size: 1.4rem; white-space: nowrap; }
 h1 :global(svg) { color: var(--primary-text); }
 
@@ -9,5 +10,5 @@ h1 :global(svg) { color: var(--primary-text); }
 @media (max-width: 860px) {
   .app { height: auto; }
   header { flex-wrap: wrap; }
-  .scene { grid-template-rows: auto 85vw; height: auto; }
+  .scene { grid-template-rows: auto min(120vw, 62dvh); height: auto; }
 }

@@ -53,5 +53,5 @@ view Page() {
 }
 
 view Scene() {
-  <div class="scene"><DyeBar/><DeltaMap/><Totals/></div>
+  <div class="scene"><DyeBar/><DeltaMap starts_close={@is_narrow}/><Totals/></div>
 }

@@ -8,7 +8,8 @@ test "the forks' table and the year's totals add up" {
   tab = open_with(small_budget + "\nTrips -> Train: 200")
   tab.click("Forks")
   expect cells(tab, ".forks")
-    == "Bank | $1,000 | $900 | $100 spare | Fun | $200 | $250 | $50 short | Trips | $200 | $200 | even"
+    == "Bank | $1,000 | $900 | $100 unexplained | Fun | $200 | $250 | $50 short | Trips | $200 | $200 | even"
+  expect tab.bounding_box(css(".forks table")).width <= tab.bounding_box(css(".sidebar")).width
   expect tab.texts(css(".totals span"))
     == ["$1,150 earned", "= $1,100 spent or saved", "+ $100 unexplained", "− $50 short"]
 }

@@ -8,11 +8,12 @@ import ./spacing { Ports, Room }
 
 // How wide all of a budget's money would be, in one channel.
 const river_width = 230.0
+const least_river_cents = 100
 
 // A preview can swell the river this much, before all of it is drawn to a smaller scale.
 const max_flood = 1.3
 
-const least_column_gap = 260.0
+const least_column_gap = 215.0
 const least_length = 720.0
 
 // Past the last column, channels run straight for this far, to end under the sea.
@@ -31,7 +32,7 @@ pub fn Plan.new(delta: Delta) -> Plan {
 }
 
 fn scale_for(delta: Delta) -> F64 {
-  river_width / F64(max(delta.total(:income) + delta.total(:shortfall), 1))
+  river_width / F64(max(delta.total(:income) + delta.total(:shortfall), least_river_cents))
 }
 
 // `width` is that of all the water at the site.
@@ -86,7 +87,7 @@ fn shown_stops(layers: Layers) -> List<Bool> {
 }
 
 // Half the height of the pool at the end of a channel, which is always large enough for its label.
-pub fn pool_radius(width: F64) -> F64 { 27.0 + width * 0.5 }
+pub fn pool_radius(width: F64) -> F64 { 29.0 + width * 0.5 }
 
 fn room_for(stop: Stop, scale: F64, is_shown: Bool) -> Room {
   if not is_shown { return Room { above: 0.0, below: 0.0 } }
@@ -95,8 +96,8 @@ fn room_for(stop: Stop, scale: F64, is_shown: Bool) -> Room {
   (above, below) = match stop.site?.kind {
     none => (half + 12.0, half + 12.0)
     some(:income) => (half + 82.0, half + 34.0)
-    some(:fork) => (half + 60.0, half + 20.0)
-    some(:spending) => (max(half + 8.0, 21.0), max(half + 8.0, 21.0))
+    some(:fork) => (half + 62.0, half + 20.0)
+    some(:spending) => (max(half + 8.0, 23.0), max(half + 8.0, 23.0))
     some(:lagoon | :shortfall) => (pool_radius(width) + 8.0, pool_radius(width) + 8.0)
   }
 

@@ -1,7 +1,7 @@
 text { fill: var(--ink); text-anchor: middle; }
-.name { font: 600 19px var(--font-heading); }
-.amount { font: 16px var(--font-sans); }
-.caption { font: italic 15px var(--font-heading); }
+.name { font: 600 21px var(--font-heading); }
+.amount { font: 18px var(--font-sans); }
+.caption { font: italic 17px var(--font-heading); }
 
 /* A halo keeps a label clear where a channel passes behind it. */
 .income text, .fork text { stroke: var(--land); stroke-width: 4; stroke-linejoin: round; paint-order: stroke; }
@@ -16,7 +16,7 @@ text { fill: var(--ink); text-anchor: middle; }
 .shortfall text { fill: var(--drought); }
 .emptied .pool { fill: var(--land); stroke-dasharray: 2 5; }
 
-.change { fill: var(--lagoon-edge); font: 700 16px var(--font-sans); }
+.change { fill: var(--lagoon-edge); font: 700 18px var(--font-sans); }
 .change.less { fill: var(--drought); }
 
 .weir { fill: var(--timber); stroke: var(--land); stroke-width: 1.5; }
@@ -25,8 +25,8 @@ text { fill: var(--ink); text-anchor: middle; }
 .spring:hover .drop { scale: 1.3; }
 .drop { fill: var(--dye); stroke: white; stroke-width: 1.5; transition: scale 0.15s; }
 .dyed .drop { fill: white; }
-.stain { fill: var(--dye); fill-opacity: 0.88; }
-.share { fill: var(--dye-text); font: 600 14.5px var(--font-sans); }
+.stain { fill: var(--dye); stroke: var(--dye); stroke-width: 2; }
+.share { fill: var(--dye-text); font: 600 16px var(--font-sans); }
 
 @media (prefers-reduced-motion: no-preference) {
   .dyed.spreading .drop { animation: fall 0.25s ease-in; }

@@ -72,7 +72,7 @@ view Fork(landmark: Landmark) {
 }
 
 view Signpost(name: Str, amount: Str, height: F64) {
-  <text class="name" y={-height - 27.0}>{shortened(name)}</text>
+  <text class="name" y={-height - 29.0}>{shortened(name)}</text>
   <text class="amount" y={-height - 8.0}>{amount}</text>
 }
 
@@ -88,9 +88,9 @@ view Mouth(landmark: Landmark, dye_arrives: F64) {
     <tspan class="amount" dx="8">{dollars(landmark.cents)}</tspan>
   </text>
   if @change != 0 {
-    <text class="change" class.less={@change < 0} x="38" y="17">{signed(@change)}</text>
+    <text class="change" class.less={@change < 0} x="38" y="18">{signed(@change)}</text>
   }
-  <text x="30" y="16">
+  <text x="30" y="17">
     for tint in @tints {
       cents = tint.dye.at(landmark.site)
       share = percent(cents, landmark.cents)
@@ -109,10 +109,10 @@ view Mouth(landmark: Landmark, dye_arrives: F64) {
 view Pool(landmark: Landmark, caption: Str) {
   <path
     class="pool"
-    d={blob(origin, 56.0 + landmark.width * 0.1, pool_radius(landmark.width), landmark.site.name)}
+    d={blob(origin, 60.0 + landmark.width * 0.1, pool_radius(landmark.width), landmark.site.name)}
   />
   <text class="amount" y="-1">{dollars(landmark.cents)}</text>
-  <text class="caption" y="15">{caption}</text>
+  <text class="caption" y="16">{caption}</text>
 }
 
 pub fn shortened(name: Str) -> Text {

@@ -3,10 +3,11 @@
 #delta.trying { touch-action: none; }
 
 .key path { stroke: var(--water); }
-.key text { fill: var(--ink); font: italic 17px var(--font-heading); }
+.key text { fill: var(--ink); font: italic 19px var(--font-heading); }
 
 .notice { place-self: center; display: grid; justify-items: center; gap: 0.75rem; max-width: 38rem; max-height: 100%; overflow: auto; padding: 1.5rem; text-align: center; overflow-wrap: anywhere; }
 .notice :global(svg) { width: 3rem; height: 3rem; color: var(--water-edge); }
+.notice > * { margin: 0; }
 .notice h2 { font-size: 1.6rem; }
 .notice ul { margin: 0; padding: 0; list-style: none; text-align: start; }
 .whirlpool h2, .whirlpool :global(svg) { color: var(--drought); }

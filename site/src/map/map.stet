@@ -1,6 +1,6 @@
 // The map, or the reason that there isn't one.
 import icons { Icon }
-import extra/zoomable { Zoomable }
+import extra/zoomable { Zoom, Zoomable }
 
 import ../layout/chart { Chart }
 import ../panels/editor { go_to_line }
@@ -15,7 +15,9 @@ import ./streams { Banks, Plumes, Water }
 
 const left_margin = 115.0
 
-pub view DeltaMap() {
+// A small screen starts close to the springs, since the whole map would be too small to read.
+pub view DeltaMap(starts_close: Bool) {
+  var zoom = if starts_close { Zoom(scale: 1.8, x: 0.28) } else { Zoom() }
   live left_out = document.reading.problems.size
 
   <div class="map">
@@ -30,7 +32,7 @@ pub view DeltaMap() {
         </p>
       </div>
     } else {
-      <Zoomable label="The delta" fills={true}>
+      <Zoomable label="The delta" fills={true} zoom={edit @zoom}>
         <Drawing chart={preview.shown_chart}/>
       </Zoomable>
       if @left_out > 0 {
@@ -68,7 +70,7 @@ view Drawing(chart: Chart) {
 fn right_margin(chart: Chart) -> F64 {
   mouths = chart.landmarks.filter(landmark => landmark.site.kind == :spending)
   letters = mouths.map(it => shortened(it.site.name).char_count()).max() else 0
-  280.0 + 9.5 * F64(max(letters, 10))
+  270.0 + 10.5 * F64(max(letters, 10))
 }
 
 view ScaleKey(chart: Chart) {

@@ -8,15 +8,15 @@
 .dry .water { stroke: var(--dry-bed); }
 .unused .edge { stroke-dasharray: 2 5; }
 
-.unaffected .water { stroke: color-mix(in srgb, var(--water) 55%, var(--open-sea)); }
+.unaffected:not(.dry) .water { stroke: color-mix(in srgb, var(--water) 55%, var(--open-sea)); }
 .unaffected .edge { stroke-opacity: 0.45; }
 .unaffected .stripe { stroke-opacity: 0.16; }
 .former-bed { stroke: var(--hill); }
 .chosen .edge, .stream:has(:global(.grip:is(:hover, :focus-visible))) .edge { stroke: var(--ink); filter: drop-shadow(0 0 2px var(--ink)); }
 
-.stripe { stroke: var(--dye); stroke-opacity: 0.88; }
+.stripe { stroke: var(--dye); }
 stop { stop-color: var(--dye); }
-.ripple { stroke: white; stroke-opacity: 0.4; stroke-width: 1.2; stroke-linecap: round; stroke-dasharray: 18 70 7 85; }
+.ripple { stroke: white; stroke-opacity: 0.4; stroke-width: 1.2; }
 
 @media (prefers-reduced-motion: no-preference) {
   .stripe.spreading { animation: spread 1s linear backwards; }

@@ -77,8 +77,14 @@ view Ripples(stream: Stream) {
 
   for i in 0..@count {
     offset = stream.width * ((F64(i) + 0.5) / F64(@count) - 0.5)
-    head_start = (i * i * 3700 + stream.number * 5300) % 9000  // This only has to look irregular.
-    <path class="ripple" d={stream.course.path(offset)} style.animation-delay="{-head_start}ms"/>
+
+    // This only has to look irregular. The pattern's length is the 180 that it drifts by.
+    lead = (i * i * 37 + stream.number * 53) % 90
+    <path
+      class="ripple"
+      d={stream.course.path(offset)}
+      stroke-dasharray="0 {lead} 20 62 8 {90 - lead}"
+    />
   }
 }
 
@@ -86,7 +92,7 @@ view Ripples(stream: Stream) {
 pub view Plumes(chart: Chart) {
   for color in 0..dyes.color_count {
     <linearGradient id="plume-{color}" class="dye-{color}">
-      <stop offset="0.1" stop-opacity="0.88"/>
+      <stop offset="0.15" stop-opacity="1"/>
       <stop offset="0.5" stop-opacity="0.3"/>
       <stop offset="1" stop-opacity="0"/>
     </linearGradient>

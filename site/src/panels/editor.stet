@@ -33,7 +33,7 @@ pub view Editor() {
       </li>
     }
   </ul>
-  <details class="grammar">
+  <details class="grammar" open>
     <summary>"How to write a line"</summary>
     <p><code>"From -> To: 250 a month"</code></p>
     <p>

@@ -39,8 +39,12 @@ pub view Forks() {
       match field {
         "money_in" => "{dollars(row.money_in)}"
         "money_out" => "{dollars(row.money_out)}"
-        "left" if row.left > 0 => <b class="surplus">"{dollars(row.left)} spare"</b>
-        "left" if row.left < 0 => <b class="short">"{dollars(-row.left)} short"</b>
+        "left" if row.left > 0 => <b class="surplus">
+          "{dollars(row.left)} " <small>"unexplained"</small>
+        </b>
+        "left" if row.left < 0 => <b class="short">
+          "{dollars(-row.left)} " <small>"short"</small>
+        </b>
         "left" => <span class="muted">"even"</span>
         else => "{row.name}"
       }
