@@ -38,9 +38,10 @@ pub view Editor() {
     <p><code>"From -> To: 250 a month"</code></p>
     <p>
       "An amount is for the year, unless you add " <code>"a week"</code> ", "
-      <code>"every two weeks"</code> ", " <code>"a month"</code> " or " <code>"a quarter"</code>
+      <code>"every two weeks"</code> ", " <code>"twice a month"</code> ", "
+      <code>"a month"</code> " or " <code>"a quarter"</code>
       ". End with " <code>"fixed"</code> " for a bill that can't be trimmed. "
-      <code>"#"</code> " and a space start a note."
+      <code>"#"</code> " starts a note."
     </p>
   </details>
 }

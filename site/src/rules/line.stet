@@ -3,10 +3,12 @@ import unicode
 
 import ./money { Cents }
 
-// The first spelling is the one that the page writes.
+// The first spelling is the one that the page writes. They're tried from the top, so "twice a
+// month" has to come before "a month".
 pub table Period | times_a_year: Int | spellings: List<Text> {
+  two_weeks      | 26                | ["every two weeks", "every 2 weeks", "biweekly", "bi-weekly", "fortnightly"]
   week           | 52                | ["a week", "per week", "/week", "/wk", "weekly"]
-  two_weeks      | 26                | ["every two weeks", "every 2 weeks", "biweekly", "fortnightly"]
+  half_month     | 24                | ["twice a month", "semimonthly", "semi-monthly"]
   month          | 12                | ["a month", "per month", "/month", "/mo", "monthly"]
   quarter        | 4                 | ["a quarter", "per quarter", "/quarter", "quarterly"]
   year           | 1                 | ["a year", "per year", "/year", "/yr", "yearly", "annually"]
@@ -34,16 +36,15 @@ pub table Mistake | advice: Str {
   too_many        | "The delta is full, so this line and those after it are left out."
 }
 
-// Separates a line from its comment. A # starts one at the start of the line or before a space, so
-// "Card #2" is a name.
+// Separates a line from its comment. A # starts one, unless it's part of a name such as "Card #2".
 pub fn cut_comment(line: Str) -> (Str, Str) {
-  start = if unicode.trim(line).starts_with("#") {
-    0
-  } else {
-    "{line} ".find_bytes("# ") else line.size
+  for at, byte in line.bytes {
+    if byte != '#' { continue }
+    is_number_sign = line.bytes.get(at + 1) is some('0'..='9') and not line[..at].is_blank()
+    if not is_number_sign { return (line[..at], line[at..]) }
   }
 
-  (line[..start], line[start..])
+  (line, line[line.size..])
 }
 
 // Gives none for a line that's blank, or only a comment.

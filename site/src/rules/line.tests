@@ -7,6 +7,7 @@ test "a line can be written loosely" {
     "  Joint   account→Eating out $50/mo\r",
     "Joint account --> Eating out 50.00 MONTHLY",
     "Joint account->Eating out:50 per month #",
+    "Joint account -> Eating out 50 a month #fridays",
   )
   expect read(text)
     == Flow { from: "Joint account", to: "Eating out", cents: 60_000, period: :month }
@@ -20,6 +21,8 @@ test "every period is turned into a year" {
     ("a month", 120),
     ("every 2 weeks", 260),
     ("biweekly", 260),
+    ("bi-weekly", 260),
+    ("twice a month", 240),
     ("weekly", 520),
   )
   expect read("A -> B 10 {period}")?.cents == dollars * 100
@@ -39,7 +42,7 @@ expect read("-> Rent 5") fails Mistake.no_name
 expect read("Pay -> 5") fails Mistake.no_name
 expect read("Pay -> Rent") fails Mistake.no_amount
 expect read("Pay -> Rent: 1 200") fails Mistake.no_amount
-expect read("Pay -> Rent: 5 twice a month") fails Mistake.no_amount
+expect read("Pay -> Rent: 5 twice a year") fails Mistake.no_amount
 expect read("Pay -> Rent 1 200") fails Mistake.two_numbers
 expect read("Pay -> Rent -5") fails Mistake.negative
 expect read("Pay -> Rent 90,000,000 a month") fails Mistake.too_large
