@@ -28,7 +28,8 @@ pub fn open_page(is_phone: Bool = false) -> BrowserTab {
 
 pub fn open_with(text: Str) -> BrowserTab {
   tab = open_page()
-  tab.type("Budget lines", text)
+  tab.type("Budget lines", "")
+  tab.paste("Budget lines", text)
   tab
 }
 

@@ -18,7 +18,6 @@ const left_margin = 115.0
 // A small screen starts close to the springs, since the whole map would be too small to read.
 pub view DeltaMap(starts_close: Bool) {
   var zoom = if starts_close { Zoom(scale: 1.8, x: 0.28) } else { Zoom() }
-  live left_out = document.reading.problems.size
 
   <div class="map">
     if document.circle is some(circle) {
@@ -35,8 +34,11 @@ pub view DeltaMap(starts_close: Bool) {
       <Zoomable label="The delta" fills={true} zoom={edit @zoom}>
         <Drawing chart={preview.shown_chart}/>
       </Zoomable>
-      if @left_out > 0 {
-        <p class="left-out">"Some lines aren't on the map. See the note under the budget."</p>
+      if document.reading.problems.first() is some(problem) {
+        <p class="left-out">
+          "Not everything is on the map. See "
+          <button class="link" on.click={go_to_line(problem.line)}>"line {problem.line}"</button>
+        </p>
       }
     }
   </div>

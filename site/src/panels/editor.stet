@@ -4,10 +4,13 @@ import extra/code_view { CodeField, Mark }
 import ../state/document
 import ./sidebar
 
+const max_problems_shown = 4
+
 pub view Editor() {
   var draft = document.text
-  live marked_lines = document.reading.problems.map(problem => problem.line)
-    + (document.circle?.flows.map(flow => flow.line) else [])
+  live problems = document.reading.problems
+  live marked_lines =
+    @problems.map(problem => problem.line) + (document.circle?.flows.map(flow => flow.line) else [])
 
   task follow_document {
     restart on document.text
@@ -26,11 +29,14 @@ pub view Editor() {
     />
   </div>
   <ul class="problems" aria-label="Mistakes" aria-live="polite">
-    for problem in document.reading.problems {
+    for problem in @problems[..min(@problems.size, max_problems_shown)] {
       <li>
         <button class="link" on.click={go_to_line(problem.line)}>"Line {problem.line}"</button>
         " {problem.mistake.advice}"
       </li>
+    }
+    if @problems.size > max_problems_shown {
+      <li>"And {@problems.size - max_problems_shown} more."</li>
     }
   </ul>
   <details class="grammar" open>

@@ -6,20 +6,23 @@ import ./money { Cents, max_cents }
 const least_ceiling = 120_000
 const least_steps = 100
 
-// Both are in cents a year.
+// Both are in cents a year. The ceiling is where the slider ends, and a drag can go further.
 pub data Dial { step: Int, ceiling: Cents } where step >= 1
 
-// It goes past all that the channel's source has, to show what overspending would look like.
+// The ceiling is past all that the channel's source has, so that overspending can be tried.
 pub fn Dial.new(flow: Flow, at_source: Int) -> Dial {
   wanted = max(max(flow.cents * 2, at_source * 5 / 4), least_ceiling)
   var step = flow.period.times_a_year
   while step * 10 * least_steps <= wanted { step *= 10 }
-  Dial { step, ceiling: min(wanted.ceil_div(step) * step, max_cents) }
+  Dial { step, ceiling: after_steps(wanted.ceil_div(step), step) }
 }
 
 pub fn Dial.nearest(self, cents: F64) -> Cents {
-  ((cents / F64(@step)).round() * F64(@step)).to_int_clamped(0, @ceiling)
+  after_steps((cents / F64(@step)).round().to_int_clamped(0, max_cents), @step)
 }
 
-pub fn Dial.above(self, cents: Cents) -> Cents { min((cents / @step + 1) * @step, max_cents) }
-pub fn Dial.below(self, cents: Cents) -> Cents { max((cents.ceil_div(@step) - 1) * @step, 0) }
+pub fn Dial.above(self, cents: Cents) -> Cents { max(cents, after_steps(cents / @step + 1, @step)) }
+pub fn Dial.below(self, cents: Cents) -> Cents { after_steps(cents.ceil_div(@step) - 1, @step) }
+
+// Stops at zero, and at the last whole step that a line can carry.
+fn after_steps(count: Int, step: Int) -> Cents { count.clamp(0, max_cents / step) * step }

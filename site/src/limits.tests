@@ -1,0 +1,37 @@
+import random
+import test_tabs { css }
+
+import ./pages { open_page, open_with, site }
+
+with test_tabs
+
+test "the largest budget is drawn, however tangled it is" {
+  set_time_limit(120s)
+  var text = "", rng = random.new(7)
+  for i in 0..200 {
+    text.add("P{i % 4}.{rng.below(15)} -> P{i % 4 + 1}.{rng.below(15)}: 100\n")
+  }
+
+  tab = open_with(text)
+  expect tab.count(css(".grip")) == 200
+}
+
+test "the longest river is drawn, and can be previewed" {
+  set_time_limit(120s)
+  var text = ""
+  for i in 0..100 { text.add("F{i} -> F{i + 1}: {100 - i}\nF{i} -> S{i}: 1\n") }
+  tab = open_with(text)
+  tab.press_in("F99 → S99", "enter")
+  tab.type("Amount", "2")
+  expect tab.texts(site("F100", ".change")) == ["−$1"]
+}
+
+test "random use never makes the page panic" {
+  set_time_limit(120s)
+  open_page().run_random_steps(60)
+}
+
+test "a paste of something else lists only its first few mistakes" {
+  notes = open_with("Dear diary\n".repeat(30)).texts(css(".problems li"))
+  expect notes.size == 5 and notes[4] == "And 26 more."
+}
