@@ -1,6 +1,6 @@
-import test_tabs { css, open_tab }
+import test_tabs { BrowserTab, css, open_tab }
 
-import ./pages { channel, measure, open_with, site, small_budget }
+import ./pages { channel, measure, open_with, site, small_budget, stroke_width }
 
 with test_tabs
 
@@ -38,4 +38,21 @@ test "two dyes run side by side, and a second press rinses one out" {
   tab.click("Dye Ann")
   expect tab.count(ann) == 0 and measure(tab, bob) == 160.0
   expect tab.bounding_box(bob).y < beside_ann
+}
+
+// The top and the bottom of a stroke where it starts, from a path such as "M10 20L…".
+fn edges(tab: BrowserTab, target: Str) -> (F64, F64) {
+  path = tab.attribute(target, "d") else panic("that isn't a path")
+  middle = path.cut('L').0.cut(' ').1?.to_float() else panic("the path has no start")
+  (middle - stroke_width(tab, target) / 2.0, middle + stroke_width(tab, target) / 2.0)
+}
+
+test "all the dyes together fill a channel from bank to bank" {
+  tab = open_with(small_budget)
+  tab.click("Dye Ann")
+  tab.click("Dye Bob")
+  water = edges(tab, channel("Bank → Rent", ".water"))
+  ann = edges(tab, channel("Bank → Rent", ".dye-0"))
+  bob = edges(tab, channel("Bank → Rent", ".dye-1"))
+  for gap in [ann.0 - water.0, bob.0 - ann.1, water.1 - bob.1] { expect gap.abs() < 0.02 }
 }

@@ -74,3 +74,12 @@ test "the map still follows the text when the browser can't save it" {
   tab.type("Budget lines", "Pay -> Rent 5")
   expect tab.texts(site("Rent", ".amount")) == ["$5"]
 }
+
+test "typing straight after Undo is a step of its own" {
+  tab = open_with("Pay -> Rent 5")
+  tab.click("Undo")
+  tab.type("Budget lines", "A -> B 1")
+  expect tab.is_disabled("Redo")
+  tab.click("Undo")
+  expect tab.value("Budget lines") == examples.maya_and_theo
+}

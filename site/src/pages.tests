@@ -36,7 +36,7 @@ pub fn open_with(text: Str) -> BrowserTab {
 pub fn channel(title: Str, part: Str = "") -> Text { css("[data-channel=\"{title}\"] {part}") }
 pub fn site(title: Str, part: Str = "") -> Text { css("[data-site=\"{title}\"] {part}") }
 
-fn stroke_width(tab: BrowserTab, target: Str) -> F64 {
+pub fn stroke_width(tab: BrowserTab, target: Str) -> F64 {
   tab.attribute(target, "stroke-width")?.to_float() else panic("that has no width")
 }
 

@@ -17,6 +17,8 @@ test "a preview lists and draws what would be left, and saves nothing" {
   expect cells(tab, ".changes")
     == "Food | $480 | +$180 | Films | $34 | −$16 | Trips | $136 | −$64 | Bank lagoon | $0 | −$100"
   expect tab.texts(site("Trips", ":is(.amount, .change)")) == ["$136", "−$64"]
+  expect tab.is_visible("The budget says $25 a month.")
+  expect tab.texts(css(".totals b")) == ["$1,150", "$1,200", "$0", "$50"]
   expect tab.texts(site("Bank lagoon", "text")) == ["$0", "drained"]
   expect measure(tab, channel("Bank → Food", ".water")) == 480.0
   expect measure(tab, channel("Bank → Fun", ".water")) == 120.0

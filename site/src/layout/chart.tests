@@ -52,3 +52,9 @@ test "sites stay apart, and inside the chart" (sketches: List<Sketch>) {
     }
   }
 }
+
+test "channels that would cross as they were typed are drawn apart" {
+  streams = chart_of("A -> X 1\nB -> Y 1\nC -> Z 1\nC -> X 1\nA -> W 1").streams
+  by_start = streams.sorted_by(it => it.course.start().y).map(it => it.number)
+  expect by_start == streams.sorted_by(it => it.course.end().y).map(it => it.number)
+}
