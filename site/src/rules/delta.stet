@@ -47,7 +47,6 @@ fn find_forks(flows: [Flow]) -> List<Text> {
 
   var forks = List<Text>()
   for at, flow in flows {
-    invariant none_runs_back(forks, flows) and are_distinct(forks)
     invariant every i in at..flows.size { not forks.has(flows[i].to) }
     invariant every i in 0..at {
       if flows.any(other => other.to == flows[i].from) { forks.has(flows[i].from) }

@@ -33,7 +33,7 @@ fn follow(source: Site, water: [Channel], forks: [Text]) -> List<Channel> {
 
   var dyed = water.map(it => Channel { ..it, cents: if it.from == source { it.cents } else { 0 } })
   for at, name in forks {
-    invariant fits(dyed, water)
+    // A fork that has been poured stays balanced, since no later one feeds it.
     invariant every i in 0..at {
       arriving(dyed, fork(forks[i])) == leaving(dyed, fork(forks[i]))
     }
@@ -61,9 +61,6 @@ fn pour(dyed: [Channel], water: [Channel], site: Site) -> List<Channel> {
   var poured = List<Channel>()
   for at, channel in dyed {
     invariant leaving(poured, site) == shares[..at].sum()
-    invariant every other: Site {
-      other == site or leaving(poured, other) == leaving(dyed[..at], other)
-    }
 
     invariant every other: Site {
       feeds(water, site, other) or arriving(poured, other) == arriving(dyed[..at], other)

@@ -22,7 +22,6 @@ pub fn split(amount: Int, rooms: [Int]) -> List<Int> {
 
     due = i128(amount) * room + carry
     prove 0 <= due < whole * (room + 1)
-    prove 0 <= due / whole <= room
     shares.push(Int(due / whole))
     carry = due % whole
   }

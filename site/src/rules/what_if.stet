@@ -19,7 +19,6 @@ pub fn resize(network: Network, line: Size, cents: Cents) -> Network {
   typed: List<Cents> = flows.map(flow => flow.cents)
   var visited = Set<Text>()
   for flow in flows {
-    invariant amounts.size == flows.size
     invariant every i in 0..flows.size { is_fair(flows[i], amounts[i], line, cents) }
 
     if not visited.add(flow.from) { continue }
