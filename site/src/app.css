@@ -1,8 +1,24 @@
 .app { display: grid; grid-template: auto minmax(0, 1fr) / minmax(0, 1fr); height: 100dvh; }
 
-header { display: flex; align-items: center; gap: 0.25rem 1rem; padding: 0.5rem 1rem; border-bottom: 1px solid var(--border); }
+header {
+  display: flex;
+  align-items: center;
+  gap: 0.25rem 1rem;
+  padding: 0.5rem 1rem;
+  border-bottom: 1px solid var(--border);
+}
+
 header p { margin: 0; }
-h1 { margin: 0; display: flex; align-items: center; gap: 0.5rem; font-size: 1.4rem; white-space: nowrap; }
+
+h1 {
+  margin: 0;
+  display: flex;
+  align-items: center;
+  gap: 0.5rem;
+  font-size: 1.4rem;
+  white-space: nowrap;
+}
+
 h1 :global(svg) { color: var(--primary-text); }
 
 .scene { display: grid; grid-template: auto minmax(0, 1fr) / minmax(0, 1fr); height: 100%; }

@@ -4,7 +4,12 @@ text { fill: var(--ink); text-anchor: middle; }
 .caption { font: italic 17px var(--font-heading); }
 
 /* A halo keeps a label clear where a channel passes behind it. */
-.income text, .fork text { stroke: var(--land); stroke-width: 4; stroke-linejoin: round; paint-order: stroke; }
+.income text, .fork text {
+  stroke: var(--land);
+  stroke-width: 4;
+  stroke-linejoin: round;
+  paint-order: stroke;
+}
 
 .spending text { text-anchor: start; }
 .spending .name { font-style: italic; }

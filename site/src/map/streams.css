@@ -12,7 +12,11 @@
 .unaffected .edge { stroke-opacity: 0.45; }
 .unaffected .stripe { stroke-opacity: 0.16; }
 .former-bed { stroke: var(--hill); }
-.chosen .edge, .stream:has(:global(.grip:is(:hover, :focus-visible))) .edge { stroke: var(--ink); filter: drop-shadow(0 0 2px var(--ink)); }
+
+.chosen .edge, .stream:has(:global(.grip:is(:hover, :focus-visible))) .edge {
+  stroke: var(--ink);
+  filter: drop-shadow(0 0 2px var(--ink));
+}
 
 .stripe { stroke: var(--dye); }
 stop { stop-color: var(--dye); }
