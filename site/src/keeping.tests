@@ -57,12 +57,12 @@ test "one's own budget is only replaced after asking" {
 test "a budget is opened and downloaded as text, and a picture is refused" {
   tab = open_page()
   tab.add_file("photo.txt", "text/plain", [0xff, 0xd8, 0xff])
-  tab.type("Open", "photo.txt")
+  tab.type(css("input[type=file]"), "photo.txt")
   expect tab.is_visible("That isn't a budget. Choose a small text file.")
   expect tab.value("Budget lines") == examples.maya_and_theo
 
   tab.add_file("ours.txt", "text/plain", "Pay -> Rent 5\r\nPay -> Food 2".bytes)
-  tab.type("Open", "ours.txt")
+  tab.type(css("input[type=file]"), "ours.txt")
   expect tab.texts(site("Pay", ".amount")) == ["$7"]
   tab.click("Download")
   expect tab.downloads().map(file => file.text()) == ["Pay -> Rent 5\nPay -> Food 2"]

@@ -1,6 +1,7 @@
 // Undo and Redo, and the ways to bring a whole budget in or out.
 import browser
 import icons { Icon }
+import uploads
 import widgets/dialog
 import widgets/menus
 import widgets/toasts
@@ -11,8 +12,6 @@ import ../state/examples
 
 // A full budget is a tenth of this, so anything larger is the wrong file.
 const max_file_bytes = 200_000
-
-var files_opened = 0
 
 fn start_from(text: Text) {
   is_own_work = not examples.all.any(example => example.text == document.text)
@@ -36,8 +35,6 @@ action open_example(text: Text) {
 action open_file(file: File) {
   skip if running
 
-  // A new key replaces the field, so that the same file can be chosen again.
-  @files_opened += 1
   if Files.size(file) <= max_file_bytes and await Files.read_text(file) is some(text) {
     await start_from(text.replace("\r\n", "\n").replace("\r", "\n"))
   } else {
@@ -71,16 +68,14 @@ pub view Toolbar() {
         <menus.MenuItem on.click={open_example(example.text)}>{example.title}</menus.MenuItem>
       }
     </menus.Menu>
-    <label class="button ghost">
+    <uploads.FileButton
+      class="ghost"
+      accept=".txt,text/plain"
+      multiple={false}
+      on.files={for file in value { open_file(file) }}
+    >
       "Open"
-      <input
-        class="sr-only"
-        type="file"
-        accept=".txt,text/plain"
-        key={@files_opened}
-        on.change={for file in event.files { open_file(file) }}
-      />
-    </label>
+    </uploads.FileButton>
     <button class="ghost" on.click={Files.download(File([document.text], "household-delta.txt"))}>
       "Download"
     </button>
