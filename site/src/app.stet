@@ -14,7 +14,7 @@ import ./state/preview
 const narrow_screen = "(max-width: 860px)"
 
 const layout = [
-  Pane { label: "Budget", size: 450, least: 340 },
+  Pane { label: "Budget", size: 464, least: 340 },
   Pane { label: "Delta", least: 400 },
 ]
 

@@ -11,7 +11,15 @@
 #delta.trying { touch-action: none; }
 
 .key path { stroke: var(--water); }
-.key text { fill: var(--ink); font: italic 19px var(--font-heading); }
+
+.key text {
+  fill: var(--ink);
+  stroke: var(--land);
+  stroke-width: 12;
+  stroke-linejoin: round;
+  paint-order: stroke;
+  font: italic 19px var(--font-heading);
+}
 
 .notice {
   place-self: center;

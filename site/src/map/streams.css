@@ -26,9 +26,8 @@ stop { stop-color: var(--dye); }
   .stripe.spreading { animation: spread 1s linear backwards; }
   .plume.spreading { animation: seep 0.6s backwards; }
 
-  /* The water only runs while it's being looked at, so an idle page costs nothing. */
-  .ripple { animation: drift 9s linear infinite paused; }
-  :global(#delta:is(:hover, :has(.spreading))) .ripple { animation-play-state: running; }
+  /* The water only runs while it carries a new dye, so an idle page costs nothing. */
+  :global(#delta:has(.spreading)) .ripple { animation: drift 3.9s ease-in-out; }
 }
 
 @keyframes drift { to { stroke-dashoffset: -180; } }

@@ -99,7 +99,7 @@ pub view Plumes(chart: Chart) {
   }
   for stream in chart.streams if stream.channel.to.kind == :spending {
     y = stream.course.end().y
-    x = coast_x(chart, y) - 6.0
+    x = min(coast_x(chart, y - stream.width / 2.0), coast_x(chart, y + stream.width / 2.0)) - 5.0
     flare = 1.0 + 22.0 / (stream.width + 2.0)
     for stripe in stripes(stream, dyes.dropped, chart.scale) {
       (top, bottom) = (stripe.offset - stripe.width / 2.0, stripe.offset + stripe.width / 2.0)
