@@ -13,22 +13,27 @@ pub type Delta { pub readonly channels: List<Channel>, pub readonly forks: List<
     arriving(@channels, fork(name)) == leaving(@channels, fork(name))
   }
   claim is_upstream_first(@forks, @channels)
+  claim every channel in @channels { has_sound_ends(channel, @forks) }
 
 pub fn Delta.new(network: Network) -> Delta {
   spec flows = network.flows
   claim every i in 0..flows.size { carries(result.channels[i], flows[i]) }
-  claim has_every_fork(result.forks, flows)
+  claim has_every_fork(result.forks, flows) and has_only_forks(result.forks, flows)
+  claim every i in 0..flows.size { has_typed_ends(result.channels[i], result.forks) }
   claim every name in result.forks { is_settled(result.channels, flows, name) }
+
+  // The only other channels are those of each fork's own lagoon and shortfall.
+  claim result.channels.size == flows.size + 2 * result.forks.size
+  claim every i in flows.size..result.channels.size { settles_a_fork(result.channels[i]) }
 
   forks = find_forks(network.flows)
   var channels = channels_for(network.flows, forks)
   for at, name in forks {
     invariant channels.size >= flows.size
     invariant every i in 0..flows.size { carries(channels[i], flows[i]) }
-    invariant every i in flows.size..channels.size {
-      channels[i].to.kind == :lagoon or channels[i].from.kind == :shortfall
-    }
-
+    invariant every i in 0..flows.size { has_typed_ends(channels[i], forks) }
+    invariant every i in flows.size..channels.size { settles_a_fork(channels[i]) }
+    invariant every channel in channels { has_sound_ends(channel, forks) }
     invariant every i in 0..at { is_settled(channels, flows, forks[i]) }
     invariant every i in at..forks.size { is_as_typed(channels, flows, forks[i]) }
 
@@ -43,7 +48,8 @@ pub fn Delta.new(network: Network) -> Delta {
 // The places that money both enters and leaves, in the order that it first leaves them.
 fn find_forks(flows: [Flow]) -> List<Text> {
   proved require runs_downhill(flows)
-  claim has_every_fork(result, flows) and are_distinct(result) and none_runs_back(result, flows)
+  claim has_every_fork(result, flows) and has_only_forks(result, flows)
+  claim are_distinct(result) and none_runs_back(result, flows)
 
   var forks = List<Text>()
   for at, flow in flows {
@@ -61,6 +67,7 @@ fn find_forks(flows: [Flow]) -> List<Text> {
 
 fn channels_for(flows: [Flow], forks: [Text]) -> List<Channel> {
   claim result.size == flows.size and every i in 0..flows.size { carries(result[i], flows[i]) }
+  claim every channel in result { has_typed_ends(channel, forks) }
   claim every name in forks { is_as_typed(result, flows, name) }
 
   var channels = List<Channel>()
@@ -78,6 +85,14 @@ fn channels_for(flows: [Flow], forks: [Text]) -> List<Channel> {
 pub fn Delta.volume(self, site: Site) -> Int { volume(@channels, site) }
 
 pub fn Delta.sites(self, kind: Kind) -> List<Site> {
+  claim every site in result { site.kind == kind and touches(@channels, site) }
+  claim every channel in @channels {
+    (if channel.from.kind == kind { result.has(channel.from) })
+      and (if channel.to.kind == kind { result.has(channel.to) })
+  }
+
+  claim are_distinct(result)
+
   var sites = List<Site>()
   for channel in @channels {
     for site in [channel.from, channel.to] {
@@ -131,10 +146,33 @@ spec fn none_runs_back(forks: [Text], flows: [Flow]) -> Bool {
   }
 }
 
-spec fn are_distinct(names: [Text]) -> Bool {
-  every later in 0..names.size {
-    every earlier in 0..later { names[earlier] != names[later] }
+pub spec fn are_distinct<T: Equal>(items: [T]) -> Bool {
+  every later in 0..items.size {
+    every earlier in 0..later { items[earlier] != items[later] }
   }
+}
+
+pub spec fn touches(channels: [Channel], site: Site) -> Bool {
+  any channel in channels { channel.from == site or channel.to == site }
+}
+
+// Water only starts at an income or a shortfall, and only ends in spending or a lagoon.
+spec fn has_sound_ends(channel: Channel, forks: [Text]) -> Bool {
+  (from, to) = (channel.from, channel.to)
+  (if from.kind == :fork { forks.has(from.name) } else { from.kind is :income | :shortfall })
+    and (if to.kind == :fork { forks.has(to.name) } else { to.kind is :spending | :lagoon })
+}
+
+// A place that isn't a fork is an income where a line starts, and spending where one ends.
+spec fn has_typed_ends(channel: Channel, forks: [Text]) -> Bool {
+  channel.from.kind == (if forks.has(channel.from.name) { Kind.fork } else { Kind.income })
+    and channel.to.kind == (if forks.has(channel.to.name) { Kind.fork } else { Kind.spending })
+}
+
+spec fn settles_a_fork(channel: Channel) -> Bool {
+  channel.line is none
+    and channel.from.name == channel.to.name
+    and (channel.from.kind, channel.to.kind) is (:fork, :lagoon) | (:shortfall, :fork)
 }
 
 spec fn carries(channel: Channel, flow: Flow) -> Bool {
@@ -147,6 +185,12 @@ spec fn carries(channel: Channel, flow: Flow) -> Bool {
 spec fn has_every_fork(forks: [Text], flows: [Flow]) -> Bool {
   every flow in flows {
     if flows.any(other => other.to == flow.from) { forks.has(flow.from) }
+  }
+}
+
+spec fn has_only_forks(forks: [Text], flows: [Flow]) -> Bool {
+  every name in forks {
+    flows.any(flow => flow.to == name) and flows.any(flow => flow.from == name)
   }
 }
 
