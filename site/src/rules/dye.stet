@@ -1,7 +1,7 @@
 // Follows each income through the delta. Money mixes completely at a fork, so every channel that
 // leaves one takes the same proportion of dye. A shortfall brings no dye, and so dilutes it.
-import ./delta { Delta, is_upstream_first }
-import ./parts { Channel, Site, arriving, feeds, fork, inflow, leaving, volume }
+import ./delta { Delta, are_distinct, is_upstream_first, touches }
+import ./parts { Channel, Site, arriving, feeds, fork, income, inflow, leaving, volume }
 import ./shares { split }
 
 // These are the delta's own channels, in the same order, each with just this income's part of it.
@@ -12,12 +12,42 @@ pub fn Dye.at(self, site: Site) -> Int { volume(@channels, site) }
 // Each income is followed through the water that those before it left clear. That way the rounding
 // can never put more dye in a channel than there is money.
 pub fn follow_all(delta: Delta) -> List<Dye> {
+  // Each income has just one dye, which starts as all of that income and none of anything else.
+  claim every channel in delta.channels {
+    if channel.from.kind == :income { result.any(dye => dye.income == channel.from.name) }
+  }
+
+  claim every dye in result { touches(delta.channels, income(dye.income)) }
+  claim are_distinct(result.map(dye => dye.income))
+  claim every dye in result {
+    starts_whole(dye.channels, delta.channels, income(dye.income))
+  }
+
   claim every dye in result { is_conserved(dye.channels, delta.forks) }
   claim every dye in result { fits(dye.channels, delta.channels) }
 
+  // No cent is credited to two incomes.
+  claim every i in 0..delta.channels.size { dye_in(result, i) <= delta.channels[i].cents }
+
   var clear = copy delta.channels, dyes = List<Dye>()
-  for source in delta.sites(:income) {
+  sources = delta.sites(:income)
+  for at, source in sources {
     invariant fits(clear, delta.channels)
+    invariant dyes.size == at and every k in 0..at { income(dyes[k].income) == sources[k] }
+    invariant every dye in dyes { fits(dye.channels, delta.channels) }
+    invariant every dye in dyes {
+      starts_whole(dye.channels, delta.channels, income(dye.income))
+    }
+
+    invariant every i in 0..clear.size {
+      clear[i].cents == delta.channels[i].cents - dye_in(dyes, i)
+    }
+
+    invariant every k in at..sources.size {
+      every i in 0..clear.size {
+        if clear[i].from == sources[k] { clear[i].cents == delta.channels[i].cents }
+      }
+    }
 
     dyed = follow(source, clear, delta.forks)
     clear = without(clear, dyed)
@@ -30,6 +60,7 @@ pub fn follow_all(delta: Delta) -> List<Dye> {
 fn follow(source: Site, water: [Channel], forks: [Text]) -> List<Channel> {
   proved require is_upstream_first(forks, water)
   claim fits(result, water) and is_conserved(result, forks)
+  claim starts_whole(result, water, source)
 
   var dyed = water.map(it => Channel { ..it, cents: if it.from == source { it.cents } else { 0 } })
   for at, name in forks {
@@ -37,6 +68,8 @@ fn follow(source: Site, water: [Channel], forks: [Text]) -> List<Channel> {
     invariant every i in 0..at {
       arriving(dyed, fork(forks[i])) == leaving(dyed, fork(forks[i]))
     }
+
+    invariant fits(dyed, water) and starts_whole(dyed, water, source)
 
     dyed = pour(dyed, water, fork(name))
   }
@@ -49,6 +82,7 @@ fn pour(dyed: [Channel], water: [Channel], site: Site) -> List<Channel> {
   proved require fits(dyed, water)
   claim fits(result, water)
   claim leaving(result, site) == arriving(dyed, site)
+  claim every i in 0..water.size { water[i].from == site or result[i] == dyed[i] }
   claim every other: Site {
     other == site or leaving(result, other) == leaving(dyed, other)
   }
@@ -78,11 +112,24 @@ fn pour(dyed: [Channel], water: [Channel], site: Site) -> List<Channel> {
 fn without(water: [Channel], dyed: [Channel]) -> List<Channel> {
   proved require fits(dyed, water)
   claim fits(result, water)
+  claim every i in 0..water.size { result[i].cents == water[i].cents - dyed[i].cents }
 
   List.filled_by(water.size, i => Channel { ..water[i], cents: water[i].cents - dyed[i].cents })
 }
 
 // What the claims above say.
+
+spec fn starts_whole(dyed: [Channel], water: [Channel], source: Site) -> Bool {
+  dyed.size == water.size and every i in 0..water.size {
+    if water[i].from.kind != :fork {
+      dyed[i].cents == (if water[i].from == source { water[i].cents } else { 0 })
+    }
+  }
+}
+
+spec fn dye_in(dyes: [Dye], channel: Int) -> Int {
+  dyes.sum(dye => dye.channels.get(channel)?.cents else 0)
+}
 
 spec fn is_conserved(dyed: [Channel], forks: [Text]) -> Bool {
   every name in forks { arriving(dyed, fork(name)) == leaving(dyed, fork(name)) }
