@@ -2,7 +2,9 @@
 // leaves one takes the same proportion of dye. A shortfall brings no dye, and so dilutes it.
 import ./delta { Delta, are_distinct, is_upstream_first, touches }
 import ./parts { Channel, Site, arriving, feeds, fork, income, inflow, leaving, volume }
-import ./shares { split }
+import ./shares { is_within, split }
+
+part proofs/dye
 
 // These are the delta's own channels, in the same order, each with just this income's part of it.
 pub data Dye { income: Text, channels: List<Channel> }
@@ -25,6 +27,10 @@ pub fn follow_all(delta: Delta) -> List<Dye> {
 
   claim every dye in result { is_conserved(dye.channels, delta.forks) }
   claim every dye in result { fits(dye.channels, delta.channels) }
+
+  // At each fork, the first dye is shared in proportion to within a cent. Each later one also takes
+  // up the rounding of those before it, so the second is within two cents, and so on.
+  claim every k in 0..result.size { is_in_proportion(result[k].channels, delta.channels, k + 1) }
 
   // No cent is credited to two incomes.
   claim every i in 0..delta.channels.size { dye_in(result, i) <= delta.channels[i].cents }
@@ -49,8 +55,13 @@ pub fn follow_all(delta: Delta) -> List<Dye> {
       }
     }
 
+    invariant every k in 0..at { is_in_proportion(dyes[k].channels, delta.channels, k + 1) }
+    invariant is_in_proportion(clear, delta.channels, at)
+
     dyed = follow(source, clear, delta.forks)
+    spec before = clear
     clear = without(clear, dyed)
+    proof rounding_adds_a_cent(delta.channels, before, dyed, clear, at)
     dyes.push(Dye { income: source.name, channels: dyed })
   }
 
@@ -59,8 +70,12 @@ pub fn follow_all(delta: Delta) -> List<Dye> {
 
 fn follow(source: Site, water: [Channel], forks: [Text]) -> List<Channel> {
   proved require is_upstream_first(forks, water)
+  proved require every it in water {
+    if it.from.kind == :fork { forks.has(it.from.name) }
+  }
+
   claim fits(result, water) and is_conserved(result, forks)
-  claim starts_whole(result, water, source)
+  claim starts_whole(result, water, source) and is_in_proportion(result, water, 1)
 
   var dyed = water.map(it => Channel { ..it, cents: if it.from == source { it.cents } else { 0 } })
   for at, name in forks {
@@ -70,6 +85,11 @@ fn follow(source: Site, water: [Channel], forks: [Text]) -> List<Channel> {
     }
 
     invariant fits(dyed, water) and starts_whole(dyed, water, source)
+    invariant every j in 0..at {
+      every i in 0..water.size {
+        if water[i].from == fork(forks[j]) { takes_its_share(dyed, water, i, 1) }
+      }
+    }
 
     dyed = pour(dyed, water, fork(name))
   }
@@ -83,6 +103,12 @@ fn pour(dyed: [Channel], water: [Channel], site: Site) -> List<Channel> {
   claim fits(result, water)
   claim leaving(result, site) == arriving(dyed, site)
   claim every i in 0..water.size { water[i].from == site or result[i] == dyed[i] }
+  claim every i in 0..water.size {
+    if water[i].from == site {
+      is_about(result[i].cents, arriving(dyed, site), water[i].cents, leaving(water, site), 1)
+    }
+  }
+
   claim every other: Site {
     other == site or leaving(result, other) == leaving(dyed, other)
   }
@@ -125,6 +151,26 @@ spec fn starts_whole(dyed: [Channel], water: [Channel], source: Site) -> Bool {
       dyed[i].cents == (if water[i].from == source { water[i].cents } else { 0 })
     }
   }
+}
+
+// Each channel that leaves a fork has the same share of the part as it has of the whole.
+spec fn is_in_proportion(part: [Channel], whole: [Channel], cents: Int) -> Bool {
+  every i in 0..whole.size {
+    if whole[i].from.kind == :fork { takes_its_share(part, whole, i, cents) }
+  }
+}
+
+spec fn takes_its_share(part: [Channel], whole: [Channel], i: Int, cents: Int) -> Bool {
+  if not (0 <= i < whole.size and part.size == whole.size) { return false }
+  from = whole[i].from
+  is_about(part[i].cents, leaving(part, from), whole[i].cents, leaving(whole, from), cents)
+}
+
+// The share is at most this many cents away from amount × width / total.
+spec fn is_about(share: Int, amount: Int, width: Int, total: Int, cents: Int) -> Bool {
+  opaque
+
+  -cents * total <= share * total - amount * width <= cents * total
 }
 
 spec fn dye_in(dyes: [Dye], channel: Int) -> Int {

@@ -54,3 +54,18 @@ test "each share is within a few cents of the exact proportion" (sketches: [Sket
     }
   }
 }
+
+test "each income has one dye, however many lines it has and even if it's dry" {
+  text = "Bank -> Rent 9\nAnn -> Bank 3\nBob -> Bank 0\nann -> Bank 4\nAnn -> Tax 1"
+  dyes = follow_all(Delta(network_of(text)))
+  expect dyes.map(dye => "{dye.income} {dye.at(income(dye.income))}") == ["Ann 800", "Bob 0"]
+}
+
+// Each tip is split as 33, 34 and 33 cents, and the pay would be $3,000 to each if it were exact.
+test "the last of many incomes takes up the rounding of the others" {
+  var text = ""
+  for i in 0..99 { text.add("Tip {i} -> Jar: 1\n") }
+  text.add("Pay -> Jar 9000\nJar -> X 3033\nJar -> Y 3033\nJar -> Z 3033")
+  pay = follow_all(Delta(network_of(text)))[99]
+  expect ["X", "Y", "Z"].map(name => pay.at(spending(name))) == [300_033, 299_934, 300_033]
+}

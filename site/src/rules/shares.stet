@@ -7,7 +7,7 @@ pub fn split(amount: Int, rooms: [Int]) -> List<Int> {
   claim result.size == rooms.size and result.sum() == amount
   claim every i in 0..rooms.size { 0 <= result[i] <= rooms[i] }
   claim if amount > 0 {
-    every i in 0..rooms.size { is_within_a_cent(result[i], amount * rooms[i], rooms.sum()) }
+    every i in 0..rooms.size { is_within(1, result[i], amount * rooms[i], rooms.sum()) }
   }
 
   if amount == 0 { return List.filled(rooms.size, 0) }
@@ -29,6 +29,7 @@ pub fn split(amount: Int, rooms: [Int]) -> List<Int> {
   shares
 }
 
-spec fn is_within_a_cent(share: Int, numerator: Int, denominator: Int) -> Bool {
-  (share - 1) * denominator < numerator < (share + 1) * denominator
+// The share is less than this many cents away from numerator / denominator.
+pub spec fn is_within(cents: Int, share: Int, numerator: Int, denominator: Int) -> Bool {
+  (share - cents) * denominator < numerator < (share + cents) * denominator
 }
