@@ -210,10 +210,10 @@ spec fn is_as_typed(channels: [Channel], flows: [Flow], name: Str) -> Bool {
     and leaving(channels, fork(name)) == typed_out(flows, name)
 }
 
-spec fn typed_in(flows: [Flow], place: Str) -> Int {
+pub spec fn typed_in(flows: [Flow], place: Str) -> Int {
   flows.sum(flow => if flow.to == place { flow.cents } else { 0 })
 }
 
-spec fn typed_out(flows: [Flow], place: Str) -> Int {
+pub spec fn typed_out(flows: [Flow], place: Str) -> Int {
   flows.sum(flow => if flow.from == place { flow.cents } else { 0 })
 }

@@ -1,0 +1,118 @@
+part of what_if
+
+// When a place is first visited, the code's sums are those that `gives_way` speaks of.
+proof fn first_visit(
+  flows: [Flow],
+  typed: [Cents],
+  before: [Cents],
+  after: [Cents],
+  place: Str,
+  line: Int,
+  asked: Int,
+) {
+  require typed.size == flows.size and before.size == flows.size and after.size == flows.size
+  require every i in 0..flows.size { typed[i] == flows[i].cents }
+  require every i in 0..flows.size {
+    if flows[i].from == place { before[i] == wanted(flows[i], line, asked) }
+  }
+
+  require every i in 0..flows.size {
+    if flows[i].to == place { after[i] == before[i] }
+  }
+
+  claim paid(flows, typed, place) == typed_out(flows, place)
+  claim received(flows, typed, place) == typed_in(flows, place)
+  claim paid(flows, before, place)
+    == flows.sum(flow => if flow.from == place { wanted(flow, line, asked) } else { 0 })
+  claim received(flows, after, place) == received(flows, before, place)
+}
+
+// A trim further downstream touches none of the lines of a place that has had its turn.
+proof fn stays_settled(
+  flows: [Flow],
+  before: [Cents],
+  after: [Cents],
+  place: Str,
+  line: Int,
+  asked: Int,
+) {
+  require before.size == flows.size and after.size == flows.size
+  require gives_way(flows, before, place, line, asked)
+  require every i in 0..flows.size {
+    if flows[i].from == place or flows[i].to == place { after[i] == before[i] }
+  }
+
+  claim gives_way(flows, after, place, line, asked)
+
+  prove paid(flows, after, place) == paid(flows, before, place)
+  prove received(flows, after, place) == received(flows, before, place)
+}
+
+// What `split` promises in grains holds in cents too.
+proof fn in_grains(rooms: [Int], cut: Int, grain: Int, shares: [Int], limit: Int) {
+  require 1 <= grain <= limit and cut >= 0 and cut % grain == 0 and shares.size == rooms.size
+  require every room in rooms { room >= 0 and room % grain == 0 }
+  require shares.sum() == cut / grain
+  require every i in 0..rooms.size { 0 <= shares[i] <= rooms[i] / grain }
+  require if cut / grain > 0 {
+    every i in 0..rooms.size {
+      is_within(
+        1,
+        shares[i],
+        cut / grain * (rooms[i] / grain),
+        rooms.map(room => room / grain).sum(),
+      )
+    }
+  }
+
+  claim shares.sum() * grain == cut
+  claim every i in 0..rooms.size {
+    if cut == 0 {
+      shares[i] == 0
+    } else {
+      is_within(limit, shares[i] * grain, cut * rooms[i], rooms.sum())
+    }
+  }
+
+  grains = rooms.map(room => room / grain).sum()
+  sum_scaled(rooms, grain, room => room / grain, room => room)
+  prove rooms.sum() == grains * grain
+  prove every i in 0..rooms.size {
+    if cut > 0 {
+      is_within(limit, shares[i] * grain, cut * rooms[i], rooms.sum())
+    }
+  } by {
+    prove cut * rooms[i] == cut / grain * (rooms[i] / grain) * grain * grain
+    scales(shares[i], cut / grain * (rooms[i] / grain), grains, grain, limit)
+  }
+}
+
+proof fn scales(share: Int, numerator: Int, denominator: Int, grain: Int, limit: Int) {
+  require 1 <= grain <= limit and is_within(1, share, numerator, denominator)
+  claim is_within(limit, share * grain, numerator * grain * grain, denominator * grain)
+
+  prove denominator > 0
+  prove (share - 1) * denominator * grain < numerator * grain < (share + 1) * denominator * grain
+  prove is_within(grain, share * grain, numerator * grain * grain, denominator * grain)
+  prove grain * (denominator * grain) <= limit * (denominator * grain)
+}
+
+proof fn pays_less(
+  flows: [Flow],
+  before: [Cents],
+  after: [Cents],
+  shares: [Int],
+  grain: Int,
+  place: Str,
+) {
+  require before.size == flows.size and after.size == flows.size and shares.size == flows.size
+  require every i in 0..flows.size { after[i] == before[i] - shares[i] * grain }
+  require every i in 0..flows.size { flows[i].from == place or shares[i] == 0 }
+  claim paid(flows, after, place) == paid(flows, before, place) - shares.sum() * grain
+
+  prove every n in 0..=flows.size {
+    range_list(0, n).sum(i => if flows[i].from == place { after[i] } else { 0 })
+      == range_list(0, n).sum(i => if flows[i].from == place { before[i] } else { 0 })
+        - shares[..n].sum() * grain
+  }
+}
