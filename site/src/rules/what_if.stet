@@ -140,7 +140,9 @@ fn trim(edit amounts: [Cents], flows: [Flow], place: Str, missing: Int, spared_l
 }
 
 // Where the sums allow it, a monthly line is trimmed by twelve cents at a time, so that it can
-// still be written by the month. The same goes for the other periods.
+// still be written by the month. The same goes for the other periods. If they're mixed, the most
+// frequent one that the sums allow is kept, and a line in another may have to be written by the
+// year.
 fn grain_for(flows: [Flow], rooms: [Int], cut: Int) -> Int {
   proved require rooms.size == flows.size
   claim result >= 1 and cut % result == 0 and every room in rooms { room % result == 0 }

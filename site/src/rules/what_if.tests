@@ -1,5 +1,6 @@
 import ./delta { Delta }
 import ./helpers { Amount, Sketch, network_of, write_downhill }
+import ./line { Period }
 
 // Each line's cents, in the order that they were typed.
 fn after(text: Str, line: Size, dollars: Int) -> List<Cents> {
@@ -69,4 +70,50 @@ test "no fork trims while it has a lagoon, or falls short while it could trim" (
       expect now.balance(flow.from).shortfall <= was.balance(flow.from).shortfall
     }
   }
+}
+
+test "a monthly and a quarterly line both keep their periods" {
+  text = "Pay -> A 1/mo\nPay -> B 1/mo\nPay -> C 6/quarter"
+  expect after(text, 1, 24) == [200 * 12, 67 * 12, 399 * 4]
+}
+
+test "a weekly and a fortnightly line both keep their periods, whichever comes first" {
+  (weekly, fortnightly) = ("Pay -> B 1/wk", "Pay -> C 4 biweekly")
+  expect after("Pay -> A 1/wk\n{weekly}\n{fortnightly}", 1, 104) == [200 * 52, 67 * 52, 266 * 26]
+  expect after("Pay -> A 1/wk\n{fortnightly}\n{weekly}", 1, 104) == [200 * 52, 266 * 26, 67 * 52]
+}
+
+// B bears 10,800 / 13,920 of $100 a month, which is $77.59. No whole cents a week make up the rest.
+test "a weekly line takes up the rounding of a monthly one" {
+  text = "Pay -> A 100/mo\nPay -> B 900/mo\nPay -> C 60/wk"
+  expect after(text, 1, 2400) == [20_000 * 12, 82_241 * 12, 312_000 - 2241 * 12]
+}
+
+// B and C bear $12 as 12 to 52.
+test "lines whose sums share no period are trimmed by single cents" {
+  expect after("Pay -> A 1/mo\nPay -> B 1/mo\nPay -> C 1/wk", 1, 24) == [2400, 975, 4225]
+}
+
+test "the period of a line that gives nothing doesn't coarsen the others' shares" {
+  bystander = each("Pay -> D 1/wk fixed", "Pay -> D 0/wk", "Tips -> D 1/wk")
+  text = "Pay -> A 1/wk\nPay -> B 52\nPay -> C 104\n{bystander}"
+  expect after(text, 1, 104)[..3] == [10_400, 3467, 6933]
+}
+
+test "a fork with two feeders trims only what they bring less between them" {
+  text = "Card -> Hat 40\nPay -> Card 10\nBank -> Card 30\nPay -> Bank 30\nPay -> Tax 30"
+  expect dollars_after(text, 2, 30) == "40 30 20 20 20"
+  expect dollars_after(text, 5, 50) == "20 5 15 15 50"
+}
+
+test "a budget that's all in one period stays in it" (
+  sketches: [Sketch; 12],
+  period: Period,
+  pick: u8,
+  amount: Amount,
+) {
+  network = network_of(write_downhill(sketches.map(it => Sketch { ..it, period })))
+  line = network.flows.get(pick % max(network.flows.size, 1))?.line else return
+  resized = resize(network, line, amount * period.times_a_year)
+  expect resized.flows.all(flow => flow.exact_period() == period)
 }
