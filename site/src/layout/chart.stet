@@ -2,7 +2,7 @@
 import ../rules/delta { Delta }
 import ../rules/parts { Channel, Site }
 import ./course { Course, Point }
-import ./layers { Layers, Stop }
+import ./layers { Layers, Stop, is_visible, links_all }
 import ./ordering { Order }
 import ./spacing { Ports, Room }
 
@@ -54,6 +54,9 @@ pub type Chart {
   claim every stream in @streams { identical(stream.width, F64(stream.channel.cents) * @scale) }
 
 pub fn Chart.new(delta: Delta, plan: Plan) -> Chart {
+  // Each channel that's typed or has any money in it gets just one stream, and no other does.
+  claim are_streams_of(result.streams, delta.channels)
+
   (layers, scale) = (Layers(delta), min(plan.scale, scale_for(delta) * max_flood))
   var is_shown = shown_stops(layers)
   for i, was_shown in plan.is_stop_shown { is_shown[i] = is_shown[i] or was_shown }
@@ -106,8 +109,17 @@ fn room_for(stop: Stop, scale: F64, is_shown: Bool) -> Room {
 
 // For each channel, the points that it passes, or no points if it isn't shown.
 fn routes_of(delta: Delta, layers: Layers, points: [Point], ports: [Ports]) -> List<List<Point>> {
+  proved require links_all(layers.links, delta.channels)
+  claim routes_all(result, delta.channels)
+
   var routes = List.filled(delta.channels.size, List<Point>())
   for i, link in layers.links {
+    invariant routes.size == delta.channels.size
+    invariant every n in 0..routes.size { routes[n].is_empty() or is_visible(delta.channels[n]) }
+    invariant every done in layers.links[..i] {
+      if done.is_shown { not routes[done.channel].is_empty() }
+    }
+
     if not link.is_shown { continue }
     (from, to) = (points[link.from], points[link.to])
     edit route = routes[link.channel]
@@ -119,6 +131,8 @@ fn routes_of(delta: Delta, layers: Layers, points: [Point], ports: [Ports]) -> L
 }
 
 fn streams_along(routes: [List<Point>], channels: [Channel], scale: F64) -> List<Stream> {
+  proved require routes_all(routes, channels)
+  claim are_streams_of(result, channels)
   claim every stream in result { identical(stream.width, F64(stream.channel.cents) * scale) }
 
   var streams = List<Stream>()
@@ -140,4 +154,21 @@ pub fn Chart.key_cents(self) -> Int {
   var power = 1
   while F64(power * 10) * @scale <= 30.0 { power *= 10 }
   power * ([5, 2].first_where(times => F64(power * times) * @scale <= 30.0) else 1)
+}
+
+// What the claims above say.
+
+spec fn are_streams_of(streams: [Stream], channels: [Channel]) -> Bool {
+  (every it in streams {
+    channels.get(it.number) == it.channel and is_visible(it.channel)
+  })
+    and (every n in 0..channels.size {
+      if is_visible(channels[n]) { streams.any(it => it.number == n) }
+    })
+    and (every i in 1..streams.size { streams[i - 1].number < streams[i].number })
+}
+
+spec fn routes_all(routes: [List<Point>], channels: [Channel]) -> Bool {
+  routes.size == channels.size
+    and every n in 0..routes.size { routes[n].is_empty() != is_visible(channels[n]) }
 }

@@ -14,10 +14,16 @@ pub data Link { from: Size, to: Size, channel: Size, cents: Int, is_shown: Bool 
 pub data Layers { stops: List<Stop> = [], links: List<Link> = [], column_count: Size }
 
 pub fn Layers.new(delta: Delta) -> Layers {
+  claim links_all(result.links, delta.channels)
+
   depths = fork_depths(delta)
   coast = (depths.values().max() else 0) + 1
   var layers = Layers { column_count: coast + 1 }, numbers = Map<Site, Size>()
   for index, channel in delta.channels {
+    invariant links_all(layers.links, delta.channels[..index])
+    invariant every known, number in numbers { layers.stops.get(number)?.site == known }
+
+    prove channel.from != channel.to
     for site in [channel.from, channel.to] {
       if numbers.has(site) { continue }
       column = column_of(site, depths, coast)
@@ -57,6 +63,13 @@ fn Layers.add(edit self, take stop: Stop) -> Size {
 }
 
 fn Layers.connect(edit self, first: Size, last: Size, index: Size, channel: Channel) {
+  proved require first != last
+  claim @stops.starts_with(old @stops) and @links.starts_with(old @links)
+  claim @links.size > old @links.size
+  claim every i in old @links.size..@links.size {
+    @links[i].channel == index and is_part_of(@links[i], channel)
+  }
+
   (cents, last_column) = (channel.cents, @stops[last].column)
   is_shown = cents > 0 or channel.line is not none
   var from = first
@@ -66,4 +79,19 @@ fn Layers.connect(edit self, first: Size, last: Size, index: Size, channel: Chan
     @links.push(Link { from, to, channel: index, cents, is_shown })
     from = to
   }
+}
+
+// What the claims above say.
+
+// Only an empty lagoon, or a shortfall of nothing, is left off the map.
+pub spec fn is_visible(channel: Channel) -> Bool { channel.cents != 0 or channel.line is not none }
+
+pub spec fn links_all(links: [Link], channels: [Channel]) -> Bool {
+  (every link in links {
+    link.channel < channels.size and is_part_of(link, channels[link.channel])
+  }) and (every n in 0..channels.size { links.any(link => link.channel == n) })
+}
+
+spec fn is_part_of(link: Link, channel: Channel) -> Bool {
+  link.cents == channel.cents and link.is_shown == is_visible(channel)
 }
