@@ -1,6 +1,6 @@
 // Turns a delta into the positions and sizes that the map draws.
 import ../rules/delta { Delta }
-import ../rules/parts { Channel, Site }
+import ../rules/parts { Channel, Site, passing }
 import ./course { Course, Point }
 import ./layers { Layers, Stop, is_visible, links_all }
 import ./ordering { Order }
@@ -20,7 +20,8 @@ const least_length = 720.0
 pub const shore_width = 200.0
 
 // What a preview keeps from the chart that it began with, so that the two can be compared.
-pub data Plan { order: Order, scale: F64, is_stop_shown: List<Bool> }
+pub type Plan { order: Order, scale: F64, is_stop_shown: List<Bool> }
+  claim @scale > 0.0
 
 pub fn Plan.new(delta: Delta) -> Plan {
   layers = Layers(delta)
@@ -32,6 +33,8 @@ pub fn Plan.new(delta: Delta) -> Plan {
 }
 
 fn scale_for(delta: Delta) -> F64 {
+  claim 1e-20 <= result <= 1e3
+
   river_width / F64(max(delta.total(:income) + delta.total(:shortfall), least_river_cents))
 }
 
@@ -52,14 +55,31 @@ pub type Chart {
 }
   // All channels share one scale. Not even the thinnest is widened to be seen.
   claim every stream in @streams { identical(stream.width, F64(stream.channel.cents) * @scale) }
+  claim every landmark in @landmarks { identical(landmark.width, F64(landmark.cents) * @scale) }
+  claim @scale > 0.0
 
 pub fn Chart.new(delta: Delta, plan: Plan) -> Chart {
   // Each channel that's typed or has any money in it gets just one stream, and no other does.
   claim are_streams_of(result.streams, delta.channels)
 
+  // Both its ends are marked, so no lagoon or shortfall is lost, and each mark has the right sum.
+  claim every channel in delta.channels {
+    if is_visible(channel) {
+      result.landmarks.any(it => it.site == channel.from)
+        and result.landmarks.any(it => it.site == channel.to)
+    }
+  }
+
+  claim every it in result.landmarks { it.cents == passing(delta.channels, it.site) }
+
   (layers, scale) = (Layers(delta), min(plan.scale, scale_for(delta) * max_flood))
   var is_shown = shown_stops(layers)
-  for i, was_shown in plan.is_stop_shown { is_shown[i] = is_shown[i] or was_shown }
+  for i, was_shown in plan.is_stop_shown {
+    invariant shows_ends(is_shown, layers)
+
+    is_shown[i] = is_shown[i] or was_shown
+  }
+
   rooms = List.filled_by(is_shown.size, i => room_for(layers.stops[i], scale, is_shown[i]))
   ports = spacing.stack_links(layers, plan.order, scale)
   heights = spacing.settle(layers, plan.order, rooms, ports)
@@ -68,6 +88,11 @@ pub fn Chart.new(delta: Delta, plan: Plan) -> Chart {
   length = max(least_length, least_column_gap * gaps)
   var points = List<Point>(), landmarks = List<Landmark>(), top = -300.0, bottom = 300.0
   for i, stop in layers.stops {
+    invariant every it in landmarks { it.cents == passing(delta.channels, it.site) }
+    invariant every j in 0..i {
+      if is_shown[j] and layers.stops[j].site is some(site) { landmarks.any(it => it.site == site) }
+    }
+
     at = Point { x: F64(stop.column) * length / gaps, y: heights[i] }
     points.push(at)
     if not is_shown[i] { continue }
@@ -81,6 +106,8 @@ pub fn Chart.new(delta: Delta, plan: Plan) -> Chart {
 }
 
 fn shown_stops(layers: Layers) -> List<Bool> {
+  claim shows_ends(result, layers)
+
   var is_shown = List.filled(layers.stops.size, false)
   for link in layers.links {
     if link.is_shown { (is_shown[link.from], is_shown[link.to]) = (true, true) }
@@ -166,6 +193,14 @@ spec fn are_streams_of(streams: [Stream], channels: [Channel]) -> Bool {
       if is_visible(channels[n]) { streams.any(it => it.number == n) }
     })
     and (every i in 1..streams.size { streams[i - 1].number < streams[i].number })
+}
+
+spec fn shows_ends(is_shown: [Bool], layers: Layers) -> Bool {
+  is_shown.size == layers.stops.size and every link in layers.links {
+    if link.is_shown {
+      is_shown.get(link.from) == true and is_shown.get(link.to) == true
+    }
+  }
 }
 
 spec fn routes_all(routes: [List<Point>], channels: [Channel]) -> Bool {

@@ -1,7 +1,7 @@
 // Sets a delta out in columns, from its incomes to the coast. A channel gets a stop in each column
 // that it passes, so that it can be ordered and given room there like anything else.
 import ../rules/delta { Delta }
-import ../rules/parts { Channel, Site, fork }
+import ../rules/parts { Channel, Site, fork, passing }
 
 // A stop with no site is just a bend in a channel.
 pub data Stop { site: Site?, column: Size, cents: Int }
@@ -15,12 +15,16 @@ pub data Layers { stops: List<Stop> = [], links: List<Link> = [], column_count: 
 
 pub fn Layers.new(delta: Delta) -> Layers {
   claim links_all(result.links, delta.channels)
+  claim every n in 0..delta.channels.size { joins_ends(result, n, delta.channels[n]) }
+  claim measures_sites(result.stops, delta.channels)
 
   depths = fork_depths(delta)
   coast = (depths.values().max() else 0) + 1
   var layers = Layers { column_count: coast + 1 }, numbers = Map<Site, Size>()
   for index, channel in delta.channels {
     invariant links_all(layers.links, delta.channels[..index])
+    invariant every n in 0..index { joins_ends(layers, n, delta.channels[n]) }
+    invariant measures_sites(layers.stops, delta.channels)
     invariant every known, number in numbers { layers.stops.get(number)?.site == known }
 
     prove channel.from != channel.to
@@ -66,6 +70,8 @@ fn Layers.connect(edit self, first: Size, last: Size, index: Size, channel: Chan
   proved require first != last
   claim @stops.starts_with(old @stops) and @links.starts_with(old @links)
   claim @links.size > old @links.size
+  claim @links[old @links.size].from == first and @links[@links.size - 1].to == last
+  claim every i in old @stops.size..@stops.size { @stops[i].site is none }
   claim every i in old @links.size..@links.size {
     @links[i].channel == index and is_part_of(@links[i], channel)
   }
@@ -90,6 +96,21 @@ pub spec fn links_all(links: [Link], channels: [Channel]) -> Bool {
   (every link in links {
     link.channel < channels.size and is_part_of(link, channels[link.channel])
   }) and (every n in 0..channels.size { links.any(link => link.channel == n) })
+}
+
+pub spec fn joins_ends(layers: Layers, number: Int, channel: Channel) -> Bool {
+  (any link in layers.links {
+    link.channel == number and layers.stops.get(link.from)?.site == channel.from
+  })
+    and (any link in layers.links {
+      link.channel == number and layers.stops.get(link.to)?.site == channel.to
+    })
+}
+
+pub spec fn measures_sites(stops: [Stop], channels: [Channel]) -> Bool {
+  every stop in stops {
+    if stop.site is some(site) { stop.cents == passing(channels, site) }
+  }
 }
 
 spec fn is_part_of(link: Link, channel: Channel) -> Bool {

@@ -28,13 +28,17 @@ pub spec fn feeds(channels: [Channel], from: Site, to: Site) -> Bool {
   any i in 0..channels.size { channels[i].from == from and channels[i].to == to }
 }
 
-// Claims use these two in place of `inflow` and `outflow`, since they can't overflow.
+// Claims use these in place of `inflow`, `outflow` and `volume`, since they can't overflow.
 pub spec fn arriving(channels: [Channel], site: Site) -> Int {
   channels.sum(channel => if channel.to == site { channel.cents } else { 0 })
 }
 
 pub spec fn leaving(channels: [Channel], site: Site) -> Int {
   channels.sum(channel => if channel.from == site { channel.cents } else { 0 })
+}
+
+pub spec fn passing(channels: [Channel], site: Site) -> Int {
+  max(arriving(channels, site), leaving(channels, site))
 }
 
 pub fn inflow(channels: [Channel], site: Site) -> Int {
@@ -51,6 +55,8 @@ pub fn outflow(channels: [Channel], site: Site) -> Int {
 
 // All that starts at a site, passes it or ends there.
 pub fn volume(channels: [Channel], site: Site) -> Int {
+  claim result == passing(channels, site)
+
   max(inflow(channels, site), outflow(channels, site))
 }
 
