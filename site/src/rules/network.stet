@@ -23,7 +23,15 @@ spec fn is_chain(steps: [Flow], flows: [Flow]) -> Bool {
 }
 
 pub spec fn is_circle(steps: [Flow], flows: [Flow]) -> Bool {
-  is_chain(steps, flows) and steps[steps.size - 1].to == steps[0].from
+  is_chain(steps, flows)
+    and steps[steps.size - 1].to == steps[0].from
+    and passes_no_place_twice(steps)
+}
+
+spec fn passes_no_place_twice(steps: [Flow]) -> Bool {
+  every later in 0..steps.size {
+    every earlier in 0..later { steps[earlier].to != steps[later].to }
+  }
 }
 
 pub type Survey = downhill(Network) | circular(Circle)
@@ -34,8 +42,12 @@ pub fn survey(flows: [Flow]) -> Survey {
     :circular(circle) => is_circle(circle.flows, flows)
   }
 
+  claim never panics
+  claim terminates
+
   var ordered = List<Flow>(), waiting: List<Flow> = flows
   while not waiting.is_empty() {
+    decreases waiting.size
     invariant is_permutation(ordered + waiting, flows) and runs_downhill(ordered)
     invariant every done in ordered { not is_fed(done, waiting) }
 
@@ -53,14 +65,19 @@ fn is_fed(flow: Flow, others: [Flow]) -> Bool { others.any(other => other.to == 
 // Every one of these flows is fed by another, so a walk upstream has to meet its own trail.
 fn find_circle(flows: [Flow]) -> List<Flow> {
   require not flows.is_empty()
+  proved require every flow in flows { is_fed(flow, flows) }
   claim is_circle(result, flows)
 
   var trail: List<Flow> = [flows[0]]
   loop {
+    decreases flows.size - trail.size
+    invariant is_chain(trail, flows) and passes_no_place_twice(trail) and trail.size <= flows.size
+
     source = trail[0].from
     if trail.find_where(step => step.to == source) is some(end) { return trail[..end + 1] }
     feeder = flows.first_where(flow => flow.to == source) else panic("a flow has no feeder")
     trail.insert(0, feeder)
+    proof pigeonhole_in_range(trail, step => flows.find(step) else 0, 0, flows.size)
   }
 }
 
