@@ -10,6 +10,13 @@ pub data Problem { key line: Size, mistake: Mistake }
 pub data Budget { flows: List<Flow> = [], problems: List<Problem> = [] }
 
 pub fn read(text: Str) -> Budget {
+  claim result.flows.size <= 200
+
+  // A preview finds its flow by the line, so no two may share one.
+  claim every later in 0..result.flows.size {
+    every earlier in 0..later { result.flows[earlier].line < result.flows[later].line }
+  }
+
   var budget = Budget {}, spellings = Map<Text, Text>()
   for index, content in text.lines() {
     found = line.read(content, line: index + 1) catch mistake {

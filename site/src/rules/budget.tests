@@ -1,4 +1,5 @@
 import ./helpers { Sketch, write }
+import ./line { Period }
 import ./money { Cents }
 
 test "a line with a mistake is reported, and the others are kept" {
@@ -33,4 +34,57 @@ test "rewritten lines read back with just the new amounts" (sketches: [Sketch; 6
   changed = read(text).flows.map(flow => Flow { ..flow, cents })
   expected = changed.map(flow => Flow { ..flow, period: flow.exact_period() })
   expect read(rewrite(text, changed)) == Budget { flows: expected }
+}
+
+table payments(period: Period) -> Int {
+  :week       => 52
+  :two_weeks  => 26
+  :half_month => 24
+  :month      => 12
+  :quarter    => 4
+  :year       => 1
+}
+
+test "each line is read as the flow that it was written from" (sketches: [Sketch; 6]) {
+  expected = List.filled_by(sketches.size, i => {
+    Sketch { from, to, amount, period, is_fixed } = sketches[i]
+    cents = amount * payments(period)
+    Flow { from: "P{from}", to: "P{to}", cents, period, is_fixed, line: i + 1 }
+  })
+
+  expect read(write(sketches)) == Budget { flows: expected }
+}
+
+// Things that mean something in a line, and the spaces and marks that come with a paste.
+const odd_pieces: List<Text> = [
+  "",
+  "a",
+  "5",
+  " ",
+  "\t",
+  "\r",
+  "\u{a0}",
+  "\u{feff}",
+  "#",
+  "#2",
+  "-",
+  ">",
+  ":",
+  ",",
+  "fixed",
+  "/mo",
+]
+
+test "rewriting a line changes only its amount, however oddly it was typed" {
+  form =
+    each("%Pay -> Rent: 5", "Pay%-> Rent: 5", "Pay ->%Rent: 5", "Pay→Rent% 5", "Pay -> Rent: 5%")
+  for first in odd_pieces {
+    for second in odd_pieces {
+      text = "pay -> rent 1\r\n\n{form.replace("%", first + second)}\nRent -> Roof 1"
+      var expected = read(text)
+      at = expected.flows.find_where(flow => flow.line == 3) else continue
+      expected.flows[at].cents = 1200
+      expect (text, read(rewrite(text, [expected.flows[at]]))) == (text, expected)
+    }
+  }
 }

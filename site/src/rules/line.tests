@@ -51,3 +51,9 @@ expect read("Pay -> Rent 90000000000000000 a week") fails Mistake.too_large
 test "no text makes the reader panic" (from: Text, to: Text, ending: Text) {
   _ = read("{from}->{to} 5 {ending}") catch _ { none }
 }
+
+test "no spelling of a period is taken for another" {
+  for period in Period.all {
+    for spelling in period.spellings { expect read("A -> B: 10 {spelling}")?.period == period }
+  }
+}
