@@ -49,7 +49,7 @@ pub fn cut_comment(line: Str) -> (Str, Str) {
 
 // Gives none for a line that's blank, or only a comment.
 pub fn read(text: Str, line: Size = 1) -> Flow? {
-  content = unicode.trim(cut_comment(text).0).replace("→", "->").replace("-->", "->")
+  content = single_spaced(cut_comment(text).0).replace("→", "->").replace("-->", "->")
   if content.is_empty() { return none }
   (origin, some(rest)) = content.cut_text("->") else fail Mistake.no_arrow
   if rest.contains("->") { fail Mistake.many_arrows }
@@ -58,7 +58,7 @@ pub fn read(text: Str, line: Size = 1) -> Flow? {
   (unperiodic, period) = cut_period(unfixed else rest.trim())
   (destination, amount) = cut_amount(unperiodic)
   cents = yearly_cents(amount, period)
-  (from, to) = (tidy_name(origin), tidy_name(destination))
+  (from, to) = (origin.trim(), destination.trim())
   if from.is_empty() or to.is_empty() { fail Mistake.no_name }
   Flow { from, to, cents, period, is_fixed: unfixed is not none, line }
 }
@@ -84,7 +84,7 @@ fn cut_period(text: Str) -> (Text, Period) {
 // The amount is all that follows a colon, or else the last word. "Rent 1 200" could be read in two
 // ways, so it needs the colon.
 fn cut_amount(text: Str) -> (Str, Str) {
-  if text.cut_last(':') is (name, some(amount)) { return (name, unicode.trim(amount)) }
+  if text.cut_last(':') is (name, some(amount)) { return (name, amount.trim()) }
   (name, some(amount)) = text.cut_last(' ') else return (text[..0], text)
   last_word = name.trim().cut_last(' ').1 else ""
   if money.parse(last_word) is not none and money.parse(amount) is not none {
@@ -101,7 +101,8 @@ fn yearly_cents(amount: Str, period: Period) -> Cents {
   Cents.of(yearly) else fail Mistake.too_large
 }
 
-fn tidy_name(name: Str) -> Text { unicode.trim(name).words().list().join(" ") }
+// Pasted text can have tabs and no-break spaces, which look just like spaces.
+fn single_spaced(text: Str) -> Text { unicode.words(text).join(" ") }
 
 // An amount keeps the period that it was typed in, unless that would take a fraction of a cent.
 pub fn Flow.exact_period(self) -> Period {

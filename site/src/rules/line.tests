@@ -57,3 +57,11 @@ test "no spelling of a period is taken for another" {
     for spelling in period.spellings { expect read("A -> B: 10 {spelling}")?.period == period }
   }
 }
+
+test "a tab or a no-break space is read as a space" {
+  space = each("\t", "\u{a0}", "\u{202f}")
+  expect read("Pay -> Joint{space}account{space}5{space}a{space}month,{space}fixed")
+    == Flow { from: "Pay", to: "Joint account", cents: 6000, period: :month, is_fixed: true }
+  expect read("Pay -> Rent{space}1 200") fails Mistake.two_numbers
+  expect read("Pay -> Rent 1{space}200") fails Mistake.two_numbers
+}

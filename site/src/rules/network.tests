@@ -13,6 +13,7 @@ expect circle_in("") is none
 expect circle_in("A -> B 1\nA -> C 1\nB -> D 1\nC -> D 1") is none
 expect circle_in("Jar -> jar 5") == "Jar → Jar"
 expect circle_in("A -> B 5\nB -> A 0") == "A → B → A"
+expect circle_in("Our bank -> Jar 5\nJar -> Our\u{a0}bank 5") == "Our bank → Jar → Our bank"
 
 test "a circle's name leaves out the places that only lead into it or out of it" {
   text = "Card -> Shoes 1\nPay -> Bank 9\nBank -> Savings 3\nSavings -> Card 2\nCard -> Bank 1"
