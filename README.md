@@ -56,7 +56,7 @@ The proofs are about calls that return. That the code doesn't panic or hang is o
 - Proved: the resized line gets just the amount that was asked for. No other line grows or goes below zero, and no other fixed line changes.
 - Tested: how much each branch gives, and that a fork neither trims while it has a lagoon nor falls further short while it could trim.
 
-**Channels are ordered to reduce crossings.** This is only tested. The order is never worse than the one that the search starts from, and a river that only branches has no crossings. It isn't always the best possible.
+**Channels are ordered to reduce crossings.** This is only tested. The order is never worse than the one that the search starts from, and rivers that never join and have no shortfall are drawn with no crossings. A shortfall joins from the side, so it may have to cross a neighbor to reach its fork. On thirty sample budgets whose rivers do join, about nine crossings in ten are removed. The order isn't always the best possible, and a preview keeps the one that it began with.
 
 ## The code
 

@@ -1,4 +1,5 @@
-import ../rules/helpers { Sketch, network_of, write_downhill }
+import ../rules/helpers { Amount, Sketch, branching_rivers, network_of, write_downhill }
+import ../rules/what_if
 
 fn chart_of(text: Str) -> Chart {
   delta = Delta(network_of(text))
@@ -33,7 +34,10 @@ fn expect_edge_to_edge(landmark: Landmark, ends: [(F64, F64)]) {
 }
 
 test "the streams on each side of a site fill its width exactly" (sketches: List<Sketch>) {
-  chart = chart_of(write_downhill(sketches))
+  expect_sites_filled(chart_of(write_downhill(sketches)))
+}
+
+fn expect_sites_filled(chart: Chart) {
   for landmark in chart.landmarks {
     arriving = chart.streams.filter(it => it.channel.to == landmark.site)
     leaving = chart.streams.filter(it => it.channel.from == landmark.site)
@@ -44,7 +48,10 @@ test "the streams on each side of a site fill its width exactly" (sketches: List
 }
 
 test "sites stay apart, and inside the chart" (sketches: List<Sketch>) {
-  chart = chart_of(write_downhill(sketches))
+  expect_sites_apart(chart_of(write_downhill(sketches)))
+}
+
+fn expect_sites_apart(chart: Chart) {
   for i, a in chart.landmarks {
     expect chart.top < a.at.y - a.width / 2.0 and a.at.y + a.width / 2.0 < chart.bottom
     for b in chart.landmarks[..i] {
@@ -57,4 +64,52 @@ test "channels that would cross as they were typed are drawn apart" {
   streams = chart_of("A -> X 1\nB -> Y 1\nC -> Z 1\nC -> X 1\nA -> W 1").streams
   by_start = streams.sorted_by(it => it.course.start().y).map(it => it.number)
   expect by_start == streams.sorted_by(it => it.course.end().y).map(it => it.number)
+}
+
+// The height of the drawn path at each distance along the map.
+fn heights_of(stream: Stream) -> Map<Text, F64> {
+  var heights = Map<Text, F64>()
+  for point in stream.course.path()[1..].split('L') {
+    (x, y) = point.cut(' ')
+    heights[x] = y?.to_float() else panic("a point has no height")
+  }
+
+  heights
+}
+
+fn is_ever_above(a: Map<Text, F64>, b: Map<Text, F64>) -> Bool {
+  a.any((x, y) => b.get(x) is some(other) and y < other)
+}
+
+test "the paths of rivers that never join and have no shortfall don't cross" (seed: u32) {
+  paths = chart_of(branching_rivers(seed, incomes: 2, flows: 10)).streams.map(heights_of)
+  for i, a in paths {
+    for b in paths[..i] { expect not (is_ever_above(a, b) and is_ever_above(b, a)) }
+  }
+}
+
+test "a preview is laid out as soundly on the plan of the typed budget" (
+  sketches: [Sketch; 10],
+  pick: u8,
+  cents: Amount,
+) {
+  network = network_of(write_downhill(sketches))
+  line = network.flows.get(pick % max(network.flows.size, 1))?.line else return
+  (typed, tried) = (Delta(network), Delta(what_if.resize(network, line, cents)))
+
+  // The map finds a channel's former width by its number, and the plan finds a stop in the same
+  // way.
+  expect tried.channels.map(it => (it.from, it.to)) == typed.channels.map(it => (it.from, it.to))
+  expect Layers(tried).stops.map(it => (it.site, it.column))
+    == Layers(typed).stops.map(it => (it.site, it.column))
+
+  chart = Chart(tried, Plan(typed))
+  expect_sites_filled(chart)
+  expect_sites_apart(chart)
+}
+
+test "a preview keeps the scale, until the river is three tenths wider" {
+  (dollars, width) = each((50, 115.0), (130, 299.0), (1000, 299.0))
+  plan = Plan(Delta(network_of("Pay -> Rent 100")))
+  expect is_near(Chart(Delta(network_of("Pay -> Rent {dollars}")), plan).streams[0].width, width)
 }

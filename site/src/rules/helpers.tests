@@ -1,4 +1,6 @@
 // Budgets for the other tests, from text or from generated values.
+import random
+
 import ./budget
 import ./line { Flow, Period }
 import ./network { Network }
@@ -29,6 +31,21 @@ pub fn write(sketches: [Sketch]) -> Text {
 pub fn write_downhill(sketches: [Sketch]) -> Text {
   between_two = sketches.filter(it => it.from != it.to)
   write(between_two.map(it => Sketch { ..it, from: min(it.from, it.to), to: max(it.from, it.to) }))
+}
+
+// Each place has at most one feeder, and pays out no more than that brings. The lines are shuffled.
+pub fn branching_rivers(seed: u32, incomes: Int, flows: Int) -> Text {
+  var rng = random.new(seed), lines = List<Text>(), unspent = List.filled(incomes, 1_000_000)
+  for to in incomes..incomes + flows {
+    from = rng.below(to)
+    dollars = unspent[from] * rng.below(5) / 4
+    unspent[from] -= dollars
+    unspent.push(dollars)
+    lines.push("P{from} -> P{to}: {dollars}")
+  }
+
+  rng.shuffle(edit lines)
+  lines.join("\n")
 }
 
 pub fn network_of(text: Str) -> Network {
