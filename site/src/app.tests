@@ -61,3 +61,39 @@ test "a second tab follows the first" {
   first.type("Budget lines", "Pay -> Rent 5")
   expect second.value("Budget lines") == "Pay -> Rent 5"
 }
+
+test "every site is inside the picture, and each pool lies on its own channel" {
+  tab = open_with(small_budget)
+  picture = tab.bounding_box(css("#delta"))
+  boxes = tab.bounding_boxes(css("[data-site], .key"))
+  expect boxes.size == 12
+  for box in boxes {
+    expect picture.x <= box.x and box.x + box.width <= picture.x + picture.width
+    expect picture.y <= box.y and box.y + box.height <= picture.y + picture.height
+  }
+
+  pools = [("Bank lagoon", "Bank → Bank lagoon"), ("Fun shortfall", "Fun shortfall → Fun")]
+  for (pool, title) in pools {
+    expect tab.bounding_box(site(pool, ".pool"))
+      .overlaps(tab.bounding_box(channel(title, ".water")))
+  }
+}
+
+const channel_styles: [u8] = embed "map/streams.css"
+const key_styles: [u8] = embed "map/map.css"
+
+fn selectors_that_set(property: Str, sheet: [u8]) -> List<Text> {
+  text = sheet.utf8_lossy()
+  var selectors = List<Text>()
+  for rule in text.split('}') {
+    if rule.contains(property) { selectors.push(rule.cut('{').0.trim()) }
+  }
+
+  selectors
+}
+
+// `measure` reads a stroke's attribute, and wouldn't see a style that took its place.
+test "no style overrides the width of a channel, a dye or the key" {
+  expect selectors_that_set("stroke-width", channel_styles) == [".ripple"]
+  expect selectors_that_set("stroke-width", key_styles) == [".key text"]
+}

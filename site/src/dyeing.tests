@@ -56,3 +56,10 @@ test "all the dyes together fill a channel from bank to bank" {
   bob = edges(tab, channel("Bank → Rent", ".dye-1"))
   for gap in [ann.0 - water.0, bob.0 - ann.1, water.1 - bob.1] { expect gap.abs() < 0.02 }
 }
+
+test "a seventh income takes the first color, and even a cent of it is drawn" {
+  tab = open_with("A -> Z 9\nB -> Z 9\nC -> Z 9\nD -> Z 9\nE -> Z 9\nF -> Z 9\nG -> Z .01")
+  tab.click("Dye G")
+  expect tab.count(css(".stripe")) == 1
+  expect measure(tab, channel("G → Z", ".stripe.dye-0")) == 0.01
+}

@@ -48,6 +48,25 @@ test "keeping a preview rewrites just the lines that changed" {
   expect tab.is_visible("Rewrote 4 lines of the budget.")
 }
 
+test "a preview finds its lines when they're typed from the sea upward, among notes" {
+  tab = open_with(
+    "# Ours\nJar -> Gum 30\nJar -> Gum 10\noops\nJar -> Hat 60\nPay -> Jar 100\nPay -> Tax 90,000\nPay -> Dues 5"
+  )
+  tab.press_in("Jar → Hat", "up")
+  expect tab.value("Amount") == "70"
+  tab.click("Keep this")
+  expect tab.value("Budget lines") == """
+    # Ours
+    Jar -> Gum: 22.50 a year
+    Jar -> Gum: 7.50 a year
+    oops
+    Jar -> Hat: 70 a year
+    Pay -> Jar 100
+    Pay -> Tax 90,000
+    Pay -> Dues 5
+    """
+}
+
 test "an amount that can't be read can't be kept, until the slider replaces it" {
   tab = open_with(small_budget)
   try_food_at(tab, "40")
@@ -64,6 +83,7 @@ test "a huge amount is a shortfall, and every channel is still on one scale" {
   expect tab.texts(site("Bank shortfall", "text")) == ["$11,400", "short"]
   expect measure(tab, channel("Bank → Food", ".water")) == 12_000.0
   expect measure(tab, channel("Ann → Tax", ".water")) == 150.0
+  expect measure(tab, channel("Bank → Fun", ".former-bed")) == 200.0
 }
 
 test "the arrow keys resize a channel, and choosing another starts afresh" {
