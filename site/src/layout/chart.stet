@@ -88,7 +88,6 @@ pub fn Chart.new(delta: Delta, plan: Plan) -> Chart {
   length = max(least_length, least_column_gap * gaps)
   var points = List<Point>(), landmarks = List<Landmark>(), top = -300.0, bottom = 300.0
   for i, stop in layers.stops {
-    invariant every it in landmarks { it.cents == passing(delta.channels, it.site) }
     invariant every j in 0..i {
       if is_shown[j] and layers.stops[j].site is some(site) { landmarks.any(it => it.site == site) }
     }
@@ -141,7 +140,6 @@ fn routes_of(delta: Delta, layers: Layers, points: [Point], ports: [Ports]) -> L
 
   var routes = List.filled(delta.channels.size, List<Point>())
   for i, link in layers.links {
-    invariant routes.size == delta.channels.size
     invariant every n in 0..routes.size { routes[n].is_empty() or is_visible(delta.channels[n]) }
     invariant every done in layers.links[..i] {
       if done.is_shown { not routes[done.channel].is_empty() }

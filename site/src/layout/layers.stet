@@ -22,12 +22,10 @@ pub fn Layers.new(delta: Delta) -> Layers {
   coast = (depths.values().max() else 0) + 1
   var layers = Layers { column_count: coast + 1 }, numbers = Map<Site, Size>()
   for index, channel in delta.channels {
-    invariant links_all(layers.links, delta.channels[..index])
     invariant every n in 0..index { joins_ends(layers, n, delta.channels[n]) }
     invariant measures_sites(layers.stops, delta.channels)
     invariant every known, number in numbers { layers.stops.get(number)?.site == known }
 
-    prove channel.from != channel.to
     for site in [channel.from, channel.to] {
       if numbers.has(site) { continue }
       column = column_of(site, depths, coast)

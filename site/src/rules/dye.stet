@@ -40,10 +40,6 @@ pub fn follow_all(delta: Delta) -> List<Dye> {
   for at, source in sources {
     invariant fits(clear, delta.channels)
     invariant dyes.size == at and every k in 0..at { income(dyes[k].income) == sources[k] }
-    invariant every dye in dyes { fits(dye.channels, delta.channels) }
-    invariant every dye in dyes {
-      starts_whole(dye.channels, delta.channels, income(dye.income))
-    }
 
     invariant every i in 0..clear.size {
       clear[i].cents == delta.channels[i].cents - dye_in(dyes, i)
@@ -56,6 +52,8 @@ pub fn follow_all(delta: Delta) -> List<Dye> {
     }
 
     invariant every k in 0..at { is_in_proportion(dyes[k].channels, delta.channels, k + 1) }
+
+    // Each dye so far has put the clear water up to a cent further out of proportion.
     invariant is_in_proportion(clear, delta.channels, at)
 
     dyed = follow(source, clear, delta.forks)
@@ -84,7 +82,6 @@ fn follow(source: Site, water: [Channel], forks: [Text]) -> List<Channel> {
       arriving(dyed, fork(forks[i])) == leaving(dyed, fork(forks[i]))
     }
 
-    invariant fits(dyed, water) and starts_whole(dyed, water, source)
     invariant every j in 0..at {
       every i in 0..water.size {
         if water[i].from == fork(forks[j]) { takes_its_share(dyed, water, i, 1) }

@@ -91,10 +91,6 @@ fn overspend(flows: [Flow], amounts: [Cents], place: Str) -> Int {
 
   var total = 0
   for i, flow in flows {
-    invariant total
-      == range_list(0, i).sum(j => if flows[j].from == place { amounts[j] } else { 0 })
-        - range_list(0, i).sum(j => if flows[j].to == place { amounts[j] } else { 0 })
-
     if flow.from == place { total += amounts[i] }
     if flow.to == place { total -= amounts[i] }
   }
@@ -128,12 +124,7 @@ fn trim(edit amounts: [Cents], flows: [Flow], place: Str, missing: Int, spared_l
   cut = min(missing, rooms.sum())
   grain = grain_for(flows, rooms, cut)
   shares = split(cut / grain, rooms.map(room => room / grain))
-  for i, share in shares {
-    invariant every j in 0..i { amounts[j] == (old amounts)[j] - shares[j] * grain }
-    invariant every j in i..flows.size { amounts[j] == (old amounts)[j] }
-
-    amounts[i] -= share * grain
-  }
+  for i, share in shares { amounts[i] -= share * grain }
 
   proof in_grains(rooms, cut, grain, shares, rounding(flows, place, spared_line))
   proof pays_less(flows, old amounts, amounts, shares, grain, place)

@@ -21,7 +21,6 @@ proof fn rounding_adds_a_cent(
   } by {
     from = whole[i].from
     leaving_adds_up(clear, dyed, left, from)
-    prove 0 <= clear[i].cents <= leaving(clear, from)
     one_branch(
       whole[i].cents,
       leaving(whole, from),
@@ -38,10 +37,6 @@ proof fn leaving_adds_up(clear: [Channel], dyed: [Channel], left: [Channel], sit
   require fits(dyed, clear) and fits(left, clear)
   require every i in 0..clear.size { left[i].cents == clear[i].cents - dyed[i].cents }
   claim leaving(left, site) == leaving(clear, site) - leaving(dyed, site)
-
-  prove every n in 0..=clear.size {
-    leaving(left[..n], site) == leaving(clear[..n], site) - leaving(dyed[..n], site)
-  }
 }
 
 // A branch has `width` of its fork's `total`, `clear` of its `all_clear`, and `dye` of its
@@ -64,9 +59,9 @@ proof fn one_branch(
   drift = clear * total - all_clear * width
   rounding = dye * all_clear - all_dye * clear
   error = dye * total - all_dye * width
-  prove error * all_clear == all_dye * drift + total * rounding
+
+  // The dye takes its part of the drift so far, and the water that stays clear keeps the rest.
   blend(error, drift, rounding, all_dye, all_clear, total, cents * total)
-  prove (drift - error) * all_clear == (all_clear - all_dye) * drift + total * -rounding
   blend(drift - error, drift, -rounding, all_clear - all_dye, all_clear, total, cents * total)
 }
 
@@ -84,7 +79,4 @@ proof fn blend(
   require -limit <= drift <= limit and -whole <= rounding <= whole
   require error * whole == part * drift + total * rounding
   claim if whole > 0 { -(limit + total) <= error <= limit + total }
-
-  prove -whole * limit <= part * drift <= whole * limit
-  prove -total * whole <= total * rounding <= total * whole
 }

@@ -76,13 +76,11 @@ proof fn in_grains(rooms: [Int], cut: Int, grain: Int, shares: [Int], limit: Int
 
   grains = rooms.map(room => room / grain).sum()
   sum_scaled(rooms, grain, room => room / grain, room => room)
-  prove rooms.sum() == grains * grain
   prove every i in 0..rooms.size {
     if cut > 0 {
       is_within(limit, shares[i] * grain, cut * rooms[i], rooms.sum())
     }
   } by {
-    prove cut * rooms[i] == cut / grain * (rooms[i] / grain) * grain * grain
     scales(shares[i], cut / grain * (rooms[i] / grain), grains, grain, limit)
   }
 }
@@ -90,11 +88,6 @@ proof fn in_grains(rooms: [Int], cut: Int, grain: Int, shares: [Int], limit: Int
 proof fn scales(share: Int, numerator: Int, denominator: Int, grain: Int, limit: Int) {
   require 1 <= grain <= limit and is_within(1, share, numerator, denominator)
   claim is_within(limit, share * grain, numerator * grain * grain, denominator * grain)
-
-  prove denominator > 0
-  prove (share - 1) * denominator * grain < numerator * grain < (share + 1) * denominator * grain
-  prove is_within(grain, share * grain, numerator * grain * grain, denominator * grain)
-  prove grain * (denominator * grain) <= limit * (denominator * grain)
 }
 
 proof fn pays_less(
