@@ -17,7 +17,7 @@ It's written in Stet, whose pages are experimental. It has only been tried in Ch
     Joint account -> Rent: 2,300 a month, fixed   # until June
     Joint account -> Portugal: 7,800
 
-An amount is in dollars, and is for the year unless it ends in `a week`, `every two weeks`, `twice a month`, `a month` or `a quarter`. A year has 52 weeks. Capitals don't matter in a name. A line that can't be read is marked and left out. The map takes up to 200 flows, of up to a billion dollars a year each.
+An amount is in dollars, and is for the year unless it ends in `a week`, `every two weeks`, `twice a month`, `a month` or `a quarter`. A year has 52 weeks. Capitals don't matter in a name, and a tab or a no-break space counts as a space. A line that can't be read is marked and left out. The map takes up to 200 flows, of up to a billion dollars a year each.
 
 **Drop dye into an income** by clicking its spring or its button. Money mixes completely at a fork, so every branch takes the same proportion. A shortfall brings no dye, so no income is credited with what goes unpaid. Several dyes can run at once, and their colors repeat after the sixth.
 
@@ -34,27 +34,32 @@ The budget is saved in the browser and sent nowhere. **Download** and **Open** m
 
 ## The rules that it keeps
 
-The proofs are about calls that return. That the code doesn't panic or hang is only tested. So are reading the typed lines, writing them back, and all that the views draw.
+The proofs start from the flows that were read, and stop at the figures that the views are given. Reading the typed lines and writing them back are only tested, though it's proved that there are at most 200 flows and that no two share a line. That the page hands each rule the right budget is only tested, and so is all that the views draw. Apart from the search for a circle, the proofs are about calls that return, and it's only tested that the code doesn't panic or hang.
 
 **At every fork, money in equals money out plus a visible surplus or shortfall, to the cent.**
-- Proved: each flow becomes a channel of the same amount, and each place with flows both in and out is a fork. Its lagoon is exactly what its flows leave over, and its shortfall exactly what they overspend. That goes for previews too.
-- Tested: each lagoon and shortfall of a cent or more is drawn, and the labels, the tables and the year's totals show the right figures.
+- Proved: each flow becomes a channel of the same amount. A place is a fork just when it has flows both in and out, and is otherwise an income or spending. A fork's lagoon is exactly what its flows leave over, its shortfall is exactly what they overspend, and there are no other channels. The layout marks each lagoon and shortfall of a cent or more, and every place, with the right sum. That goes for previews too.
+- Tested: those marks are drawn inside the picture, and the labels, the tables and the year's totals show the right figures.
 
 **All channels share one width scale.**
-- Proved: the width that the layout gives each channel is its cents times one number. There's no least width.
-- Tested: the SVG's strokes measure their amounts against the map's key, and the channels at a fork fill its width exactly. Each channel also has a thin outline, by which one that's too narrow to see can be found.
+- Proved: the layout has just one stream for each flow, and for each lagoon and shortfall that isn't empty, and no others. Each one's width is its cents times one number, which is above zero. There's no least width.
+- Tested: where each stream runs, that the SVG's strokes measure their amounts against the map's key, and that the channels at a fork fill its width exactly, in a preview too. Each channel also has a thin outline, by which one that's too narrow to see can be found.
 
 **A circular flow is identified by name before anything is drawn.**
-- Proved: a delta can only be made from flows that have no circle, and putting them in order loses none. A circle that's reported is a real one, made of the budget's own flows.
+- Proved: a delta can only be made from flows that have no circle, and putting them in order loses none. A circle that's reported is a real one, made of the budget's own flows, and passes no place twice. The search always ends with one answer or the other.
 - Tested: the page names it in place of the map. If there are several, it names one at a time.
 
 **Dye follows its proportional share.**
-- Proved: at every fork, as much of each dye leaves as arrives, and no channel holds more of a dye than it has money. Dividing a sum loses no cent, and gives each part within a cent of its proportion.
-- Tested: the whole of an income is dyed, and ends in spending or a lagoon. Together the dyes never overfill a channel. After several forks, each share is within a few cents of the exact one.
+- Proved: each income has just one dye, which fills that income's channels, and starts nowhere else. At every fork, as much of each dye leaves as arrives. Together the dyes never hold more of a channel than it has money.
+- Proved: each branch of a fork takes its proportion of the dye that reached that fork. That's to within a cent for the first income, two cents for the second, and so on, since each takes up the rounding of those before it.
+- Tested: all of an income ends in spending or a lagoon. Rounding also adds up from fork to fork. On budgets of up to 14 lines, a share stays within a cent of the exact one for each income at each fork. A test with 100 incomes has the last one 66 cents out.
 
 **A preview is fair.**
-- Proved: the resized line gets just the amount that was asked for. No other line grows or goes below zero, and no other fixed line changes.
-- Tested: how much each branch gives, and that a fork neither trims while it has a lagoon nor falls further short while it could trim.
+- Proved: the resized line gets just the amount that was asked for. No other line grows or goes below zero, no other fixed line changes, and nothing changes but amounts.
+- Proved: each place trims exactly what it can no longer pay once its lagoon is drained, or all that its branches can give if that's less. A shortfall that it already had isn't charged to them.
+- Proved: each branch that can give bears its proportion of that. The rounding is under a cent for each payment of whichever of them is paid most often, so under 12 cents a year if they're monthly, and always under 52.
+- Tested: a budget that's all in one period stays in it. Where periods are mixed, a trimmed line may be rewritten by the year.
+
+One thing is checked on every call and not proved: that a sum which is divided, of dye or of trimming, is no more than its branches have room for. The page would panic if it were.
 
 **Channels are ordered to reduce crossings.** This is only tested. The order is never worse than the one that the search starts from, and rivers that never join and have no shortfall are drawn with no crossings. A shortfall joins from the side, so it may have to cross a neighbor to reach its fork. On thirty sample budgets whose rivers do join, about nine crossings in ten are removed. The order isn't always the best possible, and a preview keeps the one that it began with.
 
@@ -63,7 +68,8 @@ The proofs are about calls that return. That the code doesn't panic or hang is o
 | In site/src | |
 |-|-|
 | rules/ | Money, lines, circles, balances, dye and previews. It has no vars or views |
-| layout/ | Columns, their order, heights and curves. It has none either |
+| rules/proofs/ | The lemmas behind the claims about dye and previews |
+| layout/ | Columns, their order, heights and curves. It has no vars or views either |
 | state/ | The saved text, the preview and the dyes that have been dropped |
 | map/ | The SVG |
 | panels/ | The editor, the tables and the controls |
