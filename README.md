@@ -51,7 +51,7 @@ The proofs start from the flows that were read, and stop at the figures that the
 **Dye follows its proportional share.**
 - Proved: each income has just one dye, which fills that income's channels, and starts nowhere else. At every fork, as much of each dye leaves as arrives. Together the dyes never hold more of a channel than it has money.
 - Proved: each branch of a fork takes its proportion of the dye that reached that fork. That's to within a cent for the first income, two cents for the second, and so on, since each takes up the rounding of those before it.
-- Tested: all of an income ends in spending or a lagoon. Rounding also adds up from fork to fork. On budgets of up to 14 lines, a share stays within a cent of the exact one for each income at each fork. A test with 100 incomes has the last one 66 cents out.
+- Tested: all of an income ends in spending or a lagoon. Rounding also adds up from fork to fork. On budgets of up to 14 lines, the cents by which a share misses the exact one are at most the number of incomes times the number of forks. A test with 100 incomes has the last one 66 cents out.
 
 **A preview is fair.**
 - Proved: the resized line gets just the amount that was asked for. No other line grows or goes below zero, no other fixed line changes, and nothing changes but amounts.
