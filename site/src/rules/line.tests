@@ -65,3 +65,17 @@ test "a tab or a no-break space is read as a space" {
   expect read("Pay -> Rent{space}1 200") fails Mistake.two_numbers
   expect read("Pay -> Rent 1{space}200") fails Mistake.two_numbers
 }
+
+test "a number that comes after the amount isn't taken for it" {
+  text = each(
+    "Pay -> Rent 500 #1 priority until 2028",
+    "Pay -> Rent 900 a month until 2028",
+    "Pay -> Rent 900 x 12",
+    "Pay -> Rent 1, 200",
+    "Pay -> Rent: 900, Food: 200",
+    "Pay -> Gym: 40 a month, class at 6:30",
+  )
+  expect read(text) fails _
+}
+
+expect read("Pay -> Rent: 500 a month #2026: 450")?.cents == 600_000
