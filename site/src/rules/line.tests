@@ -79,3 +79,46 @@ test "a number that comes after the amount isn't taken for it" {
 }
 
 expect read("Pay -> Rent: 500 a month #2026: 450")?.cents == 600_000
+
+const words_after_an_amount: List<Text> = [
+  "", " ", " until ", ", ", ";", "/", " x ", "(", "#", ": ", "12", "$4.50", " a month", " fixed",
+]
+
+fn remarks() -> List<Text> {
+  pairs = words_after_an_amount.flat_map(a => words_after_an_amount.map(b => a + b))
+  pairs.flat_map(pair => words_after_an_amount.map(c => "{pair}{c} 7"))
+}
+
+test "whatever follows an amount, the line has that amount or is refused" {
+  name = each("Rent", "Card #2", "Roth 401(k)")
+  amount = each(": 900", ":$1,900.50/mo", " 900", " 1,900.50 a week, fixed", " $900/mo")
+  plain = "Pay -> {name}{amount}"
+  for remark in remarks() {
+    // In "Plan 529 fund: 7", the only colon says that all before it is a name.
+    if remark.has(':') and not amount.has(':') { continue }
+    text = "{plain} {remark}"
+    expect (text, read(text) catch _ { read(plain) }) == (text, read(plain))
+  }
+}
+
+test "a note never changes what a line says, nor spoils one that has its colon" {
+  plain = each("Job #1 → Card #2: 900", "Pay -> Car: fuel:9/wk fixed ", "Pay -> Card #2 900 ")
+  for remark in remarks() {
+    text = "{plain}#{remark}"
+    found = read(text) catch _ {
+      if plain.has(':') { none } else { read(plain) }
+    }
+
+    expect (text, found) == (text, read(plain))
+  }
+}
+
+test "a name with digits needs no colon, if none of its words could be the amount" {
+  name = each("Roth 401k", "Roth 401(k)", "529 plan", "Card #2", "Our 2nd car", "School K-12")
+  expect read("Pay -> {name} 5") == Flow { from: "Pay", to: name, cents: 500 }
+}
+
+test "with a colon, a name can hold a number of its own" {
+  name = each("Summer 2027 trip", "Travel: Japan 2027", "Savings: 401k", "12 Elm St #4")
+  expect read("Pay -> {name}: 5") == Flow { from: "Pay", to: name, cents: 500 }
+}
