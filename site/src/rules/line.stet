@@ -31,17 +31,21 @@ pub table Mistake | advice: Str {
   no_name         | "Name a place on each side of the arrow."
   no_amount       | "End with an amount, such as 1,200 or 45.50 a month."
   negative        | "An amount can't be negative. Turn the arrow round instead."
-  two_numbers     | "There are two numbers here. Put a colon before the amount."
+  unclear_amount  | "Which is the amount? Put one colon before it, and a # before any note."
   too_large       | "That's over a billion dollars a year, which is more than a line can carry."
   too_many        | "The delta is full, so this line and those after it are left out."
 }
 
 // Separates a line from its comment. A # starts one, unless it's part of a name such as "Card #2".
+// The names are over once a colon has led to an amount.
 pub fn cut_comment(line: Str) -> (Str, Str) {
+  arrow = line.find_bytes("->") else line.find_bytes("→") else line.size
+  var is_past_names = false
   for at, byte in line.bytes {
+    if byte == ':' and at > arrow and starts_with_number(line[at + 1..]) { is_past_names = true }
     if byte != '#' { continue }
     is_number_sign = line.bytes.get(at + 1) is some('0'..='9') and not line[..at].is_blank()
-    if not is_number_sign { return (line[..at], line[at..]) }
+    if is_past_names or not is_number_sign { return (line[..at], line[at..]) }
   }
 
   (line, line[line.size..])
@@ -81,17 +85,34 @@ fn cut_period(text: Str) -> (Text, Period) {
   (text, :year)
 }
 
-// The amount is all that follows a colon, or else the last word. "Rent 1 200" could be read in two
-// ways, so it needs the colon.
+// The amount is all that follows a colon, or else the last word. A line is refused if an earlier
+// number could be what was meant, as in "Rent 900 until 2028" or "Rent: 900, Food: 200".
 fn cut_amount(text: Str) -> (Str, Str) {
-  if text.cut_last(':') is (name, some(amount)) { return (name, amount.trim()) }
-  (name, some(amount)) = text.cut_last(' ') else return (text[..0], text)
-  last_word = name.trim().cut_last(' ').1 else ""
-  if money.parse(last_word) is not none and money.parse(amount) is not none {
-    fail Mistake.two_numbers
+  if text.cut_last(':') is (name, some(amount)) {
+    has_earlier_amount = name.split(':').list()[1..].any(starts_with_number)
+    may_be_in_note = name.cut_last('#') is (before, some(_)) and has_later_number(before)
+    if has_earlier_amount or may_be_in_note { fail Mistake.unclear_amount }
+    return (name, amount.trim())
   }
 
+  (name, some(amount)) = text.cut_last(' ') else return (text[..0], text)
+  if has_later_number(name) { fail Mistake.unclear_amount }
   (name, amount)
+}
+
+// The first word can only be a name, as in "529 plan".
+fn has_later_number(name: Str) -> Bool { unicode.split_where(name, ends_word)[1..].any(is_number) }
+
+fn starts_with_number(text: Str) -> Bool {
+  is_number(unicode.split_prefix_where(unicode.trim(text), char => not ends_word(char)).0)
+}
+
+fn ends_word(char: Char) -> Bool { char.is_space() or char is ',' | ';' | ':' | '/' }
+
+// "$900" and "(850)" are numbers, but "401k" and "#2" aren't.
+fn is_number(word: Str) -> Bool {
+  start = word.cut('#').0
+  start.bytes.any(byte => byte.is_digit()) and not start.chars.any(unicode.is_letter)
 }
 
 fn yearly_cents(amount: Str, period: Period) -> Cents {

@@ -43,7 +43,7 @@ expect read("Pay -> 5") fails Mistake.no_name
 expect read("Pay -> Rent") fails Mistake.no_amount
 expect read("Pay -> Rent: 1 200") fails Mistake.no_amount
 expect read("Pay -> Rent: 5 twice a year") fails Mistake.no_amount
-expect read("Pay -> Rent 1 200") fails Mistake.two_numbers
+expect read("Pay -> Rent 1 200") fails Mistake.unclear_amount
 expect read("Pay -> Rent -5") fails Mistake.negative
 expect read("Pay -> Rent 90,000,000 a month") fails Mistake.too_large
 expect read("Pay -> Rent 90000000000000000 a week") fails Mistake.too_large
@@ -62,8 +62,8 @@ test "a tab or a no-break space is read as a space" {
   space = each("\t", "\u{a0}", "\u{202f}")
   expect read("Pay -> Joint{space}account{space}5{space}a{space}month,{space}fixed")
     == Flow { from: "Pay", to: "Joint account", cents: 6000, period: :month, is_fixed: true }
-  expect read("Pay -> Rent{space}1 200") fails Mistake.two_numbers
-  expect read("Pay -> Rent 1{space}200") fails Mistake.two_numbers
+  expect read("Pay -> Rent{space}1 200") fails Mistake.unclear_amount
+  expect read("Pay -> Rent 1{space}200") fails Mistake.unclear_amount
 }
 
 test "a number that comes after the amount isn't taken for it" {
@@ -75,7 +75,7 @@ test "a number that comes after the amount isn't taken for it" {
     "Pay -> Rent: 900, Food: 200",
     "Pay -> Gym: 40 a month, class at 6:30",
   )
-  expect read(text) fails _
+  expect read(text) fails Mistake.unclear_amount
 }
 
 expect read("Pay -> Rent: 500 a month #2026: 450")?.cents == 600_000
@@ -96,6 +96,10 @@ test "whatever follows an amount, the line has that amount or is refused" {
   for remark in remarks() {
     // In "Plan 529 fund: 7", the only colon says that all before it is a name.
     if remark.has(':') and not amount.has(':') { continue }
+
+    // "a month # 7" finishes the amount, and then starts a note.
+    finish = remark.cut('#').0.replace(",", "").trim()
+    if finish is "a month" | "fixed" | "a month fixed" { continue }
     text = "{plain} {remark}"
     expect (text, read(text) catch _ { read(plain) }) == (text, read(plain))
   }
