@@ -25,3 +25,8 @@ test "any budget is surveyed, and a circle passes no place twice" (sketches: Lis
     expect Set.of(circle.flows.map(flow => flow.from)).size == circle.flows.size
   }
 }
+
+test "a mark that isn't part of a name doesn't hide a circle" {
+  back = each("Jar -> Bank, 5", "Jar -> Bank $ 5", "Jar ---> Bank 5", "Jar -> Bank\u{200b}: 5")
+  expect circle_in("Bank -> Jar 5\n{back}") == "Bank → Jar → Bank"
+}
