@@ -1,3 +1,5 @@
+import unicode
+
 import ./helpers { Sketch, write }
 import ./line { Period }
 import ./money { Cents }
@@ -11,6 +13,47 @@ test "a line with a mistake is reported, and the others are kept" {
 test "names that differ in case or in their apostrophe are one place" {
   budget = read("Pay -> Zoé's fund 10\nZOÉ’S FUND -> Books 4")
   expect budget.flows[1].from == "Zoé's fund"
+}
+
+fn is_one_place(a: Str, b: Str) -> Bool {
+  flows = read("Pay -> {a}: 10\n{b} -> Books: 4").flows
+  flows[0].to == flows[1].from
+}
+
+test "no character that can't be seen makes a second place, or a place by itself" {
+  for code in 0..0x10000 {
+    char = Char.of(code) else continue
+    if not unicode.is_default_ignorable(char) { continue }
+    for name in ["%Our bank", "Our% bank", "Our % bank", "Our bank%", "Our bank %"] {
+      expect (code, is_one_place("Our bank", name.replace("%", "{char}"))) == (code, true)
+    }
+
+    expect read("Pay -> {char}: 5").problems == [Problem { line: 1, mistake: :no_name }]
+  }
+}
+
+test "names that only a typesetter could tell apart are one place" {
+  marks = each("'‘’ʼ", "\"“”", "-‐‑‒–—−")
+  for a in marks.chars {
+    for b in marks.chars { expect is_one_place("Al{a}s jar", "Al{b}s jar") }
+  }
+}
+
+test "names that anyone can tell apart are two places" {
+  (a, b) = each(("Cash $", "Cash €"), ("Disney", "Disney+"), ("Pet 🐶", "Pet 🐱"), ("1-2", "12"))
+  expect not is_one_place(a, b)
+}
+
+test "whatever sets a name off from the rest of its line is no part of it" {
+  form = each("%Pay -> Bank 5", "Pay%-> Bank: 5", "Pay ->%Bank: 5", "Pay -> Bank% 5")
+  marks = ["", " ", ",", ";", ":", "=", "-", "–", "—", "|", "*", "•", "\u{200b}"]
+  for first in marks {
+    for second in marks {
+      text = "Pay -> Bank 1\n{form.replace("%", first + second)}"
+      if first == ":" and form.ends_with("% 5") { continue }  // What follows is then the amount.
+      expect (text, read(text)) == (text, read("Pay -> Bank 1\nPay -> Bank 5"))
+    }
+  }
 }
 
 test "the first line past the limit says that the rest are left out" {
