@@ -17,7 +17,9 @@ It's written in Stet, whose pages are experimental. It has only been tried in Ch
     Joint account -> Rent: 2,300 a month, fixed   # until June
     Joint account -> Portugal: 7,800
 
-An amount is in dollars, and is for the year unless it ends in `a week`, `every two weeks`, `twice a month`, `a month` or `a quarter`. A year has 52 weeks. Capitals don't matter in a name, and a tab or a no-break space counts as a space. The map takes up to 200 flows, of up to a billion dollars a year each.
+An amount is in dollars, and is for the year unless it ends in `a week`, `every two weeks`, `twice a month`, `a month` or `a quarter`. A year has 52 weeks. The map takes up to 200 flows, of up to a billion dollars a year each.
+
+Capitals, unseen characters and the style of a space, a quote or a dash don't matter in a name. A comma, a dash or a bullet at either end is no part of it.
 
 A line that can't be read is marked and left out. So is one where another number could be the amount, such as `Rent 900 until 2028` or `Rent: 900, Food: 200`. The colon is only needed after a name that has a number in it, such as `Summer 2027`. A `#` starts a note, except in a name such as `Card #2`.
 

@@ -1,7 +1,6 @@
 // Reads the whole text of a budget. A line with a mistake is reported and left out.
-import unicode
-
 import ./line { Flow, Mistake }
+import ./names
 
 // The map is redrawn at every key, which would be too slow with no limit.
 pub const max_flows = 200
@@ -40,7 +39,7 @@ pub fn read(text: Str) -> Budget {
 
 // "Savings" and "savings" are one place, which is named as it first appeared.
 fn first_spelling(edit spellings: Map<Text, Text>, name: Str) -> Text {
-  spellings.get_or_insert(unicode.name_key(name.replace("’", "'")), name)
+  spellings.get_or_insert(names.key(name), name)
 }
 
 // Writes these flows over the lines that they came from. Indents, comments and other lines stay.

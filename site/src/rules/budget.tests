@@ -108,6 +108,7 @@ const odd_pieces: List<Text> = [
   "\r",
   "\u{a0}",
   "\u{feff}",
+  "\u{200b}",
   "#",
   "#2",
   "-",

@@ -2,6 +2,7 @@
 import unicode
 
 import ./money { Cents }
+import ./names
 
 // The first spelling is the one that the page writes. They're tried from the top, so "twice a
 // month" has to come before "a month".
@@ -44,7 +45,7 @@ pub fn cut_comment(line: Str) -> (Str, Str) {
   for at, byte in line.bytes {
     if byte == ':' and at > arrow and starts_with_number(line[at + 1..]) { is_past_names = true }
     if byte != '#' { continue }
-    is_number_sign = line.bytes.get(at + 1) is some('0'..='9') and not line[..at].is_blank()
+    is_number_sign = line.bytes.get(at + 1) is some('0'..='9') and not names.is_blank(line[..at])
     if is_past_names or not is_number_sign { return (line[..at], line[at..]) }
   }
 
@@ -56,14 +57,14 @@ pub fn read(text: Str, line: Size = 1) -> Flow? {
   content = single_spaced(cut_comment(text).0).replace("→", "->").replace("-->", "->")
   if content.is_empty() { return none }
   (origin, some(rest)) = content.cut_text("->") else fail Mistake.no_arrow
-  if rest.contains("->") { fail Mistake.many_arrows }
+  if rest.contains("->") or origin.ends_with("<") { fail Mistake.many_arrows }
 
   unfixed = without_ending(rest.trim(), "fixed")
   (unperiodic, period) = cut_period(unfixed else rest.trim())
   (destination, amount) = cut_amount(unperiodic)
   cents = yearly_cents(amount, period)
-  (from, to) = (origin.trim(), destination.trim())
-  if from.is_empty() or to.is_empty() { fail Mistake.no_name }
+  (from, to) = (names.bare(origin), names.bare(destination))
+  if names.is_blank(from) or names.is_blank(to) { fail Mistake.no_name }
   Flow { from, to, cents, period, is_fixed: unfixed is not none, line }
 }
 
@@ -97,7 +98,7 @@ fn cut_amount(text: Str) -> (Str, Str) {
 
   (name, some(amount)) = text.cut_last(' ') else return (text[..0], text)
   if has_later_number(name) { fail Mistake.unclear_amount }
-  (name, amount)
+  (name.strip_suffix(" $") else name, amount)
 }
 
 // The first word can only be a name, as in "529 plan".

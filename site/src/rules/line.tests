@@ -38,6 +38,7 @@ expect read(" #Pay -> Rent 5") is none
 
 expect read("Pay Rent 5") fails Mistake.no_arrow
 expect read("Pay -> Bank -> Rent 5") fails Mistake.many_arrows
+expect read("Bank <-> Savings 5") fails Mistake.many_arrows
 expect read("-> Rent 5") fails Mistake.no_name
 expect read("Pay -> 5") fails Mistake.no_name
 expect read("Pay -> Rent") fails Mistake.no_amount
