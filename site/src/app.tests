@@ -97,3 +97,10 @@ test "no style overrides the width of a channel, a dye or the key" {
   expect selectors_that_set("stroke-width", channel_styles) == [".ripple"]
   expect selectors_that_set("stroke-width", key_styles) == [".key text"]
 }
+
+test "the link to a mistake works during a preview" {
+  tab = open_with("Pay -> Rent 5\nPay -> Fo")
+  tab.press_in("Pay → Rent", "enter")
+  tab.click("line 2")
+  expect tab.is_visible("Budget lines")
+}
