@@ -104,3 +104,16 @@ test "the link to a mistake works during a preview" {
   tab.click("line 2")
   expect tab.is_visible("Budget lines")
 }
+
+test "the link to a mistake shows its line and puts the caret there, whatever was open" {
+  opened = each("Budget lines", "Forks", "Where the dye goes", "Pay → Rent")
+  notes = "\n# note".repeat(60)
+  tab = open_with("Pay -> Rent 5{notes}\nPay -> Food:{notes}")
+  if opened == "Budget lines" { tab.press_in(opened, "s") } else { tab.press_in(opened, "enter") }
+  tab.click("line 62")
+
+  (frame, lines) = (tab.bounding_box(css(".editor")), tab.bounding_box("Budget lines"))
+  expect frame.y < lines.y + lines.height * 61.5 / 122.0 < frame.y + frame.height
+  tab.press("7")
+  expect tab.texts(site("Food", ".amount")) == ["$7"]
+}
