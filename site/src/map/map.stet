@@ -3,7 +3,7 @@ import icons { Icon }
 import extra/zoomable { Zoom, Zoomable }
 
 import ../layout/chart { Chart }
-import ../panels/editor { go_to_line }
+import ../panels/editor
 import ../rules/money { dollars }
 import ../rules/network { Circle }
 import ../state/document
@@ -37,7 +37,7 @@ pub view DeltaMap(starts_close: Bool) {
       if document.reading.problems.first() is some(problem) {
         <p class="left-out">
           "Not everything is on the map. See "
-          <button class="link" on.click={go_to_line(problem.line)}>"line {problem.line}"</button>
+          <button class="link" on.click={editor.go_to_line(problem.line)}>"line {problem.line}"</button>
         </p>
       }
     }
@@ -95,7 +95,7 @@ view Whirlpool(circle: Circle) {
     <ul>
       for flow in circle.flows.sorted_by(flow => flow.line) key flow.line {
         <li>
-          <button class="link" on.click={go_to_line(flow.line)}>"Line {flow.line}"</button>
+          <button class="link" on.click={editor.go_to_line(flow.line)}>"Line {flow.line}"</button>
           " {flow.from} → {flow.to}"
         </li>
       }

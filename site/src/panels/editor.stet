@@ -2,6 +2,7 @@
 import extra/code_view { CodeField, Mark }
 
 import ../state/document
+import ../state/preview
 import ./sidebar
 
 const max_problems_shown = 4
@@ -57,8 +58,14 @@ fn marks_on(text: Str, numbers: [Size]) -> List<Mark> {
   numbers.map(line => Mark { line, start: 0, end: lines[line - 1].size })
 }
 
-pub fn go_to_line(line: Size) {
+pub action go_to_line(line: Size) {
+  restart if running
+
+  preview.discard()
   sidebar.show(:budget)
-  Window.focus("lines")
+
+  // The browser scrolls to the caret as the field gets the focus, so the caret goes first.
   Window.place_caret("lines", document.text.lines()[..line].join("\n"))
+  await next_draw()
+  Window.focus("lines")
 }
