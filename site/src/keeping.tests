@@ -83,3 +83,11 @@ test "typing straight after Undo is a step of its own" {
   tab.click("Undo")
   expect tab.value("Budget lines") == examples.maya_and_theo
 }
+
+test "Undo brings back a line that was typed and then wiped by a slip" {
+  tab = open_with("Pay -> Rent 5")
+  wait(3s)
+  for key in ["enter", "a", "-", ">", "b", ":", "7", "ctrl+a", "x"] { tab.press(key) }
+  tab.click("Undo")
+  expect tab.value("Budget lines") == "Pay -> Rent 5\na->b:7"
+}
