@@ -91,3 +91,21 @@ test "Undo brings back a line that was typed and then wiped by a slip" {
   tab.click("Undo")
   expect tab.value("Budget lines") == "Pay -> Rent 5\na->b:7"
 }
+
+test "one Undo brings back all that a slip wiped, whatever came just before it" {
+  before = each("typing", "Undo", "another tab")
+  slip = each("x", "backspace", "a paste")
+  tab = open_with("Pay -> Rent 5")
+  match before {
+    "typing" => tab.press("0")
+    "Undo" => tab.click("Undo")
+    else => _ = open_with("Pay -> Rent 6")
+  }
+
+  work = tab.value("Budget lines")
+  tab.press_in("Budget lines", "ctrl+a")
+  if slip == "a paste" { tab.paste("Budget lines", small_budget) } else { tab.press(slip) }
+  expect tab.value("Budget lines") != work and tab.is_enabled("Undo")
+  tab.click("Undo")
+  expect tab.value("Budget lines") == work
+}
