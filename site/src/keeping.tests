@@ -19,8 +19,8 @@ test "Undo takes back a kept preview, and Redo keeps it again" {
 test "a burst of typing is one step" {
   tab = open_with("Pay -> Rent 5")
   wait(3s)
-  tab.type("Budget lines", "Pay -> Rent 50")
-  tab.type("Budget lines", "Pay -> Rent 500")
+  for key in ["0", "9", "backspace", "0", "home", "M", "y", "space"] { tab.press(key) }
+  expect tab.value("Budget lines") == "My Pay -> Rent 500"
   tab.click("Undo")
   expect tab.value("Budget lines") == "Pay -> Rent 5"
 }

@@ -35,9 +35,15 @@ action typing() {
 }
 
 pub fn set_typed(typed: Str) {
-  if not typing.running { @history.record(@text) }
+  // Wiping a selection starts a new step, or Undo would skip what had just been typed in it.
+  if not typing.running or erased(@text, typed).char_count() > 1 { @history.record(@text) }
   typing()
   @saved.set(typed)
+}
+
+fn erased(before: Str, after: Str) -> Text {
+  start = before.common_prefix(after).size
+  before[start..before.size - before[start..].common_suffix(after[start..]).size]
 }
 
 pub fn replace_text(replacement: Str) {
