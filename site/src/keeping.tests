@@ -109,3 +109,8 @@ test "one Undo brings back all that a slip wiped, whatever came just before it" 
   tab.click("Undo")
   expect tab.value("Budget lines") == work
 }
+
+// A test can't kill the browser. Of its areas for text, only :unsent outlasts that.
+test "what's typed is kept where a crash can't take it" {
+  expect open_with("Pay -> Rent 5").stored(:unsent, "budget") == `"Pay -> Rent 5"`
+}
