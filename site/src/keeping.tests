@@ -114,3 +114,15 @@ test "one Undo brings back all that a slip wiped, whatever came just before it" 
 test "what's typed is kept where a crash can't take it" {
   expect open_with("Pay -> Rent 5").stored(:unsent, "budget") == `"Pay -> Rent 5"`
 }
+
+test "a budget that an earlier version saved is opened, and so are the changes to it" {
+  tab = open_page()
+  tab.store(:local, "budget", `"Pay -> Rent 5"`)
+  tab.reload()
+  expect tab.value("Budget lines") == "Pay -> Rent 5"
+  for text in ["Pay -> Rent 6", ""] {
+    tab.type("Budget lines", text)
+    tab.reload()
+    expect tab.value("Budget lines") == text
+  }
+}

@@ -10,11 +10,14 @@ import ./examples
 
 var history = undo.History<Text>.new(max_steps: 200)
 
-// Undo would erase another tab's work, so a change from there clears the history.
-live saved =
-  storage.slot<Text>("budget", examples.maya_and_theo, on.outside_change: @history.clear())
+// This area outlasts a crash of the browser. Undo would erase another tab's work, so a change from
+// there clears the history.
+live saved = storage.slot<Text>("budget", "", area: :unsent, on.outside_change: @history.clear())
 
-pub live text = @saved.value
+// Earlier versions of the page saved the budget here.
+live saved_earlier = storage.slot<Text>("budget", examples.maya_and_theo)
+
+pub live text = @saved.found else @saved_earlier.value
 pub live reading = budget.read(@text)
 live survey = network.survey(@reading.flows)
 pub live circle: Circle? = if @survey is :circular(found) { found } else { none }
