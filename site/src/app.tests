@@ -79,6 +79,13 @@ test "every site is inside the picture, and each pool lies on its own channel" {
   }
 }
 
+test "the amount after a name in capitals isn't cut off" {
+  tab = open_with("Pay -> HOMEOWNERS WARRANTY: 1,234")
+  picture = tab.bounding_box(css("#delta"))
+  amount = tab.bounding_box(site("HOMEOWNERS WARRANTY", ".amount"))
+  expect amount.x + amount.width <= picture.x + picture.width
+}
+
 const channel_styles: [u8] = embed "map/streams.css"
 const key_styles: [u8] = embed "map/map.css"
 
