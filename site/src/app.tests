@@ -1,6 +1,6 @@
-import test_tabs { css, open_tab }
+import test_tabs { BrowserTab, css, open_tab }
 
-import ./pages { channel, measure, open_with, site, small_budget }
+import ./pages { channel, measure, open_page, open_with, site, small_budget }
 
 with test_tabs
 
@@ -62,15 +62,18 @@ test "a second tab follows the first" {
   expect second.value("Budget lines") == "Pay -> Rent 5"
 }
 
-test "every site is inside the picture, and each pool lies on its own channel" {
-  tab = open_with(small_budget)
+fn expect_all_inside(tab: BrowserTab) {
   picture = tab.bounding_box(css("#delta"))
-  boxes = tab.bounding_boxes(css("[data-site], .key"))
-  expect boxes.size == 12
-  for box in boxes {
+  for box in tab.bounding_boxes(css("[data-site], .key")) {
     expect picture.x <= box.x and box.x + box.width <= picture.x + picture.width
     expect picture.y <= box.y and box.y + box.height <= picture.y + picture.height
   }
+}
+
+test "every site is inside the picture, and each pool lies on its own channel" {
+  tab = open_with(small_budget)
+  expect tab.count(css("[data-site], .key")) == 12
+  expect_all_inside(tab)
 
   pools = [("Bank lagoon", "Bank → Bank lagoon"), ("Fun shortfall", "Fun shortfall → Fun")]
   for (pool, title) in pools {
@@ -84,6 +87,24 @@ test "the amount after a name in capitals isn't cut off" {
   picture = tab.bounding_box(css("#delta"))
   amount = tab.bounding_box(site("HOMEOWNERS WARRANTY", ".amount"))
   expect amount.x + amount.width <= picture.x + picture.width
+}
+
+test "every label fits the picture, whatever its letters, its sum and its dyes" {
+  tab = open_page()
+  for letters in ["W", "m", "HOME ", "Rainy day ", "0", "il", "@%", "Жш", "é"] {
+    name = letters.repeat(30)
+    tab.type("Budget lines", "")
+    tab.paste("Budget lines", "{name}a -> {name}b: 999,999,999.99")
+    expect_all_inside(tab)
+  }
+
+  incomes = ["A", "B", "C", "D", "E", "F", "G"]
+  tab.type("Budget lines", "")
+  tab.paste("Budget lines", incomes.map(name => "{name} -> Z 9").join("\n"))
+  for name in incomes {
+    tab.click("Dye {name}")
+    expect_all_inside(tab)
+  }
 }
 
 const channel_styles: [u8] = embed "map/streams.css"
