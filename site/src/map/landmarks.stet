@@ -4,11 +4,11 @@ import ../layout/course { Point }
 import ../rules/money { dollars, percent, signed }
 import ../state/dyes
 import ../state/preview
+import ./lettering { shortened }
 import ./streams { arrival }
 import ./tips
 import ./shapes { blob, coast_x }
 
-const max_label_chars = 20
 const origin = Point { x: 0.0, y: 0.0 }
 
 pub view Landmarks(chart: Chart) {
@@ -113,15 +113,4 @@ view Pool(landmark: Landmark, caption: Str) {
   />
   <text class="amount" y="-1">{dollars(landmark.cents)}</text>
   <text class="caption" y="16">{caption}</text>
-}
-
-pub fn shortened(name: Str) -> Text {
-  if name.char_count() <= max_label_chars { return name }
-  var start = ""
-  for char in name.chars {
-    if start.char_count() == max_label_chars - 1 { break }
-    start.push_char(char)
-  }
-
-  "{start.trim()}…"
 }

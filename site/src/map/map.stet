@@ -2,18 +2,20 @@
 import icons { Icon }
 import extra/zoomable { Zoom, Zoomable }
 
-import ../layout/chart { Chart }
+import ../layout/chart { Chart, Landmark }
 import ../panels/editor
 import ../rules/money { dollars }
 import ../rules/network { Circle }
 import ../state/document
+import ../state/dyes
 import ../state/preview
 import ./grip { Ruler }
-import ./landmarks { Landmarks, shortened }
+import ./landmarks { Landmarks }
+import ./lettering { amount_width, max_name_width, name_width, share_width, shortened }
 import ./scenery { Land, Sea }
 import ./streams { Banks, Plumes, Water }
 
-const left_margin = 115.0
+const left_margin = max_name_width / 2.0 + 5.0
 
 // A small screen starts close to the springs, since the whole map would be too small to read.
 pub view DeltaMap(starts_close: Bool) {
@@ -68,11 +70,17 @@ view Drawing(chart: Chart) {
   </svg>
 }
 
-// Room for the shore and for the longest label in the sea, at a guess of each letter's width.
+// Room for the shore and for the longest label in the sea.
 fn right_margin(chart: Chart) -> F64 {
   mouths = chart.landmarks.filter(landmark => landmark.site.kind == :spending)
-  letters = mouths.map(it => shortened(it.site.name).char_count()).max() else 0
-  270.0 + 10.5 * F64(max(letters, 10))
+  195.0 + max(mouths.map(label_width).max() else 0.0, 180.0)
+}
+
+// A lone dye gives its sum as well as its share.
+fn label_width(mouth: Landmark) -> F64 {
+  amount = 8.0 + amount_width(mouth.cents)
+  shares = F64(dyes.dropped.count(tint => tint.dye.at(mouth.site) > 0)) * share_width
+  max(max(name_width(shortened(mouth.site.name)), share_width) + amount, shares)
 }
 
 view ScaleKey(chart: Chart) {
