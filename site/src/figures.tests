@@ -1,4 +1,4 @@
-import test_tabs { css, role, wait }
+import test_tabs { BrowserTab, css, role, wait }
 
 import ./pages { cells, open_with, site, small_budget }
 
@@ -54,4 +54,22 @@ test "a single cent over or short is named on the map, in the table and in the t
   tab.click("Forks")
   expect cells(tab, ".forks")
     == "Bank | $100 | $99.99 | $0.01 unexplained | Card | $99.99 | $100 | $0.01 short"
+}
+
+// The tips that show as Tab goes from the last dye's button to the end of the map.
+fn tips_by_keyboard(tab: BrowserTab) -> List<Text> {
+  var seen = List<Text>()
+  tab.focus("Dye Bob")
+  while not tab.is_focused("Zoom in") {
+    tab.press("tab")
+    wait(400ms)
+    seen.extend(tab.texts(role(:tooltip)))
+  }
+
+  seen
+}
+
+test "the keyboard can find out what a lagoon comes to each month" {
+  seen = tips_by_keyboard(open_with(small_budget))
+  expect seen.has("Bank lagoon: $100 a year (about $8.33 a month)")
 }
