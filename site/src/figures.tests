@@ -73,3 +73,10 @@ test "the keyboard can find out what a lagoon comes to each month" {
   seen = tips_by_keyboard(open_with(small_budget))
   expect seen.has("Bank lagoon: $100 a year (about $8.33 a month)")
 }
+
+test "Tab shows every tip that the map has, in a preview too" {
+  tab = open_with(small_budget)
+  tab.click("Dye Bob")
+  if each(false, true) { tab.press_in("Bank → Food", "up") }
+  expect Set.of(tips_by_keyboard(tab)).size == tab.count(css("#delta [data-tip]"))
+}
