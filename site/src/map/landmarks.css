@@ -3,6 +3,9 @@ text { fill: var(--ink); text-anchor: middle; }
 .amount { font: 18px var(--font-sans); }
 .caption { font: italic 17px var(--font-heading); }
 
+[data-site] { outline: none; }
+[data-site]:focus-visible { outline: 3px solid var(--ink); outline-offset: 3px; }
+
 /* A halo keeps a label clear where a channel passes behind it. */
 .income text, .fork text {
   stroke: var(--land);

@@ -18,6 +18,9 @@ pub view Landmarks(chart: Chart) {
     <g
       class={kind.name}
       class.emptied={landmark.cents == 0}
+      role="group"
+      tabindex="0"
+      aria-label={landmark.site.title()}
       data-site={landmark.site.title()}
       data-tip={tips.about_site(landmark.site)}
       transform="translate({x} {y})"
