@@ -136,6 +136,17 @@ test "pulling either bank outward widens a channel by as much as it's pulled" {
   expect tab.value("Amount") == "1,250"
 }
 
+test "a short pull outward doesn't narrow a channel to a round sum" {
+  tab = open_with("Pay -> Bank 101\nBank -> Rent 101")
+  spot = spot_on_river(tab, 400.0)
+  tab.point_at(css(".map"), spot.x, spot.y)
+  tab.pointer_down()
+  for (pixels, amount) in [(4.0, "101"), (12.0, "110")] {
+    tab.point_at(css(".map"), spot.x, spot.y + pixels)
+    expect tab.value("Amount") == amount
+  }
+}
+
 test "pushing a bank inward narrows a channel, and Escape ends the drag" {
   tab = open_with(level_budget)
   grab_and_pull(tab, from: -400.0, dollars_down: 300.0)
