@@ -2,7 +2,7 @@
 import page
 
 import ../layout/chart { Stream }
-import ../rules/money { Cents, dollars }
+import ../rules/money { Cents, dollars, max_cents }
 import ../state/preview
 import ./tips
 
@@ -44,8 +44,8 @@ pub view Grip(stream: Stream, line: Size) {
     if distance.abs() < least_pull { return preview.set_cents(held.start_cents) }
 
     outward = held.outward else (distance / distance.abs())
-    wanted = F64(held.start_cents) + distance * outward * held.cents_per_pixel
-    preview.set_cents(trial.dial.nearest(wanted))
+    change = (distance * outward * held.cents_per_pixel).to_int_clamped(-max_cents, max_cents)
+    preview.set_cents(trial.dial.pulled(held.start_cents, change))
     @drag = Drag { ..held, outward }
   }
 

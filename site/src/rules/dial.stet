@@ -17,12 +17,28 @@ pub fn Dial.new(flow: Flow, at_source: Int) -> Dial {
   Dial { step, ceiling: after_steps(wanted.ceil_div(step), step) }
 }
 
-pub fn Dial.nearest(self, cents: F64) -> Cents {
-  after_steps((cents / F64(@step)).round().to_int_clamped(0, max_cents), @step)
+pub fn Dial.pulled(self, cents: Cents, change: Int) -> Cents {
+  // A channel never moves against the pull, and ends within a step of where it's pulled to.
+  claim if change >= 0 { result >= cents }
+  claim if change <= 0 { result <= cents }
+  claim if 0 <= cents + change <= max_cents { -@step < result - (cents + change) < @step }
+
+  after_steps((cents + change + @step / 2) / @step, @step)
 }
 
-pub fn Dial.above(self, cents: Cents) -> Cents { max(cents, after_steps(cents / @step + 1, @step)) }
-pub fn Dial.below(self, cents: Cents) -> Cents { after_steps(cents.ceil_div(@step) - 1, @step) }
+pub fn Dial.above(self, cents: Cents) -> Cents {
+  claim cents <= result <= cents + @step
+  claim if cents + @step <= max_cents { result > cents }
+
+  max(cents, after_steps(cents / @step + 1, @step))
+}
+
+pub fn Dial.below(self, cents: Cents) -> Cents {
+  claim cents - @step <= result <= cents
+  claim if cents > 0 { result < cents }
+
+  after_steps(cents.ceil_div(@step) - 1, @step)
+}
 
 // Stops at zero, and at the last whole step that a line can carry.
 fn after_steps(count: Int, step: Int) -> Cents { count.clamp(0, max_cents / step) * step }
