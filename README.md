@@ -58,6 +58,7 @@ The proofs start from the flows that were read, and stop at the figures that the
 - Tested: all of an income ends in spending or a lagoon. Rounding also adds up from fork to fork. On budgets of up to 14 lines, the cents by which a share misses the exact one are at most the number of incomes times the number of forks. A test with 100 incomes has the last one 66 cents out.
 
 **A preview is fair.**
+- Proved: rounding a drag or an arrow key to a round sum never moves the channel the other way. Telling which way the pointer pulled is only tested.
 - Proved: the resized line gets just the amount that was asked for. No other line grows or goes below zero, no other fixed line changes, and nothing changes but amounts.
 - Proved: each place trims exactly what it can no longer pay once its lagoon is drained, or all that its branches can give if that's less. A shortfall that it already had isn't charged to them.
 - Proved: each branch that can give bears its proportion of that. The rounding is under a cent for each payment of whichever of them is paid most often, so under 12 cents a year if they're monthly, and always under 52.

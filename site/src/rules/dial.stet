@@ -23,7 +23,8 @@ pub fn Dial.pulled(self, cents: Cents, change: Int) -> Cents {
   claim if change <= 0 { result <= cents }
   claim if 0 <= cents + change <= max_cents { -@step < result - (cents + change) < @step }
 
-  after_steps((cents + change + @step / 2) / @step, @step)
+  nearest = after_steps((cents + change + @step / 2) / @step, @step)
+  if change > 0 { max(nearest, cents) } else if change < 0 { min(nearest, cents) } else { cents }
 }
 
 pub fn Dial.above(self, cents: Cents) -> Cents {
