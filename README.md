@@ -9,6 +9,15 @@ It's written in Stet, whose pages are experimental. It has only been tried in Ch
     stet test           # runs its tests, which need Chromium
     stet release        # writes the site to site/dist
 
+## Questions for the owner
+
+The spec leaves these open. The first two can mislead a household, so please settle them before a release.
+
+1. **May a preview raise an income?** With `Pay -> Rent: 1,000, fixed` and `Pay -> Fun: 200`, widening Fun to 900 makes Pay $1,900, and nothing is short. It's listed among the changes, and suits trying out a raise. The alternative is to stop the channel at what the income has, or to show the $700 as a shortfall.
+2. **Should `fixed` protect the lines that feed a bill?** If Bank feeds Home and Home pays a fixed rent, widening another of Bank's branches leaves Home short, even while Bank's other spending could give more. The alternative is to trim all of that first.
+3. **Should the colon be required, or a number in a name be refused?** `Rent 900, Food: 200` is $200 for a place called "Rent 900, Food", and `Rent 4k until 2028` is $2,028. A stricter rule would also refuse `Summer 2027 trip: 900` or `Roth 401k 500`.
+4. **Is the rounding close enough?** No cent is lost, but a trimmed line can be up to 52 cents a year off its proportion, and the nth income's dye n cents off at each fork. Trimming by single cents would have most trimmed lines rewritten by the year, and rounding each dye alone could overfill a channel.
+
 ## Using it
 
 **Type a line for each flow.** The map follows as you type.
@@ -17,11 +26,11 @@ It's written in Stet, whose pages are experimental. It has only been tried in Ch
     Joint account -> Rent: 2,300 a month, fixed   # until June
     Joint account -> Portugal: 7,800
 
-An amount is in dollars, and is for the year unless it ends in `a week`, `every two weeks`, `twice a month`, `a month` or `a quarter`. A year has 52 weeks. The map takes up to 200 flows, of up to a billion dollars a year each.
+An amount is in dollars, and is for the year unless it ends in `a week`, `every two weeks`, `twice a month`, `a month` or `a quarter`. A year has 52 weeks. The map takes up to 200 flows, of up to a billion dollars a year each. An extreme budget, with 100 incomes beside a chain of 100 accounts, takes about three seconds to redraw with no GPU.
 
 Capitals, unseen characters and the style of a space, a quote or a dash don't matter in a name. A comma, a dash or a bullet at either end is no part of it.
 
-A line that can't be read is marked and left out. So is one where another number could be the amount, such as `Rent 900 until 2028` or `Rent: 900, Food: 200`. The colon is only needed after a name that has a number in it, such as `Summer 2027`. A `#` starts a note, except in a name such as `Card #2`.
+A line that can't be read is marked and left out. So are most where another number could be the amount, such as `Rent 900 until 2028` or `Rent: 900, Food: 200`. The colon is only needed after a name that has a number in it, such as `Summer 2027`. A `#` starts a note, except in a name such as `Card #2`.
 
 **Drop dye into an income** by clicking its spring or its button. Money mixes completely at a fork, so every branch takes the same proportion. A shortfall brings no dye, so no income is credited with what goes unpaid. Several dyes can run at once, and their colors repeat after the sixth.
 
@@ -34,7 +43,9 @@ A line that can't be read is marked and left out. So is one where another number
 
 **Keep this** rewrites the lines that changed, and Escape puts everything back. A line keeps its period, unless that would take a fraction of a cent, and is then written by the year.
 
-The budget is saved in the browser and sent nowhere. **Download** and **Open** move it as a text file.
+**Rest the pointer on a channel or a place,** or reach it with Tab, to see its figures.
+
+The budget is saved in the browser, where it outlasts a crash, and is sent nowhere. **Download** and **Open** move it as a text file.
 
 ## The rules that it keeps
 
@@ -72,7 +83,7 @@ One thing is checked on every call and not proved: that a sum which is divided, 
 
 | In site/src | |
 |-|-|
-| rules/ | Money, lines, circles, balances, dye and previews. It has no vars or views |
+| rules/ | Money, lines, names, circles, balances, dye and previews. It has no vars or views |
 | rules/proofs/ | The lemmas behind the claims about dye and previews |
 | layout/ | Columns, their order, heights and curves. It has no vars or views either |
 | state/ | The saved text, the preview and the dyes that have been dropped |
