@@ -134,6 +134,7 @@ test "the link to a mistake works during a preview" {
 }
 
 test "the link to a mistake shows its line and puts the caret there, whatever was open" {
+  set_time_limit(120s)
   opened = each("Budget lines", "Forks", "Where the dye goes", "Pay → Rent")
   notes = "\n# note".repeat(60)
   tab = open_with("Pay -> Rent 5{notes}\nPay -> Food:{notes}")

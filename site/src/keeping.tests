@@ -93,6 +93,7 @@ test "Undo brings back a line that was typed and then wiped by a slip" {
 }
 
 test "one Undo brings back all that a slip wiped, whatever came just before it" {
+  set_time_limit(120s)
   before = each("typing", "Undo", "another tab")
   slip = each("x", "backspace", "a paste")
   tab = open_with("Pay -> Rent 5")

@@ -39,7 +39,9 @@ pub view DeltaMap(starts_close: Bool) {
       if document.reading.problems.first() is some(problem) {
         <p class="left-out">
           "Not everything is on the map. See "
-          <button class="link" on.click={editor.go_to_line(problem.line)}>"line {problem.line}"</button>
+          <button class="link" on.click={editor.go_to_line(problem.line)}>
+            "line {problem.line}"
+          </button>
         </p>
       }
     }

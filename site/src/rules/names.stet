@@ -4,7 +4,9 @@ import unicode
 // Leaves out what only sets a name off from the rest of its line, as in "- Pay ---> Bank, 500".
 pub fn bare(text: Str) -> Str { unicode.trim_where(text, is_separator) }
 
-pub fn is_blank(text: Str) -> Bool { text.chars.all(char => is_separator(char) or is_unseen(char)) }
+pub fn is_blank(text: Str) -> Bool {
+  text.chars.all(char => is_separator(char) or is_unseen(char))
+}
 
 // Two names with the same key are one place.
 pub fn key(name: Str) -> Text {
