@@ -9,15 +9,6 @@ It's written in Stet, whose pages are experimental. It has only been tried in Ch
     stet test           # runs its tests, which need Chromium
     stet release        # writes the site to site/dist
 
-## Questions for the owner
-
-The spec leaves these open. The first two can mislead a household, so please settle them before a release.
-
-1. **May a preview raise an income?** With `Pay -> Rent: 1,000, fixed` and `Pay -> Fun: 200`, widening Fun to 900 makes Pay $1,900, and nothing is short. It's listed among the changes, and suits trying out a raise. The alternative is to stop the channel at what the income has, or to show the $700 as a shortfall.
-2. **Should `fixed` protect the lines that feed a bill?** If Bank feeds Home and Home pays a fixed rent, widening another of Bank's branches leaves Home short, even while Bank's other spending could give more. The alternative is to trim all of that first.
-3. **Should the colon be required, or a number in a name be refused?** `Rent 900, Food: 200` is $200 for a place called "Rent 900, Food", and `Rent 4k until 2028` is $2,028. A stricter rule would also refuse `Summer 2027 trip: 900` or `Roth 401k 500`.
-4. **Is the rounding close enough?** No cent is lost, but a trimmed line can be up to 52 cents a year off its proportion, and the nth income's dye n cents off at each fork. Trimming by single cents would have most trimmed lines rewritten by the year, and rounding each dye alone could overfill a channel.
-
 ## Using it
 
 **Type a line for each flow.** The map follows as you type.
@@ -30,16 +21,24 @@ An amount is in dollars, and is for the year unless it ends in `a week`, `every 
 
 Capitals, unseen characters and the style of a space, a quote or a dash don't matter in a name. A comma, a dash or a bullet at either end is no part of it.
 
-A line that can't be read is marked and left out. So are most where another number could be the amount, such as `Rent 900 until 2028` or `Rent: 900, Food: 200`. The colon is only needed after a name that has a number in it, such as `Summer 2027`. A `#` starts a note, except in a name such as `Card #2`.
+A line that can't be read is marked and left out. If the name after the arrow holds a digit, or a period's spelling as whole words, a colon must come before the amount, as in `Roth 401k: 500` or `Monthly pass: 90 a month`. So `Rent 4k until 2028` and `Rent monthly 900` are refused. So is a line with two amounts, such as `Rent: 900, Food: 200`, and one with unknown words after its amount, such as `Rent: 600 twice a year`, for which the advice lists the periods. A `#` starts a note, except in a name such as `Card #2`.
+
+That has two limits. A number or a period before the colon is part of the name, so `Rent 900, Food: 200` is $200 for one place, and `Rent monthly: 900` is $900 a year. And a line that starts with `#` is always a note, even `#2 card -> Fees: 40`.
 
 **Drop dye into an income** by clicking its spring or its button. Money mixes completely at a fork, so every branch takes the same proportion. A shortfall brings no dye, so no income is credited with what goes unpaid. Several dyes can run at once, and their colors repeat after the sixth.
 
 **Drag a channel's bank** to preview another width. You can also click a channel and type an amount, or reach it with Tab and use the arrow keys. On a touch screen, tap it first.
 
-- A wider channel drains its fork's lagoon first. Then the other branches give way in proportion, unless they're `fixed`, and pass the squeeze on downstream. What's still missing is a shortfall.
-- `fixed` protects only its own line. To keep a bill paid, also fix the lines that feed it.
+- The line that you try gets exactly what you ask, even below its committed part.
+- A wider channel drains its fork's lagoon first. Then the other branches give way in proportion to their uncommitted parts, and never go below their committed parts. The same goes at each fork downstream. What's still missing is a shortfall at the fork that can't pay.
 - Extra money isn't spent for you. It covers a shortfall where it arrives, and then pools there.
-- An income has no lagoon. It grows once its other branches have nothing left to give, and shrinks when one is narrowed.
+- An income has no lagoon. It grows once its other branches have nothing left to give, and shrinks when one is narrowed. Whenever it grows, a warning above **Keep this** says by how much a year, and a screen reader announces it.
+
+Marking a bill `fixed` also protects the money on its way there. Each line has a **committed part**, worked out from the budget as typed, upstream through any number of forks.
+
+- A fixed line is wholly committed. Any other line into spending has nothing committed.
+- A fork needs the committed parts of the lines that leave it, less the fixed lines that enter it, and never less than nothing.
+- The other lines that enter it share that need in proportion to their amounts, each up to its whole amount. The shares are rounded so that they add up to the cent.
 
 **Keep this** rewrites the lines that changed, and Escape puts everything back. A line keeps its period, unless that would take a fraction of a cent, and is then written by the year.
 
