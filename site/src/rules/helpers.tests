@@ -17,6 +17,28 @@ pub data Sketch {
   is_fixed: Bool,
 }
 
+// The rent is fixed, but the lines that feed it aren't.
+pub const rent_behind_a_fork = """
+  Pay -> Bank: 2,000
+  Bank -> Home: 1,200
+  Bank -> Fun: 600
+  Bank -> Car: 200
+  Home -> Rent: 1,000, fixed
+  Home -> Garden: 200
+  """
+
+pub const rent_from_three_incomes = """
+  Ann -> Bank: 1,500
+  Bank -> Joint: 900
+  Bank -> Fun: 300
+  Bank -> Car: 300
+  Ben -> Joint: 300
+  Lodger -> Joint: 200, fixed
+  Joint -> Home: 1,000
+  Joint -> Food: 400
+  Home -> Rent: 1,000, fixed
+  """
+
 pub fn write(sketches: [Sketch]) -> Text {
   lines = sketches.map(sketch => {
     amount = "{sketch.amount / 100}.{(sketch.amount % 100).zero_pad(2)}"

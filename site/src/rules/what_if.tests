@@ -1,5 +1,7 @@
 import ./delta { Delta }
-import ./helpers { Amount, Sketch, network_of, write_downhill }
+import ./helpers {
+  Amount, Sketch, network_of, rent_behind_a_fork, rent_from_three_incomes, write_downhill,
+}
 import ./line { Period }
 
 // Each line's cents, in the order that they were typed.
@@ -116,4 +118,20 @@ test "a budget that's all in one period stays in it" (
   line = network.flows.get(pick % max(network.flows.size, 1))?.line else return
   resized = resize(network, line, amount * period.times_a_year)
   expect resized.flows.all(flow => flow.exact_period() == period)
+}
+
+test "treats give way before the money that's on its way to a fixed bill" {
+  expect dollars_after(rent_behind_a_fork, 4, 600) == "2,000 1,100 300 600 1,000 100"
+  expect dollars_after(rent_behind_a_fork, 4, 1300) == "2,000 1,000 0 1,300 1,000 0"
+  expect dollars_after(rent_behind_a_fork, 1, 1500) == "1,500 1,100 300 100 1,000 100"
+}
+
+test "the line that's tried can go below what its bill needs" {
+  expect dollars_after(rent_behind_a_fork, 2, 700) == "2,000 700 600 200 1,000 0"
+}
+
+test "a bill is protected through several forks, by each feeder's share of it" {
+  text = rent_from_three_incomes
+  expect dollars_after(text, 4, 700) == "1,500 700 100 700 300 200 1,000 200 1,000"
+  expect dollars_after(text, 4, 1000) == "1,500 600 0 1,000 300 200 1,000 100 1,000"
 }
