@@ -25,6 +25,13 @@ pub fn resize(network: Network, line: Size, cents: Cents) -> Network {
     gives_way(network.flows, result.flows.map(it => it.cents), flow.from, line, cents)
   }
 
+  // Widening a channel makes or deepens no shortfall, except at the place that it leaves.
+  claim every flow in network.flows {
+    if widens_elsewhere(network.flows, flow.from, line, cents) {
+      unfed(result.flows, flow.from) <= unfed(network.flows, flow.from)
+    }
+  }
+
   flows = network.flows
   var amounts: List<Cents> = flows.map(flow => if flow.line == line { cents } else { flow.cents })
   typed: List<Cents> = flows.map(flow => flow.cents)
@@ -159,6 +166,17 @@ spec fn is_fair(flow: Flow, amount: Int, resized_line: Int, asked: Int) -> Bool 
   if flow.is_fixed { amount == flow.cents } else { amount <= flow.cents }
 }
 
+spec fn widens_elsewhere(flows: [Flow], place: Str, line: Int, asked: Int) -> Bool {
+  every flow in flows {
+    if flow.line == line { asked >= flow.cents and flow.from != place }
+  }
+}
+
+// This is a fork's shortfall, or an income's own money.
+spec fn unfed(flows: [Flow], place: Str) -> Int {
+  max(typed_out(flows, place) - typed_in(flows, place), 0)
+}
+
 // A place trims just what it can't pay, as far as its flexible branches go, and each of those bears
 // a part in proportion to its size.
 spec fn gives_way(flows: [Flow], amounts: [Cents], place: Str, line: Int, asked: Int) -> Bool {
@@ -166,10 +184,7 @@ spec fn gives_way(flows: [Flow], amounts: [Cents], place: Str, line: Int, asked:
 
   if amounts.size != flows.size { return false }
   bills = flows.sum(flow => if flow.from == place { wanted(flow, line, asked) } else { 0 })
-
-  // This is an income's own money, or the shortfall that a fork already had.
-  unfed = max(typed_out(flows, place) - typed_in(flows, place), 0)
-  means = received(flows, amounts, place) + unfed
+  means = received(flows, amounts, place) + unfed(flows, place)
   cut = min(max(bills - means, 0), total_room(flows, place, line))
   paid(flows, amounts, place) == bills - cut and is_shared_out(cut, flows, amounts, place, line)
 }

@@ -135,3 +135,18 @@ test "a bill is protected through several forks, by each feeder's share of it" {
   expect dollars_after(text, 4, 700) == "1,500 700 100 700 300 200 1,000 200 1,000"
   expect dollars_after(text, 4, 1000) == "1,500 600 0 1,000 300 200 1,000 100 1,000"
 }
+
+test "widening a channel leaves no other fork shorter than it was" (
+  sketches: [Sketch; 12],
+  pick: u8,
+  extra: Amount,
+) {
+  network = network_of(write_downhill(sketches))
+  flow = network.flows.get(pick % max(network.flows.size, 1)) else return
+  (was, now) = (Delta(network), Delta(resize(network, flow.line, flow.cents + extra)))
+  for fork in was.forks {
+    if fork != flow.from {
+      expect now.balance(fork).shortfall <= was.balance(fork).shortfall
+    }
+  }
+}
