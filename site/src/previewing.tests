@@ -1,13 +1,16 @@
 import test_tabs { BrowserTab, css }
 
 import ./pages { cells, channel, measure, open_page, open_with, site, small_budget }
+import ./rules/helpers { rent_behind_a_fork, rent_from_three_incomes }
 
 with test_tabs
 
-fn try_food_at(tab: BrowserTab, amount: Str) {
-  tab.press_in("Bank → Food", "enter")
+fn try_at(tab: BrowserTab, title: Str, amount: Str) {
+  tab.press_in(title, "enter")
   tab.type("Amount", amount)
 }
+
+fn try_food_at(tab: BrowserTab, amount: Str) { try_at(tab, "Bank → Food", amount) }
 
 test "a preview lists and draws what would be left, and saves nothing" {
   tab = open_with(small_budget)
@@ -101,6 +104,36 @@ test "a preview ends when another tab changes the budget" {
   expect tab.value("Budget lines") == "Pay -> Rent 5"
   other.type("Budget lines", small_budget)
   expect not tab.is_visible("Keep this")
+}
+
+test "keeping a preview that spared a bill marks no more lines as fixed" {
+  tab = open_with(rent_behind_a_fork)
+  try_at(tab, "Bank → Car", "600")
+  expect tab.count(css(".shortfall")) == 0 and tab.has_text(css(".rule"), "uncommitted parts")
+  tab.click("Keep this")
+  expect tab.is_visible("Rewrote 4 lines of the budget.")
+  expect tab.value("Budget lines") == """
+    Pay -> Bank: 2,000
+    Bank -> Home: 1,100 a year
+    Bank -> Fun: 300 a year
+    Bank -> Car: 600 a year
+    Home -> Rent: 1,000, fixed
+    Home -> Garden: 100 a year
+    """
+}
+
+test "what's still missing is drawn at the fork that can't pay, and nowhere else" {
+  set_time_limit(120s)
+  (text, title, amount, short, missing, lagoons) = each(
+    (rent_behind_a_fork, "Bank → Car", "1,300", "Bank", "$300", ""),
+    (rent_behind_a_fork, "Bank → Home", "700", "Home", "$300", "$500"),
+    (rent_from_three_incomes, "Bank → Car", "1,000", "Bank", "$100", ""),
+  )
+  tab = open_with(text)
+  try_at(tab, title, amount)
+  expect tab.count(css(".shortfall")) == 1
+  expect tab.texts(site("{short} shortfall", ".amount")) == [missing]
+  expect tab.texts(css(".lagoon .amount")).join(" ") == lagoons
 }
 
 // The channel from Pay to Bank is level, and is as wide as all the money.

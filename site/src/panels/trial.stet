@@ -34,9 +34,10 @@ pub view TrialPanel(trial: Trial) {
   if preview.has_changes { <Changes/> }
   <p class="muted rule">
     "A wider channel drains its fork's lagoon first. Then the other branches give way in "
-    "proportion, unless they're marked "
+    "proportion to their uncommitted parts, and pass the squeeze on downstream. A line marked "
     <code>"fixed"</code>
-    ", and pass the squeeze on downstream."
+    " is committed, and so is the money on its way there, so neither is trimmed. What's still "
+    "missing is a shortfall at the fork that can't pay."
   </p>
 }
 

@@ -8,3 +8,9 @@ test "large sums don't overflow" {
   billion = 100_000_000_000
   expect split(100 * billion, [100 * billion, 300 * billion]) == [25 * billion, 75 * billion]
 }
+
+test "monthly lines share by whole cents a month, unless one hasn't the room" {
+  monthly = Flow { from: "Pay", to: "Home", cents: 1200, period: :month }
+  expect share_out(120, [200, 1200], [monthly, monthly]) == [12, 108]
+  expect share_out(1200, [8, 1200], [monthly, monthly]) == [8, 1192]
+}

@@ -65,10 +65,11 @@ test "no fork trims while it has a lagoon, or falls short while it could trim" (
   line = network.flows.get(pick % max(network.flows.size, 1))?.line else return
   resized = resize(network, line, cents)
   (was, now) = (Delta(network), Delta(resized))
+  committed = committed_parts(network)
   for i, flow in resized.flows {
     if flow.line == line or flow.is_fixed { continue }
     if flow.cents < network.flows[i].cents { expect now.balance(flow.from).surplus == 0 }
-    if flow.cents > 0 {
+    if flow.cents > committed[i] {
       expect now.balance(flow.from).shortfall <= was.balance(flow.from).shortfall
     }
   }
@@ -149,4 +150,11 @@ test "widening a channel leaves no other fork shorter than it was" (
       expect now.balance(fork).shortfall <= was.balance(fork).shortfall
     }
   }
+}
+
+// Home has $200 of its $1,200 to give, so it bears a quarter of the $120.
+test "a yearly bill further down doesn't stop monthly lines from being trimmed by the month" {
+  text = "Pay -> Car 10/mo\nPay -> Home 100/mo\nPay -> Fun 50.01/mo\nHome -> Tax 1,000 fixed"
+  expect after(text, 1, 240) == [2000 * 12, 9750 * 12, 4251 * 12, 100_000]
+  expect dollars_after(text, 1, 5000) == "5,000 1,000 0 1,000"
 }

@@ -30,6 +30,7 @@ proof fn first_visit(
 // A trim further downstream touches none of the lines of a place that has had its turn.
 proof fn stays_settled(
   flows: [Flow],
+  committed: [Cents],
   before: [Cents],
   after: [Cents],
   place: Str,
@@ -37,75 +38,26 @@ proof fn stays_settled(
   asked: Int,
 ) {
   require before.size == flows.size and after.size == flows.size
-  require gives_way(flows, before, place, line, asked)
+  require gives_way(flows, committed, before, place, line, asked)
   require every i in 0..flows.size {
     if flows[i].from == place or flows[i].to == place { after[i] == before[i] }
   }
 
-  claim gives_way(flows, after, place, line, asked)
+  claim gives_way(flows, committed, after, place, line, asked)
 
   prove paid(flows, after, place) == paid(flows, before, place)
   prove received(flows, after, place) == received(flows, before, place)
 }
 
-// What `split` promises in grains holds in cents too.
-proof fn in_grains(rooms: [Int], cut: Int, grain: Int, shares: [Int], limit: Int) {
-  require 1 <= grain <= limit and cut >= 0 and cut % grain == 0 and shares.size == rooms.size
-  require every room in rooms { room >= 0 and room % grain == 0 }
-  require shares.sum() == cut / grain
-  require every i in 0..rooms.size { 0 <= shares[i] <= rooms[i] / grain }
-  require if cut / grain > 0 {
-    every i in 0..rooms.size {
-      is_within(
-        1,
-        shares[i],
-        cut / grain * (rooms[i] / grain),
-        rooms.map(room => room / grain).sum(),
-      )
-    }
-  }
-
-  claim shares.sum() * grain == cut
-  claim every i in 0..rooms.size {
-    if cut == 0 {
-      shares[i] == 0
-    } else {
-      is_within(limit, shares[i] * grain, cut * rooms[i], rooms.sum())
-    }
-  }
-
-  grains = rooms.map(room => room / grain).sum()
-  sum_scaled(rooms, grain, room => room / grain, room => room)
-  prove every i in 0..rooms.size {
-    if cut > 0 {
-      is_within(limit, shares[i] * grain, cut * rooms[i], rooms.sum())
-    }
-  } by {
-    scales(shares[i], cut / grain * (rooms[i] / grain), grains, grain, limit)
-  }
-}
-
-proof fn scales(share: Int, numerator: Int, denominator: Int, grain: Int, limit: Int) {
-  require 1 <= grain <= limit and is_within(1, share, numerator, denominator)
-  claim is_within(limit, share * grain, numerator * grain * grain, denominator * grain)
-}
-
-proof fn pays_less(
-  flows: [Flow],
-  before: [Cents],
-  after: [Cents],
-  shares: [Int],
-  grain: Int,
-  place: Str,
-) {
+proof fn pays_less(flows: [Flow], before: [Cents], after: [Cents], shares: [Int], place: Str) {
   require before.size == flows.size and after.size == flows.size and shares.size == flows.size
-  require every i in 0..flows.size { after[i] == before[i] - shares[i] * grain }
+  require every i in 0..flows.size { after[i] == before[i] - shares[i] }
   require every i in 0..flows.size { flows[i].from == place or shares[i] == 0 }
-  claim paid(flows, after, place) == paid(flows, before, place) - shares.sum() * grain
+  claim paid(flows, after, place) == paid(flows, before, place) - shares.sum()
 
   prove every n in 0..=flows.size {
     range_list(0, n).sum(i => if flows[i].from == place { after[i] } else { 0 })
       == range_list(0, n).sum(i => if flows[i].from == place { before[i] } else { 0 })
-        - shares[..n].sum() * grain
+        - shares[..n].sum()
   }
 }

@@ -1,0 +1,33 @@
+part of shares
+
+// What `split` promises in grains holds in cents too.
+proof fn in_grains(amount: Int, grains: [Int], rooms: [Int], grain: Int, limit: Int) {
+  require 1 <= grain <= limit and amount >= 0 and amount % grain == 0
+  require grains.size == rooms.size and grains.sum() == amount / grain
+  require if amount / grain > 0 {
+    every i in 0..rooms.size {
+      is_within(1, grains[i], amount / grain * rooms[i], rooms.sum())
+    }
+  }
+
+  claim grains.sum(count => count * grain) == amount
+  claim every i in 0..rooms.size {
+    if amount > 0 {
+      is_within(limit, grains[i] * grain, amount * rooms[i], rooms.sum())
+    }
+  }
+
+  sum_scaled(grains, grain, count => count, count => count * grain)
+  prove every i in 0..rooms.size {
+    if amount > 0 {
+      is_within(limit, grains[i] * grain, amount * rooms[i], rooms.sum())
+    }
+  } by {
+    scales(grains[i], amount / grain * rooms[i], rooms.sum(), grain, limit)
+  }
+}
+
+proof fn scales(share: Int, numerator: Int, denominator: Int, grain: Int, limit: Int) {
+  require 1 <= grain <= limit and is_within(1, share, numerator, denominator)
+  claim is_within(limit, share * grain, numerator * grain, denominator)
+}
