@@ -1,8 +1,11 @@
 // The part of each line that's on its way to a fixed bill, which a preview doesn't trim.
+import ./delta { typed_in }
 import ./line { Flow }
 import ./money { Cents }
 import ./network { Network }
 import ./shares { is_shared_out, share_out }
+
+part proofs/commitments
 
 // The result has an amount for each of the network's flows, in their order.
 pub fn committed_parts(network: Network) -> List<Cents> {
@@ -12,8 +15,28 @@ pub fn committed_parts(network: Network) -> List<Cents> {
   flows = network.flows
   var parts: List<Cents> = flows.map(flow => if flow.is_fixed { flow.cents } else { 0 })
   var visited = Set<Text>()
-  for flow in reverse flows {
-    if visited.add(flow.to) { provide_for(edit parts, flows, flow.to) }
+  for at, flow in reverse flows {
+    invariant are_parts_of(flows, parts)
+    invariant every i in at..flows.size { visited.has(flows[i].to) }
+    invariant every i in 0..at { not visited.has(flows[i].from) }
+    invariant every i in 0..flows.size {
+      visited.has(flows[i].to) or flows[i].is_fixed or parts[i] == 0
+    }
+
+    invariant every place in visited { is_provided_for(flows, parts, place) }
+
+    if visited.has(flow.to) { continue }
+    spec before = parts
+    provide_for(edit parts, flows, flow.to)
+    prove every i in 0..flows.size {
+      if flows[i].to == flow.to { i <= at }
+    }
+
+    prove every place in visited { is_provided_for(flows, parts, place) } by {
+      stays_provided_for(flows, before, parts, place)
+    }
+
+    visited.add(flow.to)
   }
 
   parts
@@ -21,16 +44,42 @@ pub fn committed_parts(network: Network) -> List<Cents> {
 
 // Nothing leaves spending, so it needs nothing.
 fn provide_for(edit parts: [Cents], flows: [Flow], place: Str) {
+  proved require are_parts_of(flows, parts)
+  proved require every i in 0..flows.size {
+    if flows[i].to == place {
+      flows[i].from != place and (flows[i].is_fixed or parts[i] == 0)
+    }
+  }
+
+  claim are_parts_of(flows, parts) and is_provided_for(flows, parts, place)
+  claim every i in 0..flows.size { flows[i].to == place or parts[i] == old parts[i] }
+
   var need = 0
   for i, flow in flows {
     if flow.from == place { need += parts[i] }
     if flow.to == place and flow.is_fixed { need -= flow.cents }
   }
 
-  if need <= 0 { return }
+  prove need == paid(flows, parts, place) - fixed_in(flows, place)
   feeders: List<Int> =
     flows.map(flow => if flow.to == place and not flow.is_fixed { flow.cents } else { 0 })
-  for i, share in share_out(min(need, feeders.sum()), feeders, flows) { parts[i] += share }
+  shares = share_out(min(max(need, 0), feeders.sum()), feeders, flows)
+  for i, share in shares { parts[i] += share }
+
+  prove feeders == feeding(flows, flows.map(flow => flow.cents), place)
+  prove shares == feeding(flows, parts, place)
+  prove paid(flows, parts, place) == paid(flows, old parts, place)
+}
+
+// No bill is a cent short. As much is committed into a place as out of it, unless that's more than
+// all that enters it.
+pub proof fn covers_its_bills(flows: [Flow], parts: [Cents], place: Str) {
+  require are_parts_of(flows, parts) and is_provided_for(flows, parts, place)
+  claim received(flows, parts, place) >= min(paid(flows, parts, place), typed_in(flows, place))
+
+  fixed_and_feeding(flows, parts, place)
+  fixed_and_feeding(flows, flows.map(flow => flow.cents), place)
+  prove received(flows, flows.map(flow => flow.cents), place) == typed_in(flows, place)
 }
 
 // What the claims above say.
@@ -69,4 +118,10 @@ pub spec fn paid(flows: [Flow], amounts: [Cents], place: Str) -> Int {
   require amounts.size == flows.size
 
   range_list(0, flows.size).sum(i => if flows[i].from == place { amounts[i] } else { 0 })
+}
+
+pub spec fn received(flows: [Flow], amounts: [Cents], place: Str) -> Int {
+  require amounts.size == flows.size
+
+  range_list(0, flows.size).sum(i => if flows[i].to == place { amounts[i] } else { 0 })
 }

@@ -3,7 +3,9 @@
 // A fork that's left with less than it pays out drains its lagoon first. Then it trims the
 // uncommitted parts of its other branches in proportion, and they pass the squeeze on downstream.
 // Whatever is still missing is a shortfall. Extra money isn't spent, and pools where it arrives.
-import ./commitments { are_parts_of, committed_parts, paid }
+import ./commitments {
+  are_parts_of, committed_parts, covers_its_bills, is_provided_for, paid, received,
+}
 import ./delta { typed_in, typed_out }
 import ./line { Flow }
 import ./money { Cents }
@@ -66,6 +68,15 @@ pub fn resize(network: Network, line: Size, cents: Cents) -> Network {
 
   resized = network.with_amounts(amounts)
   prove resized.flows.map(it => it.cents) == amounts
+  prove every flow in flows {
+    if widens_elsewhere(flows, flow.from, line, cents) {
+      unfed(resized.flows, flow.from) <= unfed(flows, flow.from)
+    }
+  } by {
+    is_no_shorter(flows, committed, amounts, flow.from, line, cents)
+    as_typed(flows, amounts, resized.flows, flow.from)
+  }
+
   resized
 }
 
@@ -94,6 +105,8 @@ fn settle(
   missing = overspend(flows, amounts, place) - allowed
   if missing > 0 { trim(edit amounts, flows, committed, place, missing, line) }
   proof first_visit(flows, typed, old amounts, amounts, place, line, cents)
+  prove trimmed(flows, committed, place, line).sum() >= 0
+  prove if missing <= 0 { trimmed(flows, amounts, place, line).sum() == 0 }
 }
 
 fn overspend(flows: [Flow], amounts: [Cents], place: Str) -> Int {
@@ -137,8 +150,10 @@ fn trim(
     if is_other_branch(flows[i], place, spared_line) { flows[i].cents - committed[i] } else { 0 }
   })
 
+  prove rooms == uncommitted
   shares = share_out(min(missing, rooms.sum()), rooms, flows)
   for i, share in shares { amounts[i] -= share }
+  prove shares == trimmed(flows, amounts, place, spared_line)
   proof pays_less(flows, old amounts, amounts, shares, place)
 }
 
@@ -195,12 +210,6 @@ spec fn trimmed(flows: [Flow], amounts: [Cents], place: Str, line: Int) -> [Int]
   range_list(0, flows.size).map(i => {
     if flows[i].from == place and flows[i].line != line { flows[i].cents - amounts[i] } else { 0 }
   })
-}
-
-spec fn received(flows: [Flow], amounts: [Cents], place: Str) -> Int {
-  require amounts.size == flows.size
-
-  range_list(0, flows.size).sum(i => if flows[i].to == place { amounts[i] } else { 0 })
 }
 
 spec fn only_trims(before: [Cents], after: [Cents], rooms: [Int]) -> Bool {

@@ -47,6 +47,7 @@ proof fn stays_settled(
 
   prove paid(flows, after, place) == paid(flows, before, place)
   prove received(flows, after, place) == received(flows, before, place)
+  prove trimmed(flows, after, place, line) == trimmed(flows, before, place, line)
 }
 
 proof fn pays_less(flows: [Flow], before: [Cents], after: [Cents], shares: [Int], place: Str) {
@@ -60,4 +61,41 @@ proof fn pays_less(flows: [Flow], before: [Cents], after: [Cents], shares: [Int]
       == range_list(0, n).sum(i => if flows[i].from == place { before[i] } else { 0 })
         - shares[..n].sum()
   }
+}
+
+// A place still gets all that's committed to it, and can trim all that isn't committed from it.
+proof fn is_no_shorter(
+  flows: [Flow],
+  committed: [Cents],
+  amounts: [Cents],
+  place: Str,
+  line: Int,
+  asked: Int,
+) {
+  require are_parts_of(flows, committed) and amounts.size == flows.size
+  require every flow in flows { is_provided_for(flows, committed, flow.to) }
+  require every i in 0..flows.size { is_fair(flows[i], committed[i], amounts[i], line, asked) }
+  require gives_way(flows, committed, amounts, place, line, asked)
+  require widens_elsewhere(flows, place, line, asked)
+  claim paid(flows, amounts, place) - received(flows, amounts, place) <= unfed(flows, place)
+
+  if flows.any(flow => flow.to == place) {
+    covers_its_bills(flows, committed, place)
+  } else {
+    prove typed_in(flows, place) == 0 and received(flows, committed, place) >= 0
+  }
+
+  prove received(flows, amounts, place) >= received(flows, committed, place)
+  prove flows.sum(flow => if flow.from == place { wanted(flow, line, asked) } else { 0 })
+    == typed_out(flows, place)
+  prove trimmed(flows, committed, place, line).sum()
+    == typed_out(flows, place) - paid(flows, committed, place)
+  prove trimmed(flows, committed, place, line).sum() >= 0
+}
+
+proof fn as_typed(flows: [Flow], amounts: [Cents], resized: [Flow], place: Str) {
+  require amounts.size == flows.size and resized.size == flows.size
+  require every i in 0..flows.size { resized[i] == Flow { ..flows[i], cents: amounts[i] } }
+  claim typed_out(resized, place) == paid(flows, amounts, place)
+  claim typed_in(resized, place) == received(flows, amounts, place)
 }
