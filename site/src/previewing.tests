@@ -1,4 +1,4 @@
-import test_tabs { BrowserTab, css }
+import test_tabs { BrowserTab, css, role }
 
 import ./pages { cells, channel, measure, open_page, open_with, site, small_budget }
 import ./rules/helpers { rent_behind_a_fork, rent_from_three_incomes }
@@ -216,4 +216,27 @@ test "a thin channel widens whichever way it's first pulled" {
   expect tab.value("Amount") == "10" and tab.is_disabled("Keep this")
   tab.point_at(css(".map"), x, y + pixels_down)
   expect measure(tab, channel("Tips → Jar", ".water")) > 100.0
+}
+
+const spent_pay = "Pay -> Rent: 1,000, fixed\nPay -> Fun: 200\nPay -> Food: 300"
+
+test "a preview warns above Keep this, for just as long as it raises an income" {
+  tab = open_with(spent_pay)
+  try_at(tab, "Pay → Fun", "500")
+  expect cells(tab, ".changes") == "Fun | $500 | +$300 | Food | $0 | −$300"
+  expect tab.texts(site("Pay", ".amount")) == ["$1,500"] and tab.count(role(:alert)) == 0
+
+  tab.type("Amount", "900")
+  expect tab.texts(role(:alert)) == ["This needs $400 a year more from Pay than it brings in now."]
+  warning = tab.bounding_box(role(:alert))
+  expect warning.y + warning.height <= tab.bounding_box("Keep this").y
+
+  tab.type("Amount", "500")
+  expect tab.count(role(:alert)) == 0
+}
+
+test "the warning follows a drag" {
+  tab = open_with(level_budget)
+  grab_and_pull(tab, from: 400.0, dollars_down: 200.0)
+  expect tab.texts(role(:alert)) == ["This needs $200 a year more from Pay than it brings in now."]
 }
