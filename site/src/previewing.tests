@@ -1,7 +1,9 @@
 import test_tabs { BrowserTab, css, role }
 
 import ./pages { cells, channel, measure, open_page, open_with, site, small_budget }
+import ./rules/budget
 import ./rules/helpers { rent_behind_a_fork, rent_from_three_incomes }
+import ./rules/money
 
 with test_tabs
 
@@ -239,4 +241,29 @@ test "the warning follows a drag" {
   tab = open_with(level_budget)
   grab_and_pull(tab, from: 400.0, dollars_down: 200.0)
   expect tab.texts(role(:alert)) == ["This needs $200 a year more from Pay than it brings in now."]
+}
+
+fn label_cents(tab: BrowserTab, title: Str) -> Int {
+  money.parse(tab.texts(site(title, ".amount"))[0]) else panic("that label isn't a sum")
+}
+
+test "whichever channel is tried, the warning says just how much the map's incomes have grown" {
+  set_time_limit(120s)
+  tab = open_with(small_budget)
+  for flow in budget.read(small_budget).flows {
+    tab.press_in("{flow.from} → {flow.to}", "enter")
+    for amount in ["20", "600.01"] {
+      tab.type("Amount", amount)
+      var expected = List<Text>()
+      for (income, typed) in [("Ann", 75_000), ("Bob", 40_000)] {
+        more = label_cents(tab, income) - typed
+        if more <= 0 { continue }
+        expected.push(
+          "This needs {money.dollars(more)} a year more from {income} than it brings in now."
+        )
+      }
+
+      expect tab.texts(role(:alert)) == expected
+    }
+  }
 }
