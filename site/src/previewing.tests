@@ -243,6 +243,19 @@ test "the warning follows a drag" {
   expect tab.texts(role(:alert)) == ["This needs $200 a year more from Pay than it brings in now."]
 }
 
+test "on a phone, the warning is in sight during a drag" {
+  // Typing scrolls a phone's page, so the budget comes from another tab.
+  open_with(level_budget).close()
+  tab = open_page(is_phone: true)
+  spot = spot_on_river(tab, 300.0)
+  tab.finger_down(css(".map"), spot.x, spot.y)
+  tab.finger_up()
+  tab.finger_down(css(".map"), spot.x, spot.y)
+  tab.finger_move(css(".map"), spot.x, spot.y + 500.0 * spot.pixels_per_dollar)
+  warning = tab.bounding_box(role(:alert))
+  expect tab.bounding_box(css("h1")).y >= 0.0 and warning.y + warning.height <= 800.0
+}
+
 fn label_cents(tab: BrowserTab, title: Str) -> Int {
   money.parse(tab.texts(site(title, ".amount"))[0]) else panic("that label isn't a sum")
 }

@@ -71,6 +71,7 @@ pub view Grip(stream: Stream, line: Size) {
 
   <g
     class="grip"
+    class.held={@drag is not none}
     role="slider"
     tabindex="0"
     aria-label={stream.channel.title()}

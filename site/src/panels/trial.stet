@@ -1,5 +1,6 @@
 // The controls for a channel that's being tried at another width, and a list of what it changes.
 import fields
+import icons { Icon }
 import extra/data_table
 
 import ../rules/money { Cents, digits, dollars, signed }
@@ -29,6 +30,12 @@ pub view TrialPanel(trial: Trial) {
         on.input={preview.set_cents(value)}
       />
       <p class="muted was">"The budget says {dollars(@flow.cents / @times)} {@period}."</p>
+      for raise in preview.needed_raises {
+        <p class="alert warning" role="alert">
+          <Icon name={icons.triangle_alert}/>
+          "This needs {dollars(raise.cents)} a year more from {raise.income} than it brings in now."
+        </p>
+      }
     </AmountField>
   </form>
   if preview.has_changes { <Changes/> }

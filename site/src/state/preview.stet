@@ -8,6 +8,7 @@ import ../rules/dial { Dial }
 import ../rules/line { Flow }
 import ../rules/money { Cents }
 import ../rules/parts { Site }
+import ../rules/raises
 import ../rules/what_if
 import ./document
 
@@ -36,6 +37,7 @@ pub live shown_chart = Chart(@shown_delta, document.plan)
 
 pub live chosen_line = @trial?.flow.line
 pub live has_changes = @trial is some(tried) and tried.cents != tried.flow.cents
+pub live needed_raises = raises.between(document.typed_delta, @shown_delta)
 
 pub fn change_at(site: Site) -> Int {
   @shown_delta.volume(site) - document.typed_delta.volume(site)
