@@ -127,3 +127,8 @@ test "with a colon, a name can hold a number of its own" {
   name = each("Summer 2027 trip", "Travel: Japan 2027", "Savings: 401k", "12 Elm St #4")
   expect read("Pay -> {name}: 5") == Flow { from: "Pay", to: name, cents: 500 }
 }
+
+test "a year or an early period isn't taken for part of the amount" {
+  text = each("Pay -> Rent 4k until 2028", "Pay -> Rent monthly 900", "Pay -> Roth 401k 500")
+  expect (read(text) catch _ { none }) is none
+}
