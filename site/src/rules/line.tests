@@ -132,3 +132,24 @@ test "a year or an early period isn't taken for part of the amount" {
   text = each("Pay -> Rent 4k until 2028", "Pay -> Rent monthly 900", "Pay -> Roth 401k 500")
   expect (read(text) catch _ { none }) is none
 }
+
+fn amount_read(text: Str) -> Cents? {
+  (read(text) catch _ { none })?.cents
+}
+
+test "a name that holds a digit or a period is read with a colon, and never without" {
+  spellings = Period.all.flat_map(period => period.spellings)
+  for piece in ["7", "4k", "2nd", "K-12", "#2", "９"]
+      + spellings
+      + spellings.map(it => it.upper_ascii()) {
+    for form in ["%", "Rent %", "% rent", "Rent % until", "Rent (%)", "Rent,%", "Rent-%"] {
+      line = "Pay -> {form.replace("%", piece)}"
+      expect (line, amount_read("{line}: 9"), amount_read("{line} 9")) == (line, 900, none)
+    }
+  }
+}
+
+test "no other name needs a colon, whatever comes before the arrow" {
+  name = each("Spa weekend", "Santa week", "Sofía week", "Rent/mortgage", "Month end", "Biannually")
+  expect amount_read("Monthly job 2 -> {name} 9 a month") == 10_800
+}
