@@ -50,6 +50,15 @@ test "a half-typed line is explained, and the rest is still drawn" {
   expect tab.count(css(".problems li, .left-out")) == 0
 }
 
+test "a line that needs a colon is left out, and is told where to put it" {
+  tab = open_with("Pay -> Food 5\nPay -> Rent monthly 900")
+  expect tab.has_text(
+    css(".problems li"),
+    "Line 2 Put a colon before the amount and any period after it",
+  )
+  expect tab.count(css(".stream")) == 1
+}
+
 test "an empty budget says how to begin, and stays empty after a reload" {
   tab = open_with("")
   tab.reload()

@@ -38,7 +38,7 @@ expect before_and_after("P -> A 0\nP -> B 0\nP -> C 0\nA -> X 1\nB -> Y 1\nC -> 
 test "a river that only branches, with no shortfall, has no crossings" (parents: [u8; 16]) {
   var text = ""
   for i, parent in parents {
-    text.add("P{Int(parent) % (i + 1)} -> P{i + 1} {1 << (16 - i)}\n")
+    text.add("P{Int(parent) % (i + 1)} -> P{i + 1}: {1 << (16 - i)}\n")
   }
 
   expect before_and_after(text).1 == 0

@@ -33,6 +33,7 @@ pub table Mistake | advice: Str {
   no_amount       | "End with an amount, such as 1,200 or 45.50 a month."
   negative        | "An amount can't be negative. Turn the arrow round instead."
   unclear_amount  | "Which is the amount? Put one colon before it, and a # before any note."
+  no_colon        | "Put a colon before the amount and any period after it, as in “Rent: 900 a month”."
   too_large       | "That's over a billion dollars a year, which is more than a line can carry."
   too_many        | "The delta is full, so this line and those after it are left out."
 }
@@ -97,8 +98,27 @@ fn cut_amount(text: Str) -> (Str, Str) {
   }
 
   (name, some(amount)) = text.cut_last(' ') else return (text[..0], text)
-  if has_later_number(name) { fail Mistake.unclear_amount }
+  has_amount = is_number(amount) or has_later_number(name)
+  if has_amount and needs_colon(name) { fail Mistake.no_colon }
   (name.strip_suffix(" $") else name, amount)
+}
+
+// Part of such a name could be meant for its amount, as in "Rent 4k until" or "Rent monthly".
+fn needs_colon(name: Str) -> Bool {
+  words = spaced_out(name)
+  name.chars.any(unicode.is_digit) or period_words.any(period => words.contains(period))
+}
+
+const period_words = Period.all.flat_map(period => period.spellings.map(it => spaced_out(it)))
+
+// Puts a space round each word and each mark, as in " rent / mo ", so that only whole ones match.
+fn spaced_out(text: Str) -> Text {
+  var spaced = ""
+  for char in names.key(text).chars {
+    if unicode.is_letter(char) { spaced.push_char(char) } else { spaced.add(" {char} ") }
+  }
+
+  " {single_spaced(spaced)} "
 }
 
 // The first word can only be a name, as in "529 plan".

@@ -44,7 +44,7 @@ expect read("Pay -> 5") fails Mistake.no_name
 expect read("Pay -> Rent") fails Mistake.no_amount
 expect read("Pay -> Rent: 1 200") fails Mistake.no_amount
 expect read("Pay -> Rent: 5 twice a year") fails Mistake.no_amount
-expect read("Pay -> Rent 1 200") fails Mistake.unclear_amount
+expect read("Pay -> Rent 1 200") fails Mistake.no_colon
 expect read("Pay -> Rent -5") fails Mistake.negative
 expect read("Pay -> Rent 90,000,000 a month") fails Mistake.too_large
 expect read("Pay -> Rent 90000000000000000 a week") fails Mistake.too_large
@@ -63,8 +63,8 @@ test "a tab or a no-break space is read as a space" {
   space = each("\t", "\u{a0}", "\u{202f}")
   expect read("Pay -> Joint{space}account{space}5{space}a{space}month,{space}fixed")
     == Flow { from: "Pay", to: "Joint account", cents: 6000, period: :month, is_fixed: true }
-  expect read("Pay -> Rent{space}1 200") fails Mistake.unclear_amount
-  expect read("Pay -> Rent 1{space}200") fails Mistake.unclear_amount
+  expect read("Pay -> Rent{space}1 200") fails Mistake.no_colon
+  expect read("Pay -> Rent 1{space}200") fails Mistake.no_colon
 }
 
 test "a number that comes after the amount isn't taken for it" {
@@ -73,9 +73,12 @@ test "a number that comes after the amount isn't taken for it" {
     "Pay -> Rent 900 a month until 2028",
     "Pay -> Rent 900 x 12",
     "Pay -> Rent 1, 200",
-    "Pay -> Rent: 900, Food: 200",
-    "Pay -> Gym: 40 a month, class at 6:30",
   )
+  expect read(text) fails Mistake.no_colon
+}
+
+test "a second amount after a second colon isn't taken for the first" {
+  text = each("Pay -> Rent: 900, Food: 200", "Pay -> Gym: 40 a month, class at 6:30")
   expect read(text) fails Mistake.unclear_amount
 }
 
@@ -94,6 +97,7 @@ test "whatever follows an amount, the line has that amount or is refused" {
   name = each("Rent", "Card #2", "Roth 401(k)")
   amount = each(": 900", ":$1,900.50/mo", " 900", " 1,900.50 a week, fixed", " $900/mo")
   plain = "Pay -> {name}{amount}"
+  meant = if name == "Rent" or amount.has(':') { read(plain) } else { none }
   for remark in remarks() {
     // In "Plan 529 fund: 7", the only colon says that all before it is a name.
     if remark.has(':') and not amount.has(':') { continue }
@@ -102,12 +106,12 @@ test "whatever follows an amount, the line has that amount or is refused" {
     finish = remark.cut('#').0.replace(",", "").trim()
     if finish is "a month" | "fixed" | "a month fixed" { continue }
     text = "{plain} {remark}"
-    expect (text, read(text) catch _ { read(plain) }) == (text, read(plain))
+    expect (text, read(text) catch _ { meant }) == (text, meant)
   }
 }
 
 test "a note never changes what a line says, nor spoils one that has its colon" {
-  plain = each("Job #1 → Card #2: 900", "Pay -> Car: fuel:9/wk fixed ", "Pay -> Card #2 900 ")
+  plain = each("Job #1 → Card #2: 900", "Pay -> Car: fuel:9/wk fixed ", "Job #1 -> Card 900 ")
   for remark in remarks() {
     text = "{plain}#{remark}"
     found = read(text) catch _ {
@@ -118,9 +122,10 @@ test "a note never changes what a line says, nor spoils one that has its colon" 
   }
 }
 
-test "a name with digits needs no colon, if none of its words could be the amount" {
+test "a name with digits needs a colon, even if none of its words could be the amount" {
   name = each("Roth 401k", "Roth 401(k)", "529 plan", "Card #2", "Our 2nd car", "School K-12")
-  expect read("Pay -> {name} 5") == Flow { from: "Pay", to: name, cents: 500 }
+  expect read("Pay -> {name} 5") fails Mistake.no_colon
+  expect read("Pay -> {name}: 5") == Flow { from: "Pay", to: name, cents: 500 }
 }
 
 test "with a colon, a name can hold a number of its own" {
@@ -130,8 +135,14 @@ test "with a colon, a name can hold a number of its own" {
 
 test "a year or an early period isn't taken for part of the amount" {
   text = each("Pay -> Rent 4k until 2028", "Pay -> Rent monthly 900", "Pay -> Roth 401k 500")
-  expect (read(text) catch _ { none }) is none
+  expect read(text) fails Mistake.no_colon
 }
+
+expect read("Pay -> Roth 401k: 500")?.cents == 50_000
+expect read("Pay -> Monthly pass: 90 a month")?.cents == 108_000
+expect read("Job 2 -> Rent 900 a month")?.cents == 1_080_000
+expect read("Pay -> Monthly pass") fails Mistake.no_amount
+expect read("Pay -> 529 plan") fails Mistake.no_amount
 
 fn amount_read(text: Str) -> Cents? {
   (read(text) catch _ { none })?.cents
