@@ -59,6 +59,15 @@ test "a line that needs a colon is left out, and is told where to put it" {
   expect tab.count(css(".stream")) == 1
 }
 
+test "a line with an unknown period is told which there are" {
+  tab = open_with("Pay -> Food 5\nPay -> Rent: 600 twice a year")
+  for period in ["a week", "every two weeks", "twice a month", ", a month", "a quarter", "a year"] {
+    expect tab.has_text(css(".problems li"), period)
+  }
+
+  expect tab.count(css(".stream")) == 1
+}
+
 test "an empty budget says how to begin, and stays empty after a reload" {
   tab = open_with("")
   tab.reload()
