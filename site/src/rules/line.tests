@@ -164,3 +164,25 @@ test "no other name needs a colon, whatever comes before the arrow" {
   name = each("Spa weekend", "Santa week", "Sofía week", "Rent/mortgage", "Month end", "Biannually")
   expect amount_read("Monthly job 2 -> {name} 9 a month") == 10_800
 }
+
+fn advice_for(text: Str) -> Text {
+  _ = read(text) catch mistake { return mistake.advice }
+  ""
+}
+
+test "whatever unknown words follow a colon and an amount, the advice lists every period" {
+  amount = each(" 600", "$1,200.50")
+  words = each(
+    " twice a year",
+    "/day",
+    ", daily",
+    " every 3 weeks",
+    " a month until June",
+    " each term, fixed",
+    " fixed monthly",
+    " (roughly)",
+    " в месяц",
+  )
+  advice = advice_for("Pay -> Car: fuel:{amount}{words}")
+  expect Period.all.all(period => advice.contains(period.spellings[0]))
+}
