@@ -34,6 +34,7 @@ pub table Mistake | advice: Str {
   negative        | "An amount can't be negative. Turn the arrow round instead."
   unclear_amount  | "Which is the amount? Put one colon before it, and a # before any note."
   no_colon        | "Put a colon before the amount and any period after it, as in “Rent: 900 a month”."
+  unknown_period  | "After the amount, put a week, every two weeks, twice a month, a month, a quarter or a year. Put a # before any note."
   too_large       | "That's over a billion dollars a year, which is more than a line can carry."
   too_many        | "The delta is full, so this line and those after it are left out."
 }
@@ -138,6 +139,10 @@ fn is_number(word: Str) -> Bool {
 
 fn yearly_cents(amount: Str, period: Period) -> Cents {
   if ["-", "−", "$-"].any(sign => amount.starts_with(sign)) { fail Mistake.negative }
+  if starts_with_number(amount) and amount.chars.any(unicode.is_letter) {
+    fail Mistake.unknown_period
+  }
+
   typed = money.parse(amount) else fail Mistake.no_amount
   yearly = typed.checked_mul(period.times_a_year) else fail Mistake.too_large
   Cents.of(yearly) else fail Mistake.too_large

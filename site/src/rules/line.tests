@@ -43,7 +43,8 @@ expect read("-> Rent 5") fails Mistake.no_name
 expect read("Pay -> 5") fails Mistake.no_name
 expect read("Pay -> Rent") fails Mistake.no_amount
 expect read("Pay -> Rent: 1 200") fails Mistake.no_amount
-expect read("Pay -> Rent: 5 twice a year") fails Mistake.no_amount
+expect read("Pay -> Rent: 5 twice a year") fails Mistake.unknown_period
+expect read("Pay -> Rent: 4k a month") fails Mistake.no_amount
 expect read("Pay -> Rent 1 200") fails Mistake.no_colon
 expect read("Pay -> Rent -5") fails Mistake.negative
 expect read("Pay -> Rent 90,000,000 a month") fails Mistake.too_large
