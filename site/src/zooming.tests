@@ -1,6 +1,6 @@
-import test_tabs { BrowserTab, css }
+import test_tabs { BoundingBox, BrowserTab, css }
 
-import ./pages { open_page, site }
+import ./pages { open_page, site, small_budget }
 
 with test_tabs
 
@@ -15,4 +15,37 @@ test "the map moves to show a place that the keyboard reaches" {
   tab.focus("The delta")
   while not tab.is_focused(site("Rent")) { tab.press("tab") }
   expect tab.bounding_box(site("Rent", ".name")).overlaps(tab.bounding_box(css(".map")))
+}
+
+fn pixels_per_unit(tab: BrowserTab) -> F64 { tab.bounding_box(css("#ruler")).width / 100.0 }
+
+// The box round a bending channel is mostly land, so this gives points along the channel itself.
+fn focused_parts(tab: BrowserTab) -> List<BoundingBox> {
+  if tab.count(css(".grip:focus")) == 0 {
+    return tab.bounding_boxes(css(":focus :is(.name, .amount)"))
+  }
+
+  path = tab.attribute(css(".stream:has(:focus) .water"), "d") else panic("it has no course")
+  ruler = tab.bounding_box(css("#ruler"))
+  path[1..].split('L').list().map(point => {
+    at = point.words().list().filter_map(it => it.to_float()).map(it => it * ruler.width / 100.0)
+    BoundingBox { x: ruler.x + at[0], y: ruler.y + at[1], width: 1.0, height: 1.0 }
+  })
+}
+
+test "Tab shows every channel and place, either way and at the same zoom" {
+  set_time_limit(120s)
+  (width, height, start, key) =
+    each((1440, 900, "The delta", "tab"), (390, 800, "Zoom in", "shift+tab"))
+  tab = open_page()
+  tab.resize(width, height)
+  zoom_in(tab, 3)
+  zoom = pixels_per_unit(tab)
+  tab.focus(start)
+  for _ in 0..tab.count(css(".grip, [data-site]")) {
+    tab.press(key)
+    frame = tab.bounding_box(css(".map"))
+    expect focused_parts(tab).any(part => part.overlaps(frame))
+    expect (pixels_per_unit(tab) - zoom).abs() < 0.001
+  }
 }
