@@ -1,6 +1,6 @@
 import test_tabs { BoundingBox, BrowserTab, css }
 
-import ./pages { open_page, site, small_budget }
+import ./pages { open_page, site }
 
 with test_tabs
 
@@ -41,11 +41,38 @@ test "Tab shows every channel and place, either way and at the same zoom" {
   tab.resize(width, height)
   zoom_in(tab, 3)
   zoom = pixels_per_unit(tab)
+  window = BoundingBox { x: 0.0, y: 0.0, width: F64(width), height: F64(height) }
   tab.focus(start)
   for _ in 0..tab.count(css(".grip, [data-site]")) {
     tab.press(key)
     frame = tab.bounding_box(css(".map"))
-    expect focused_parts(tab).any(part => part.overlaps(frame))
+    expect focused_parts(tab).any(part => part.overlaps(frame) and part.overlaps(window))
     expect (pixels_per_unit(tab) - zoom).abs() < 0.001
   }
+}
+
+test "Tab doesn't move a map that's all in sight" {
+  set_time_limit(120s)
+  tab = open_page()
+  picture = tab.bounding_box(css("#delta"))
+  tab.focus("The delta")
+  while not tab.is_focused("Zoom in") {
+    tab.press("tab")
+    expect tab.bounding_box(css("#delta")) == picture
+  }
+
+  zoom_in(tab, 1)
+  closer = tab.bounding_box(css("#delta"))
+  expect (closer.x + closer.width / 2.0 - picture.x - picture.width / 2.0).abs() < 1.0
+}
+
+test "pressing a channel doesn't move the map from under the pointer" {
+  tab = open_page()
+  tab.type("Budget lines", "Pay -> Rent 1000")
+  zoom_in(tab, 3)
+  (frame, picture) = (tab.bounding_box(css(".map")), tab.bounding_box(css("#delta")))
+  tab.point_at(css(".map"), frame.width / 2.0, frame.height / 2.0)
+  tab.pointer_down()
+  expect tab.is_focused("Pay → Rent") and not tab.bounding_box(css(".arrival")).overlaps(frame)
+  expect tab.bounding_box(css("#delta")) == picture
 }

@@ -81,6 +81,10 @@ pub view Grip(stream: Stream, line: Size) {
     on.click={if event.touch { preview.choose(line) }}
     on.keydown={press_key(event)}
   >
+    // Tab brings this spot into view, since no other channel crosses one where it arrives.
+    end = stream.course.end()
+    x = min(end.x, preview.shown_chart.length)
+    <circle class="arrival" cx={x} cy={end.y} r="1" stroke="none"/>
     for side in [-1, 1] {
       breadth = stream.width / 2.0 + reach
       <path

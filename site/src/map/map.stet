@@ -9,6 +9,7 @@ import ../rules/network { Circle }
 import ../state/document
 import ../state/dyes
 import ../state/preview
+import ./focus { bring_into_view }
 import ./grip { Ruler }
 import ./landmarks { Landmarks }
 import ./lettering { amount_width, max_name_width, name_width, share_width, shortened }
@@ -21,7 +22,7 @@ const left_margin = max_name_width / 2.0 + 5.0
 pub view DeltaMap(starts_close: Bool) {
   var zoom = if starts_close { Zoom(scale: 1.8, x: 0.28) } else { Zoom() }
 
-  <div class="map">
+  <div id="map" class="map" on.focusin={@zoom = bring_into_view(@zoom)}>
     if document.circle is some(circle) {
       <Whirlpool circle={circle}/>
     } else if document.river.flows.is_empty() {
