@@ -16,7 +16,6 @@ pub fn committed_parts(network: Network) -> List<Cents> {
   var parts: List<Cents> = flows.map(flow => if flow.is_fixed { flow.cents } else { 0 })
   var visited = Set<Text>()
   for at, flow in reverse flows {
-    invariant are_parts_of(flows, parts)
     invariant every i in at..flows.size { visited.has(flows[i].to) }
     invariant every i in 0..at { not visited.has(flows[i].from) }
     invariant every i in 0..flows.size {
@@ -28,9 +27,6 @@ pub fn committed_parts(network: Network) -> List<Cents> {
     if visited.has(flow.to) { continue }
     spec before = parts
     provide_for(edit parts, flows, flow.to)
-    prove every i in 0..flows.size {
-      if flows[i].to == flow.to { i <= at }
-    }
 
     prove every place in visited { is_provided_for(flows, parts, place) } by {
       stays_provided_for(flows, before, parts, place)
@@ -77,9 +73,7 @@ pub proof fn covers_its_bills(flows: [Flow], parts: [Cents], place: Str) {
   require are_parts_of(flows, parts) and is_provided_for(flows, parts, place)
   claim received(flows, parts, place) >= min(paid(flows, parts, place), typed_in(flows, place))
 
-  fixed_and_feeding(flows, parts, place)
   fixed_and_feeding(flows, flows.map(flow => flow.cents), place)
-  prove received(flows, flows.map(flow => flow.cents), place) == typed_in(flows, place)
 }
 
 // What the claims above say.

@@ -16,18 +16,4 @@ proof fn in_grains(amount: Int, grains: [Int], rooms: [Int], grain: Int, limit: 
       is_within(limit, grains[i] * grain, amount * rooms[i], rooms.sum())
     }
   }
-
-  sum_scaled(grains, grain, count => count, count => count * grain)
-  prove every i in 0..rooms.size {
-    if amount > 0 {
-      is_within(limit, grains[i] * grain, amount * rooms[i], rooms.sum())
-    }
-  } by {
-    scales(grains[i], amount / grain * rooms[i], rooms.sum(), grain, limit)
-  }
-}
-
-proof fn scales(share: Int, numerator: Int, denominator: Int, grain: Int, limit: Int) {
-  require 1 <= grain <= limit and is_within(1, share, numerator, denominator)
-  claim is_within(limit, share * grain, numerator * grain, denominator)
 }

@@ -55,12 +55,6 @@ proof fn pays_less(flows: [Flow], before: [Cents], after: [Cents], shares: [Int]
   require every i in 0..flows.size { after[i] == before[i] - shares[i] }
   require every i in 0..flows.size { flows[i].from == place or shares[i] == 0 }
   claim paid(flows, after, place) == paid(flows, before, place) - shares.sum()
-
-  prove every n in 0..=flows.size {
-    range_list(0, n).sum(i => if flows[i].from == place { after[i] } else { 0 })
-      == range_list(0, n).sum(i => if flows[i].from == place { before[i] } else { 0 })
-        - shares[..n].sum()
-  }
 }
 
 // A place still gets all that's committed to it, and can trim all that isn't committed from it.
