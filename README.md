@@ -42,7 +42,7 @@ Marking a bill `fixed` also protects the money on its way there. Each line has a
 
 **Keep this** rewrites the lines that changed, and Escape puts everything back. A line keeps its period, unless that would take a fraction of a cent, and is then written by the year.
 
-**Rest the pointer on a channel or a place,** or reach it with Tab, to see its figures.
+**Rest the pointer on a channel or a place,** or reach it with Tab, to see its figures. If the map is zoomed in, it moves to show whatever Tab reaches, at the same zoom. For a channel, that's its downstream end.
 
 The budget is saved in the browser, where it outlasts a crash, and is sent nowhere. **Download** and **Open** move it as a text file.
 
@@ -69,12 +69,20 @@ The proofs start from the flows that were read, and stop at the figures that the
 
 **A preview is fair.**
 - Proved: rounding a drag or an arrow key to a round sum never moves the channel the other way. Telling which way the pointer pulled is only tested.
-- Proved: the resized line gets just the amount that was asked for. No other line grows or goes below zero, no other fixed line changes, and nothing changes but amounts.
-- Proved: each place trims exactly what it can no longer pay once its lagoon is drained, or all that its branches can give if that's less. A shortfall that it already had isn't charged to them.
-- Proved: each branch that can give bears its proportion of that. The rounding is under a cent for each payment of whichever of them is paid most often, so under 12 cents a year if they're monthly, and always under 52.
+- Proved: the resized line gets just the amount that was asked for. No other line grows or goes below its committed part, no other fixed line changes, and nothing changes but amounts.
+- Proved: each place trims exactly what it can no longer pay once its lagoon is drained, or the whole uncommitted parts of its other branches if that's less. A shortfall that it already had isn't charged to them.
+- Proved: each branch that can give bears a share of that, in proportion to its uncommitted part. The rounding is under a cent for each payment of whichever of them is paid most often, so under 12 cents a year if they're monthly, and always under 52.
 - Tested: a budget that's all in one period stays in it. Where periods are mixed, a trimmed line may be rewritten by the year.
 
-One thing is checked on every call and not proved: that a sum which is divided, of dye or of trimming, is no more than its branches have room for. The page would panic if it were.
+**A preview keeps fixed bills paid.**
+- Proved: widening a channel never makes or deepens a shortfall anywhere but at the fork that it leaves.
+- Proved: the committed parts follow the three rules above. The shares of a fork's need add up to just that need, or to the whole of those lines if that's less, so no bill is a cent short. Each share is rounded as a trim is, and that rounding can add up from fork to fork.
+
+**No preview raises an income without a warning.**
+- Proved: the list that the warning is drawn from has every income that has grown, with the exact sum, and no other.
+- Tested: the panel shows it above Keep this, as an alert, and during a drag. On a phone, where the panel is below the map, it's at the foot of the window until the drag ends. It hasn't been tried with a real screen reader.
+
+One thing is checked on every call and not proved: that a sum which is divided, of dye, of trimming or of a fork's need, is no more than its branches have room for. The page would panic if it were.
 
 **Channels are ordered to reduce crossings.** This is only tested. The order is never worse than the one that the search starts from, and rivers that never join and have no shortfall are drawn with no crossings. A shortfall joins from the side, so it may have to cross a neighbor to reach its fork. On thirty sample budgets whose rivers do join, about nine crossings in ten are removed. The order isn't always the best possible, and a preview keeps the one that it began with.
 
@@ -82,7 +90,7 @@ One thing is checked on every call and not proved: that a sum which is divided, 
 
 | In site/src | |
 |-|-|
-| rules/ | Money, lines, names, circles, balances, dye and previews. It has no vars or views |
+| rules/ | Money, lines, names, circles, balances, dye, committed parts and previews. It has no vars or views |
 | rules/proofs/ | The lemmas behind the claims about dye and previews |
 | layout/ | Columns, their order, heights and curves. It has no vars or views either |
 | state/ | The saved text, the preview and the dyes that have been dropped |
