@@ -25,6 +25,20 @@ A line that can't be read is marked and left out. If the name after the arrow ho
 
 That has two limits. A number or a period before the colon is part of the name, so `Rent 900, Food: 200` is $200 for one place, and `Rent monthly: 900` is $900 a year. And a line that starts with `#` is always a note, even `#2 card -> Fees: 40`.
 
+**Let a line work out its own amount.** The words follow a colon, in any capitals.
+
+    Bank -> Card: as needed      # what Card pays out, less its other lines in
+    Bank -> Savings: the rest    # what enters Bank, less its other lines out
+
+Neither goes below $0, and both work through any number of forks, in any order of lines. One that would pass a billion dollars a year stops at a billion, and what it can't carry shows as a shortfall or a lagoon.
+
+These are marked and left out, and don't count toward the 200:
+
+- Either amount with a period or `fixed`.
+- `the rest` into or out of a place that's fed `as needed`, whichever line comes first.
+- A second `as needed` into one place, or a second `the rest` out of one. The first that can stand is kept.
+- `the rest` from a place that's left with no line into it.
+
 **Drop dye into an income** by clicking its spring or its button. Money mixes completely at a fork, so every branch takes the same proportion. A shortfall brings no dye, so no income is credited with what goes unpaid. Several dyes can run at once, and their colors repeat after the sixth.
 
 **Drag a channel's bank** to preview another width. You can also click a channel and type an amount, or reach it with Tab and use the arrow keys. On a touch screen, tap it first.
@@ -40,9 +54,17 @@ Marking a bill `fixed` also protects the money on its way there. Each line has a
 - A fork needs the committed parts of the lines that leave it, less the fixed lines that enter it, and never less than nothing.
 - The other lines that enter it share that need in proportion to their amounts, each up to its whole amount. The shares are rounded so that they add up to the cent.
 
-**Keep this** rewrites the lines that changed, and Escape puts everything back. A line keeps its period, unless that would take a fraction of a cent, and is then written by the year.
+Lines in words take part in a preview too.
 
-**Rest the pointer on a channel or a place,** or reach it with Tab, to see its figures. If the map is zoomed in, it moves to show whatever Tab reaches, at the same zoom. For a channel, that's its downstream end.
+- `as needed` lines follow the tried line, up or down. So the cost goes upstream to the **payer**, the first place that isn't fed `as needed`, starting from the one that the tried line leaves. Then places give way, from upstream down. If a line on the way stops at a billion, the fork that it feeds has to find the remainder.
+- An `as needed` line gives way like any other branch, and the fork that it feeds passes the squeeze on. Its committed part is what that fork now needs, counting the tried line as fixed. Every other line's committed part is still worked out from the budget as typed.
+- Other lines into a fork that's fed `as needed` count as fixed. Spending isn't a fork, so lines into it don't.
+- `the rest` takes any extra money at the fork that it leaves, once that fork's shortfall is covered. It gives way first, down to its committed part, and then the other branches do. It goes lower only when they have nothing left to give, and that fork is short only once `the rest` is $0.
+- A line in words can be tried too, and is then a plain yearly line of its present size.
+
+**Keep this** rewrites the sums that changed, and Escape puts everything back. A line keeps its period, unless that would take a fraction of a cent, and is then written by the year. Only the tried line has its words replaced with a sum. If another line was left out for clashing with those words, it gets a `#` in front, or it would come in and change the figures that the preview showed. The panel says both beforehand.
+
+**Rest the pointer on a channel or a place,** or reach it with Tab, to see its figures, and a line's words if it has them. If the map is zoomed in, it moves to show whatever Tab reaches, at the same zoom. For a channel, that's its downstream end.
 
 The budget is saved in the browser, where it outlasts a crash, and is sent nowhere. **Download** and **Open** move it as a text file.
 
