@@ -5,7 +5,8 @@ import ../state/dyes
 import ../state/preview
 
 pub fn about_channel(channel: Channel) -> Text {
-  "{channel.title()}: {by_year_and_month(channel.cents)}"
+  words = if channel.line is some(line) { preview.words_on(line) } else { none }
+  "{channel.title()}: {words.map(it => "{it.text}, ") else ""}{by_year_and_month(channel.cents)}"
 }
 
 pub fn about_site(site: Site) -> Text {

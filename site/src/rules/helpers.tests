@@ -2,8 +2,11 @@
 import random
 
 import ./budget
+import ./delta { Delta }
 import ./line { Flow, Period }
+import ./money
 import ./network { Network }
+import ./worded
 
 // With so few places, generated flows often meet.
 pub type PlaceNumber = Int where 0 <= it <= 7
@@ -38,6 +41,30 @@ pub const rent_from_three_incomes = """
   Joint -> Food: 400
   Home -> Rent: 1,000, fixed
   """
+
+pub const card_and_savings = """
+  Pay -> Bank: 3,000
+  Bank -> Card: as needed
+  Bank -> Fun: 400
+  Bank -> Savings: the rest
+  Card -> Rent: 1,000, fixed
+  Card -> Food: 600
+  Card -> Clothes: 400
+  Savings -> Loan: 200, fixed
+  Savings -> Trip: 300
+  """
+
+pub const pottery = """
+  Pay -> Bank: 1,000
+  Bank -> Food: 400
+  Bank -> Hobby: as needed
+  Sales -> Hobby: 300
+  Sales -> Treats: 100
+  Hobby -> Studio: As Needed   # the kiln
+  Studio -> Clay: 500
+  """
+
+pub const pay_as_needed = "Pay -> Card: as needed\nPay -> Fun: 200\nCard -> Rent: 1,000, fixed"
 
 pub fn write(sketches: [Sketch]) -> Text {
   lines = sketches.map(sketch => {
@@ -74,5 +101,19 @@ pub fn network_of(text: Str) -> Network {
   read = budget.read(text)
   expect read.problems.all(problem => problem.mistake == :too_many)
   :downhill(found) = network.survey(read.flows) else panic("the budget has a circle")
-  found
+  worded.work_out(found)
+}
+
+// Each line's dollars, in the order that they were typed.
+pub fn figures(river: Network) -> Text {
+  river.flows.sorted_by(flow => flow.line).map(flow => money.digits(flow.cents)).join(" ")
+}
+
+// Every lagoon and shortfall that isn't empty.
+pub fn pools(river: Network) -> Text {
+  ends = Delta(river).channels.filter(it => it.line is none and it.cents > 0).map(it => {
+    "{(if it.to.kind == :lagoon { it.to } else { it.from }).title()} {money.digits(it.cents)}"
+  })
+
+  ends.sorted().join(", ")
 }

@@ -15,14 +15,22 @@ pub table Period | times_a_year: Int | spellings: List<Text> {
   year           | 1                 | ["a year", "per year", "/year", "/yr", "yearly", "annually"]
 }
 
-// `cents` is for the whole year, whatever period it was typed in. A fixed flow, such as rent, is
-// never trimmed to pay for another. Lines count from 1.
+// The amounts that a line can work out for itself.
+pub table Words | text: Str {
+  as_needed     | "as needed"
+  the_rest      | "the rest"
+}
+
+// `cents` is for the whole year, whatever period it was typed in. For a line in words, it's 0 until
+// it has been worked out. A fixed flow, such as rent, is never trimmed to pay for another. Lines
+// count from 1.
 pub data Flow {
   from: Text,
   to: Text,
   cents: Cents,
   period: Period = :year,
   is_fixed: Bool = false,
+  words: Words? = none,
   line: Size = 1,
 }
 
@@ -36,6 +44,8 @@ pub table Mistake | advice: Str {
   no_colon        | "Put a colon before the amount and any period after it, as in “Rent: 900 a month”."
   unknown_period  | "After the amount, put a week, every two weeks, twice a month, a month, a quarter or a year. Put a # before any note."
   too_large       | "That's over a billion dollars a year, which is more than a line can carry."
+  worded_period   | "“as needed” and “the rest” are worked out for the whole year, so take the period off."
+  worded_fixed    | "“as needed” and “the rest” follow the other lines, so they can't be fixed. Mark the bills themselves."
   too_many        | "The delta is full, so this line and those after it are left out."
 }
 
@@ -45,7 +55,7 @@ pub fn cut_comment(line: Str) -> (Str, Str) {
   arrow = line.find_bytes("->") else line.find_bytes("→") else line.size
   var is_past_names = false
   for at, byte in line.bytes {
-    if byte == ':' and at > arrow and starts_with_number(line[at + 1..]) { is_past_names = true }
+    if byte == ':' and at > arrow and starts_with_amount(line[at + 1..]) { is_past_names = true }
     if byte != '#' { continue }
     is_number_sign = line.bytes.get(at + 1) is some('0'..='9') and not names.is_blank(line[..at])
     if is_past_names or not is_number_sign { return (line[..at], line[at..]) }
@@ -64,10 +74,17 @@ pub fn read(text: Str, line: Size = 1) -> Flow? {
   unfixed = without_ending(rest.trim(), "fixed")
   (unperiodic, period) = cut_period(unfixed else rest.trim())
   (destination, amount) = cut_amount(unperiodic)
-  cents = yearly_cents(amount, period)
+  words = words_in(amount.cut(',').0)
+  if words is not none and period is not none { fail Mistake.worded_period }
+  if words is not none and unfixed is not none { fail Mistake.worded_fixed }
+  cents = if words_in(amount) is none { yearly_cents(amount, period else :year) } else { 0 }
   (from, to) = (names.bare(origin), names.bare(destination))
   if names.is_blank(from) or names.is_blank(to) { fail Mistake.no_name }
-  Flow { from, to, cents, period, is_fixed: unfixed is not none, line }
+  Flow { from, to, cents, period: period else :year, is_fixed: unfixed is not none, words, line }
+}
+
+fn words_in(amount: Str) -> Words? {
+  Words.all.first_where(words => single_spaced(amount).equals_no_case_ascii(words.text))
 }
 
 // What comes before a closing phrase, if the text ends with it as words of their own.
@@ -78,30 +95,37 @@ fn without_ending(text: Str, ending: Str) -> Text? {
   (before.trim().strip_suffix(",") else before).trim()
 }
 
-fn cut_period(text: Str) -> (Text, Period) {
+fn cut_period(text: Str) -> (Text, Period?) {
   for period in Period.all {
     for spelling in period.spellings {
       if without_ending(text, spelling) is some(before) { return (before, period) }
     }
   }
 
-  (text, :year)
+  (text, none)
 }
 
 // The amount is all that follows a colon, or else the last word. A line is refused if an earlier
 // number could be what was meant, as in "Rent 900 until 2028" or "Rent: 900, Food: 200".
 fn cut_amount(text: Str) -> (Str, Str) {
   if text.cut_last(':') is (name, some(amount)) {
-    has_earlier_amount = name.split(':').list()[1..].any(starts_with_number)
+    has_earlier_amount = name.split(':').list()[1..].any(is_earlier_amount)
     may_be_in_note = name.cut_last('#') is (before, some(_)) and has_later_number(before)
     if has_earlier_amount or may_be_in_note { fail Mistake.unclear_amount }
     return (name, amount.trim())
   }
 
+  if Words.all.any(words => text.lower_ascii().ends_with(" {words.text}")) { fail Mistake.no_colon }
   (name, some(amount)) = text.cut_last(' ') else return (text[..0], text)
   has_amount = is_number(amount) or has_later_number(name)
   if has_amount and needs_colon(name) { fail Mistake.no_colon }
   (name.strip_suffix(" $") else name, amount)
+}
+
+// Words that run right up to the next colon are part of a name, as in "Food: the rest: 50".
+fn is_earlier_amount(text: Str) -> Bool {
+  starts_with_number(text)
+    or (text.replace(";", ",").cut(',') is (first, some(_)) and words_in(first) is not none)
 }
 
 // Part of such a name could be meant for its amount, as in "Rent 4k until" or "Rent monthly".
@@ -124,6 +148,10 @@ fn spaced_out(text: Str) -> Text {
 
 // The first word can only be a name, as in "529 plan".
 fn has_later_number(name: Str) -> Bool { unicode.split_where(name, ends_word)[1..].any(is_number) }
+
+fn starts_with_amount(text: Str) -> Bool {
+  starts_with_number(text) or words_in(text.cut('#').0) is not none
+}
 
 fn starts_with_number(text: Str) -> Bool {
   is_number(unicode.split_prefix_where(unicode.trim(text), char => not ends_word(char)).0)

@@ -187,3 +187,44 @@ test "whatever unknown words follow a colon and an amount, the advice lists ever
   advice = advice_for("Pay -> Car: fuel:{amount}{words}")
   expect Period.all.all(period => advice.contains(period.spellings[0]))
 }
+
+test "an amount can be in words, in any capitals and with a note" {
+  (typed, words) = each(
+    ("as needed", Words.as_needed),
+    ("As\u{a0} NEEDED", Words.as_needed),
+    ("the rest", Words.the_rest),
+    ("The Rest", Words.the_rest),
+  )
+  for note in ["", "\r", "  # the kiln"] + remarks().map(remark => "#{remark}") {
+    text = "Job #1 -> Card #2:{typed}{note}"
+    expect (text, read(text)) == (text, Flow { from: "Job #1", to: "Card #2", cents: 0, words })
+  }
+}
+
+test "an amount in words takes no period, and can't be fixed" {
+  line = each("Bank -> Card: as needed", "Bank -> Card: The rest")
+  for spelling in Period.all.flat_map(period => period.spellings) {
+    for form in [" %", ", %", " %, fixed", ", fixed %"] {
+      expect read(line + form.replace("%", spelling)) fails Mistake.worded_period
+    }
+  }
+
+  for ending in [" fixed", ", fixed", ",FIXED # rent"] {
+    expect read(line + ending) fails Mistake.worded_fixed
+  }
+}
+
+expect read("Bank -> Card as needed") fails Mistake.no_colon
+expect read("Bank -> Savings the rest") fails Mistake.no_colon
+expect read("Bank -> Savings: the rest of it") fails Mistake.no_amount
+expect read("Bank -> Savings: the rest, 200") fails Mistake.no_amount
+expect read("Bank -> : the rest") fails Mistake.no_name
+expect read("Pay -> Rent: 900, Food: the rest") fails Mistake.unclear_amount
+expect read("Pay -> Rent: as needed, Food: 200") fails Mistake.unclear_amount
+
+test "a name can still hold the words of an amount" {
+  name = each("The rest", "Pills as needed", "Food: the rest", "Car: the rest stop #2")
+  expect read("Pay -> {name}: 5") == Flow { from: "Pay", to: name, cents: 500 }
+}
+
+expect read("Pay -> The rest 5") == Flow { from: "Pay", to: "The rest", cents: 500 }

@@ -11,6 +11,7 @@ import ./line { Flow }
 import ./money { Cents }
 import ./network { Network }
 import ./shares { is_shared_out, share_out }
+import ./worded { overspend }
 
 part proofs/what_if
 
@@ -107,19 +108,6 @@ fn settle(
   proof first_visit(flows, typed, old amounts, amounts, place, line, cents)
   prove trimmed(flows, committed, place, line).sum() >= 0
   prove if missing <= 0 { trimmed(flows, amounts, place, line).sum() == 0 }
-}
-
-fn overspend(flows: [Flow], amounts: [Cents], place: Str) -> Int {
-  proved require amounts.size == flows.size
-  claim result == paid(flows, amounts, place) - received(flows, amounts, place)
-
-  var total = 0
-  for i, flow in flows {
-    if flow.from == place { total += amounts[i] }
-    if flow.to == place { total -= amounts[i] }
-  }
-
-  total
 }
 
 fn is_other_branch(flow: Flow, place: Str, spared_line: Size) -> Bool {

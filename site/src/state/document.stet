@@ -6,6 +6,7 @@ import ../layout/chart { Plan }
 import ../rules/budget
 import ../rules/delta { Delta }
 import ../rules/network { Circle, Network }
+import ../rules/worded
 import ./examples
 
 var history = undo.History<Text>.new(max_steps: 200)
@@ -23,7 +24,7 @@ live survey = network.survey(@reading.flows)
 pub live circle: Circle? = if @survey is :circular(found) { found } else { none }
 
 // While there's a circle, this is empty, so nothing is drawn or added up.
-pub live river = if @survey is :downhill(found) { found } else { Network.empty() }
+pub live river = if @survey is :downhill(found) { worded.work_out(found) } else { Network.empty() }
 pub live typed_delta = Delta(@river)
 pub live plan = Plan(@typed_delta)
 

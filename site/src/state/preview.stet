@@ -5,7 +5,7 @@ import ../layout/chart { Chart }
 import ../rules/budget
 import ../rules/delta { Delta }
 import ../rules/dial { Dial }
-import ../rules/line { Flow }
+import ../rules/line { Flow, Words }
 import ../rules/money { Cents }
 import ../rules/parts { Site }
 import ../rules/raises
@@ -42,6 +42,8 @@ pub live needed_raises = raises.between(document.typed_delta, @shown_delta)
 pub fn change_at(site: Site) -> Int {
   @shown_delta.volume(site) - document.typed_delta.volume(site)
 }
+
+pub fn words_on(line: Size) -> Words? { @river.flows.first_where(flow => flow.line == line)?.words }
 
 pub fn choose(line: Size) {
   if @chosen_line == line { return }
