@@ -28,3 +28,12 @@ test "a circle can run through a line in words" {
   expect tab.texts(css(".whirlpool h2")) == ["Bank → Savings → Bank"]
   expect tab.count(css(".problems li")) == 0
 }
+
+test "a line in words that can't stand is marked with its advice, and changes no figure" {
+  tab = open_with("{card_and_savings}\nPay -> Card: as needed\nBank -> Gifts: as needed")
+  expect tab.texts(css(".problems li"))
+    == ["Line 10 An earlier line already feeds this place “as needed”. Give one of the two a sum."]
+  expect tab.texts(css(".totals b")) == ["$3,000", "$2,900", "$100", "$0"]
+  expect tab.count(channel("Pay → Card")) == 0
+  expect measure(tab, channel("Bank → Gifts", ".water")) == 0.0
+}

@@ -1,4 +1,5 @@
 // Reads the whole text of a budget. A line with a mistake is reported and left out.
+import ./clashes
 import ./line { Flow, Mistake }
 import ./names
 
@@ -16,7 +17,26 @@ pub fn read(text: Str) -> Budget {
     every earlier in 0..later { result.flows[earlier].line < result.flows[later].line }
   }
 
-  var budget = Budget {}, spellings = Map<Text, Text>()
+  var typed = read_lines(text)
+  loop {
+    var budget = sifted(typed)
+    if budget.flows.size <= max_flows {
+      budget.problems.sort_by(problem => problem.line)
+      return budget
+    }
+
+    // The lines before this one are sifted again, since they may have depended on those that go.
+    end = budget.flows[max_flows].line
+    typed.flows.retain(flow => flow.line < end)
+    typed.problems.retain(problem => problem.line < end)
+    typed.problems.push(Problem { line: end, mistake: :too_many })
+  }
+}
+
+// Reads each line by itself. One with a sum is never sifted out, so this stops at too many of
+// those.
+fn read_lines(text: Str) -> Budget {
+  var budget = Budget {}, spellings = Map<Text, Text>(), sums = 0
   for index, content in text.lines() {
     found = line.read(content, line: index + 1) catch mistake {
       budget.problems.push(Problem { line: index + 1, mistake })
@@ -24,17 +44,34 @@ pub fn read(text: Str) -> Budget {
     }
 
     flow = found else continue
-    if budget.flows.size == max_flows {
-      budget.problems.push(Problem { line: flow.line, mistake: :too_many })
-      break
-    }
-
     from = first_spelling(edit spellings, flow.from)
     to = first_spelling(edit spellings, flow.to)
     budget.flows.push(Flow { ..flow, from, to })
+    if flow.words is none { sums += 1 }
+    if sums > max_flows { break }
   }
 
   budget
+}
+
+// Leaves out the lines in words that the other lines give no meaning to.
+fn sifted(typed: Budget) -> Budget {
+  var flows = List<Flow>(), problems = typed.problems
+  for flow in typed.flows {
+    match clashes.mistake_in(flow, flows, typed.flows) {
+      none => flows.push(flow)
+      some(mistake) => problems.push(Problem { line: flow.line, mistake })
+    }
+  }
+
+  // A line that goes may have been the only one into the next place.
+  loop {
+    fed = Set.of(flows.map(flow => flow.to))
+    dry = flows.find_where(flow => flow.words == :the_rest and not fed.has(flow.from)) else break
+    problems.push(Problem { line: flows.remove(dry).line, mistake: :rest_of_nothing })
+  }
+
+  Budget { flows, problems }
 }
 
 // "Savings" and "savings" are one place, which is named as it first appeared.

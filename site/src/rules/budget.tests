@@ -1,7 +1,7 @@
 import unicode
 
-import ./helpers { Sketch, write }
-import ./line { Period }
+import ./helpers { Sketch, card_and_savings, write }
+import ./line { Mistake, Period }
 import ./money { Cents }
 
 test "a line with a mistake is reported, and the others are kept" {
@@ -131,4 +131,53 @@ test "rewriting a line changes only its amount, however oddly it was typed" {
       expect (text, read(rewrite(text, [expected.flows[at]]))) == (text, expected)
     }
   }
+}
+
+test "a line in words that can't stand is left out, and the others stay as they were" {
+  (added, mistake) = each(
+    ("Pay -> Card: as needed", Mistake.second_need),
+    ("Bank -> Gifts: the rest", Mistake.second_rest),
+    ("Card -> Gifts: the rest", Mistake.rest_at_need),
+    ("Savings -> CARD: the rest", Mistake.rest_at_need),
+    ("Pay -> Gifts: the rest", Mistake.rest_of_nothing),
+    ("Savings -> Gifts: the rest a month", Mistake.worded_period),
+    ("Pay -> Savings: as needed, fixed", Mistake.worded_fixed),
+  )
+  budget = read("{card_and_savings}\n{added}")
+  expect budget.flows == read(card_and_savings).flows
+  expect budget.problems == [Problem { line: 10, mistake }]
+}
+
+expect Set.of(Mistake.all.map(mistake => mistake.advice)).size == Mistake.all.size
+
+fn mistakes(lines: [Str]) -> Text {
+  read(lines.join("\n")).problems.map(it => "{it.line} {it.mistake.name}").join(", ")
+}
+
+test "the rest yields to a later line that's as needed, and then doesn't count as the first" {
+  lines = [
+    "Pay -> Bank: 9",
+    "Bank -> Card: the rest",
+    "Bank -> Jar: the rest",
+    "Pay -> Card: as needed",
+  ]
+  expect mistakes(lines) == "2 rest_at_need"
+}
+
+test "a place whose only line in is left out has no rest either, and mistakes are listed in order" {
+  lines = ["C -> D: the rest", "oops", "B -> C: the rest", "A -> B: the rest", "A -> B: lots"]
+  expect mistakes(lines)
+    == "1 rest_of_nothing, 2 no_arrow, 3 rest_of_nothing, 4 rest_of_nothing, 5 no_amount"
+}
+
+test "lines in words count toward the limit, unless they're left out" {
+  full = "A -> C: as needed\nB -> C: as needed\n" + "A -> B 1\n".repeat(199)
+  expect read(full).flows.size == 200 and mistakes([full]) == "2 second_need"
+  expect mistakes([full, "A -> D: as needed", "oops"]) == "2 second_need, 203 too_many"
+}
+
+test "a line past the limit neither feeds nor clashes with one before it" {
+  filler = "A -> B 1\n".repeat(200)
+  expect mistakes(["X -> Y: the rest", "{filler}A -> X: 5"]) == "1 rest_of_nothing, 201 too_many"
+  expect mistakes(["B -> Y: the rest", "{filler}A -> Y: as needed"]) == "201 too_many"
 }

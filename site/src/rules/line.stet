@@ -46,6 +46,10 @@ pub table Mistake | advice: Str {
   too_large       | "That's over a billion dollars a year, which is more than a line can carry."
   worded_period   | "“as needed” and “the rest” are worked out for the whole year, so take the period off."
   worded_fixed    | "“as needed” and “the rest” follow the other lines, so they can't be fixed. Mark the bills themselves."
+  second_need     | "An earlier line already feeds this place “as needed”. Give one of the two a sum."
+  second_rest     | "An earlier line already takes “the rest” from this place. Give one of the two a sum."
+  rest_at_need    | "“the rest” can't enter or leave a place that's fed “as needed”. Give one of the two a sum."
+  rest_of_nothing | "No line on the map enters this place, so it has no rest. Add one, or give this line a sum."
   too_many        | "The delta is full, so this line and those after it are left out."
 }
 
