@@ -21,3 +21,9 @@ pub fn mistake_in(flow: Flow, kept_so_far: [Flow], all: [Flow]) -> Mistake? {
   if not kept_so_far.any(other => clash(flow, other)) { return none }
   if words == :as_needed { :second_need } else { :second_rest }
 }
+
+pub spec fn fit_together(flows: [Flow]) -> Bool {
+  every later in 0..flows.size {
+    every earlier in 0..later { not clash(flows[earlier], flows[later]) }
+  }
+}

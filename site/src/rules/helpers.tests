@@ -97,10 +97,27 @@ pub fn branching_rivers(seed: u32, incomes: Int, flows: Int) -> Text {
   lines.join("\n")
 }
 
+// Half of these lines are in words, and some of those are left out. Each sum is up to nine `units`.
+pub fn worded_lines(seed: u32, unit: Int, period: Period = :year) -> Text {
+  var rng = random.new(seed), lines = List<Text>()
+  for _ in 0..16 {
+    from = rng.below(7)
+    sum = "{money.digits(unit * rng.below(10))} {period.spellings[0]}"
+    amounts: List<Text> = [sum, sum, "{sum}, fixed", "as needed", "the rest", "the rest"]
+    lines.push("P{from} -> P{from + 1 + rng.below(4)}: {amounts[rng.below(amounts.size)]}")
+  }
+
+  lines.join("\n")
+}
+
 pub fn network_of(text: Str) -> Network {
-  read = budget.read(text)
-  expect read.problems.all(problem => problem.mistake == :too_many)
-  :downhill(found) = network.survey(read.flows) else panic("the budget has a circle")
+  expect budget.read(text).problems.all(problem => problem.mistake == :too_many)
+  river_from(text)
+}
+
+// Lines with mistakes are left out, as on the page.
+pub fn river_from(text: Str) -> Network {
+  :downhill(found) = network.survey(budget.read(text).flows) else panic("the budget has a circle")
   worded.work_out(found)
 }
 

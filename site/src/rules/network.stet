@@ -98,3 +98,16 @@ pub fn Network.with_amounts(self, amounts: [Cents]) -> Network {
 
   Network { flows: List.filled_by(@flows.size, i => Flow { ..@flows[i], cents: amounts[i] }) }
 }
+
+// The same connections, with some of their words dropped or their other details changed.
+pub fn Network.amended(self, take flows: List<Flow>) -> Network {
+  proved require flows.size == @flows.size and every i in 0..flows.size {
+    flows[i].from == @flows[i].from
+      and flows[i].to == @flows[i].to
+      and (flows[i].words is none or flows[i].words == @flows[i].words)
+  }
+
+  claim result.flows == flows
+
+  Network { flows }
+}

@@ -1,162 +1,140 @@
 // What would be left for everything else, if one line carried another amount.
 //
-// A fork that's left with less than it pays out drains its lagoon first. Then it trims the
+// First the "as needed" lines follow it, which takes the cost upstream to its payer. A fork that's
+// left with less than it pays out then drains its lagoon, or "the rest". Then it trims the
 // uncommitted parts of its other branches in proportion, and they pass the squeeze on downstream.
-// Whatever is still missing is a shortfall. Extra money isn't spent, and pools where it arrives.
-import ./commitments {
-  are_parts_of, committed_parts, covers_its_bills, is_provided_for, paid, received,
-}
+// Whatever is still missing is a shortfall. Extra money pools where it arrives, unless "the rest"
+// takes it on.
+import ./commitments { paid, received }
 import ./delta { typed_in, typed_out }
 import ./line { Flow }
-import ./money { Cents }
+import ./money { Cents, max_cents }
 import ./network { Network }
 import ./shares { is_shared_out, share_out }
-import ./worded { overspend }
-
-part proofs/what_if
+import ./terms { Terms, with_sum_on }
+import ./worded { is_worked_out, overspend, rest_for }
 
 pub fn resize(network: Network, line: Size, cents: Cents) -> Network {
-  claim result.flows.size == network.flows.size
-  claim every i in 0..network.flows.size {
-    result.flows[i] == Flow { ..network.flows[i], cents: result.flows[i].cents }
+  spec typed = with_sum_on(network, line).flows
+  claim result.flows.size == typed.size
+  claim every i in 0..typed.size {
+    result.flows[i] == Flow { ..typed[i], cents: result.flows[i].cents }
   }
 
-  spec parts = committed_parts(network)
-  claim every i in 0..network.flows.size {
-    is_fair(network.flows[i], parts[i], result.flows[i].cents, line, cents)
-  }
+  claim is_worked_out(result.flows)
 
-  claim every flow in network.flows {
-    gives_way(network.flows, parts, result.flows.map(it => it.cents), flow.from, line, cents)
-  }
-
-  // Widening a channel makes or deepens no shortfall, except at the place that it leaves.
-  claim every flow in network.flows {
-    if widens_elsewhere(network.flows, flow.from, line, cents) {
-      unfed(result.flows, flow.from) <= unfed(network.flows, flow.from)
+  spec terms = Terms(network, line, cents)
+  claim every i in 0..typed.size {
+    if typed[i].words is none {
+      is_fair(terms.flows[i], terms.committed[i], result.flows[i].cents, line, cents)
     }
   }
 
-  flows = network.flows
-  committed = committed_parts(network)
-  var amounts: List<Cents> = flows.map(flow => if flow.line == line { cents } else { flow.cents })
-  typed: List<Cents> = flows.map(flow => flow.cents)
-  var visited = Set<Text>()
-  for at, flow in flows {
-    invariant amounts.size == flows.size
-    invariant every i in 0..flows.size { is_fair(flows[i], committed[i], amounts[i], line, cents) }
-    invariant every i in 0..at { visited.has(flows[i].from) }
-    invariant every i in at..flows.size { not visited.has(flows[i].to) }
-    invariant every i in 0..flows.size {
-      visited.has(flows[i].from) or amounts[i] == wanted(flows[i], line, cents)
-    }
+  claim every flow in typed {
+    gives_way(terms, result.flows.map(it => it.cents), flow.from)
+  }
 
-    invariant every place in visited { gives_way(flows, committed, amounts, place, line, cents) }
-
-    if not visited.add(flow.from) { continue }
-    spec before = amounts
-    settle(edit amounts, flows, typed, committed, flow.from, line, cents)
-    prove every i in 0..flows.size {
-      if flows[i].from == flow.from { i >= at }
-    }
-
-    prove every place in visited {
-      if place != flow.from { gives_way(flows, committed, amounts, place, line, cents) }
-    } by {
-      stays_settled(flows, committed, before, amounts, place, line, cents)
+  // Widening a channel makes or deepens no shortfall, except where its cost is borne.
+  claim if is_worked_out(typed) and widens(typed, line, cents) {
+    every flow in typed {
+      bears_cost(typed, flow.from, line, typed.size)
+        or draws_a_billion(result.flows, flow.from)
+        or unfed(result.flows, flow.from) <= unfed(typed, flow.from)
     }
   }
 
-  resized = network.with_amounts(amounts)
-  prove resized.flows.map(it => it.cents) == amounts
-  prove every flow in flows {
-    if widens_elsewhere(flows, flow.from, line, cents) {
-      unfed(resized.flows, flow.from) <= unfed(flows, flow.from)
-    }
-  } by {
-    is_no_shorter(flows, committed, amounts, flow.from, line, cents)
-    as_typed(flows, amounts, resized.flows, flow.from)
-  }
-
-  resized
+  with_sum_on(network, line).with_amounts(settle_all(Terms(network, line, cents)))
 }
 
-fn settle(
-  edit amounts: [Cents],
-  flows: [Flow],
-  typed: [Cents],
-  committed: [Cents],
-  place: Str,
-  line: Size,
-  cents: Cents,
-) {
-  proved require amounts.size == flows.size and typed == flows.map(flow => flow.cents)
-  proved require are_parts_of(flows, committed)
-  proved require every i in 0..flows.size {
-    if flows[i].from == place {
-      amounts[i] == wanted(flows[i], line, cents) and flows[i].to != place
-    }
+fn settle_all(terms: Terms) -> List<Cents> {
+  flows = terms.flows
+  typed: List<Cents> = flows.map(flow => flow.cents)
+  var amounts = terms.asked, visited = Set<Text>()
+  for flow in flows {
+    if visited.add(flow.from) { settle(edit amounts, terms, typed, flow.from) }
   }
 
-  claim gives_way(flows, committed, amounts, place, line, cents)
-  claim only_trims(old amounts, amounts, trimmed(flows, committed, place, line))
+  amounts
+}
+
+fn settle(edit amounts: [Cents], terms: Terms, typed: [Cents], place: Str) {
+  flows = terms.flows
 
   // A place may stay as short as it was. For an income, that's the whole of what it paid.
-  allowed = max(overspend(flows, typed, place), 0)
-  missing = overspend(flows, amounts, place) - allowed
-  if missing > 0 { trim(edit amounts, flows, committed, place, missing, line) }
-  proof first_visit(flows, typed, old amounts, amounts, place, line, cents)
-  prove trimmed(flows, committed, place, line).sum() >= 0
-  prove if missing <= 0 { trimmed(flows, amounts, place, line).sum() == 0 }
-}
-
-fn is_other_branch(flow: Flow, place: Str, spared_line: Size) -> Bool {
-  flow.from == place and flow.line != spared_line
-}
-
-fn trim(
-  edit amounts: [Cents],
-  flows: [Flow],
-  committed: [Cents],
-  place: Str,
-  missing: Int,
-  spared_line: Size,
-) {
-  require amounts.size == flows.size and missing > 0
-  proved require are_parts_of(flows, committed)
-  proved require every i in 0..flows.size {
-    if is_other_branch(flows[i], place, spared_line) { amounts[i] == flows[i].cents }
+  allowed = if can_draw_more(flows, amounts, place) {
+    0
+  } else {
+    max(overspend(flows, typed, place), 0)
   }
 
-  spec uncommitted = trimmed(flows, committed, place, spared_line)
-  spec due = min(missing, uncommitted.sum())
-  claim paid(flows, amounts, place) == paid(flows, old amounts, place) - due
-  claim is_shared_out(due, trimmed(flows, amounts, place, spared_line), uncommitted, flows)
-  claim only_trims(old amounts, amounts, uncommitted)
+  missing = overspend(flows, amounts, place) - allowed
+  if missing > 0 { trim(edit amounts, terms, place, missing) }
+  rest = flows.find_where(flow => flow.words == :the_rest and flow.from == place) else return
+  amounts[rest] = rest_for(flows, amounts, rest)
+}
 
+// Such a place can't be left short, since its "as needed" line would then have to grow again.
+fn can_draw_more(flows: [Flow], amounts: [Cents], place: Str) -> Bool {
+  need = flows.find_where(flow => flow.words == :as_needed and flow.to == place) else return false
+  amounts[need] < max_cents
+}
+
+fn trim(edit amounts: [Cents], terms: Terms, place: Str, missing: Int) {
+  flows = terms.flows
   rooms: List<Int> = List.filled_by(flows.size, i => {
-    if is_other_branch(flows[i], place, spared_line) { flows[i].cents - committed[i] } else { 0 }
+    if flows[i].from == place { terms.asked[i] - terms.least[i] } else { 0 }
   })
 
-  prove rooms == uncommitted
   shares = share_out(min(missing, rooms.sum()), rooms, flows)
   for i, share in shares { amounts[i] -= share }
-  prove shares == trimmed(flows, amounts, place, spared_line)
-  proof pays_less(flows, old amounts, amounts, shares, place)
 }
 
 // What the claims above say.
 
-// The resized line gets just what was asked for, and a fixed one keeps all it had. No other grows,
-// or goes below its committed part.
+// The resized line gets just what was asked for, and a fixed one keeps all it had. No other line
+// with a sum grows, or goes below its committed part.
 spec fn is_fair(flow: Flow, committed: Int, amount: Int, resized_line: Int, asked: Int) -> Bool {
   if flow.line == resized_line { return amount == asked }
   if flow.is_fixed { amount == flow.cents } else { committed <= amount <= flow.cents }
 }
 
-spec fn widens_elsewhere(flows: [Flow], place: Str, line: Int, asked: Int) -> Bool {
+spec fn widens(flows: [Flow], line: Int, asked: Int) -> Bool {
   every flow in flows {
-    if flow.line == line { asked >= flow.cents and flow.from != place }
+    if flow.line == line { asked >= flow.cents }
+  }
+}
+
+// The place is the payer, or is reached from there by "the rest" alone, among the first `count`
+// flows.
+spec fn bears_cost(flows: [Flow], place: Str, line: Int, count: Int) -> Bool {
+  decreases count
+
+  is_payer(flows, place, line) or any i in 0..min(count, flows.size) {
+    flows[i].words == :the_rest
+      and flows[i].to == place
+      and bears_cost(flows, flows[i].from, line, i)
+  }
+}
+
+spec fn is_payer(flows: [Flow], place: Str, line: Int) -> Bool {
+  (every flow in flows { flow.words != :as_needed or flow.to != place })
+    and (any i in 0..flows.size { flows[i].from == place and carries_cost(flows, i, line) })
+}
+
+// The flow is the tried line, or leads to it by "as needed" lines alone.
+spec fn carries_cost(flows: [Flow], index: Int, line: Int) -> Bool {
+  decreases flows.size - index
+
+  flow = flows.get(index) else return false
+  flow.line == line
+    or (flow.words == :as_needed and any next in index + 1..flows.size {
+      flows[next].from == flow.to and carries_cost(flows, next, line)
+    })
+}
+
+spec fn draws_a_billion(flows: [Flow], place: Str) -> Bool {
+  any flow in flows {
+    flow.words == :as_needed and flow.to == place and flow.cents == 100_000_000_000
   }
 }
 
@@ -167,41 +145,36 @@ spec fn unfed(flows: [Flow], place: Str) -> Int {
 
 // A place trims just what it can't pay, as far as the uncommitted parts of its other branches go,
 // and each of those bears a share in proportion to its size.
-spec fn gives_way(
-  flows: [Flow],
-  committed: [Cents],
-  amounts: [Cents],
-  place: Str,
-  line: Int,
-  asked: Int,
-) -> Bool {
+spec fn gives_way(terms: Terms, amounts: [Cents], place: Str) -> Bool {
   opaque
 
-  if committed.size != flows.size or amounts.size != flows.size { return false }
-  bills = flows.sum(flow => if flow.from == place { wanted(flow, line, asked) } else { 0 })
-  means = received(flows, amounts, place) + unfed(flows, place)
-  uncommitted = trimmed(flows, committed, place, line)
-  cut = min(max(bills - means, 0), uncommitted.sum())
-  paid(flows, amounts, place) == bills - cut
-    and is_shared_out(cut, trimmed(flows, amounts, place, line), uncommitted, flows)
+  flows = terms.flows
+  if amounts.size != flows.size { return false }
+  means = received(flows, amounts, place) + allowance(flows, amounts, place)
+  uncommitted = trimmed(terms, terms.least, place)
+  cut = min(max(paid(flows, terms.asked, place) - means, 0), uncommitted.sum())
+  is_shared_out(cut, trimmed(terms, amounts, place), uncommitted, flows)
 }
 
-spec fn wanted(flow: Flow, line: Int, asked: Int) -> Int {
-  if flow.line == line { asked } else { flow.cents }
-}
-
-// What each of a place's other branches gives up if it's left with these amounts, and 0 for the
-// rest of the lines.
-spec fn trimmed(flows: [Flow], amounts: [Cents], place: Str, line: Int) -> [Int] {
+// A shortfall that a place already had isn't charged to its branches, unless it's fed as needed
+// and that line isn't full.
+spec fn allowance(flows: [Flow], amounts: [Cents], place: Str) -> Int {
   require amounts.size == flows.size
 
-  range_list(0, flows.size).map(i => {
-    if flows[i].from == place and flows[i].line != line { flows[i].cents - amounts[i] } else { 0 }
-  })
+  has_room = any i in 0..flows.size {
+    flows[i].words == :as_needed and flows[i].to == place and amounts[i] < 100_000_000_000
+  }
+
+  if has_room { 0 } else { unfed(flows, place) }
 }
 
-spec fn only_trims(before: [Cents], after: [Cents], rooms: [Int]) -> Bool {
-  before.size == rooms.size
-    and after.size == rooms.size
-    and every i in 0..rooms.size { 0 <= before[i] - after[i] <= rooms[i] }
+// What each of a place's branches gives up if it's left with these amounts, with 0 for "the rest"
+// and for the lines of other places.
+spec fn trimmed(terms: Terms, amounts: [Cents], place: Str) -> [Int] {
+  require amounts.size == terms.flows.size
+
+  range_list(0, terms.flows.size).map(i => {
+    flow = terms.flows[i]
+    if flow.from == place and flow.words != :the_rest { terms.asked[i] - amounts[i] } else { 0 }
+  })
 }

@@ -1,8 +1,11 @@
+import ./commitments { committed_parts }
 import ./delta { Delta }
 import ./helpers {
-  Amount, Sketch, network_of, rent_behind_a_fork, rent_from_three_incomes, write_downhill,
+  Amount, Sketch, card_and_savings, figures, network_of, pay_as_needed, pools, pottery,
+  rent_behind_a_fork, rent_from_three_incomes, river_from, worded_lines, write_downhill,
 }
 import ./line { Period }
+import ./worded { work_out }
 
 // Each line's cents, in the order that they were typed.
 fn after(text: Str, line: Size, dollars: Int) -> List<Cents> {
@@ -157,4 +160,85 @@ test "a yearly bill further down doesn't stop monthly lines from being trimmed b
   text = "Pay -> Car 10/mo\nPay -> Home 100/mo\nPay -> Fun 50.01/mo\nHome -> Tax 1,000 fixed"
   expect after(text, 1, 240) == [2000 * 12, 9750 * 12, 4251 * 12, 100_000]
   expect dollars_after(text, 1, 5000) == "5,000 1,000 0 1,000"
+}
+
+fn outcome(text: Str, line: Size, dollars: Int) -> Text {
+  resized = resize(network_of(text), line, dollars * 100)
+  "{figures(resized)}; {pools(resized)}"
+}
+
+fn food_at(dollars: Int) -> Text { outcome(card_and_savings, 6, dollars) }
+
+test "the rest gives way first, then the other branches, and then what's committed of the rest" {
+  expect food_at(300) == "3,000 1,700 400 900 1,000 300 400 200 300; Savings lagoon 400"
+  expect food_at(900) == "3,000 2,300 400 300 1,000 900 400 200 100; "
+  expect food_at(1400) == "3,000 2,600 200 200 1,000 1,400 200 200 0; "
+  expect food_at(1900) == "3,000 2,900 0 100 1,000 1,900 0 200 0; Savings shortfall 100"
+  expect food_at(2300)
+    == "3,000 3,300 0 0 1,000 2,300 0 200 0; Bank shortfall 300, Savings shortfall 200"
+}
+
+test "a line that's as needed gives way like any other, and its fork passes that on" {
+  expect outcome(card_and_savings, 1, 1900) == "1,900 1,500 200 200 1,000 300 200 200 0; "
+}
+
+test "a line in words is tried as a plain one" {
+  expect outcome(card_and_savings, 2, 1500)
+    == "3,000 1,500 400 1,100 1,000 300 200 200 300; Savings lagoon 600"
+  expect outcome(card_and_savings, 4, 100)
+    == "3,000 2,000 400 100 1,000 600 400 200 0; Bank lagoon 500, Savings shortfall 100"
+}
+
+test "a cost goes up through every fork that's fed as needed" {
+  expect outcome(pottery, 7, 1000) == "1,000 300 700 300 100 1,000 1,000; "
+  expect outcome(pottery, 7, 200)
+    == "1,000 400 0 300 100 200 200; Bank lagoon 600, Hobby lagoon 100"
+  expect outcome(pay_as_needed, 3, 1500) == "1,500 0 1,500; "
+}
+
+test "another line into a fork that's fed as needed isn't trimmed, but can be tried" {
+  expect outcome(pottery, 5, 250) == "1,000 400 200 300 250 500 500; Bank lagoon 400"
+  expect outcome(pottery, 4, 100) == "1,000 400 400 100 100 500 500; Bank lagoon 200"
+}
+
+test "spending isn't a fork, so its other lines in can be trimmed" {
+  expect outcome("Aunt -> Gifts: as needed\nPay -> Gifts: 50\nPay -> Fun: 50", 3, 80) == "0 20 80; "
+}
+
+test "extra money covers a shortfall before the rest takes it" {
+  short = card_and_savings.replace("Food: 600", "Food: 1,700")
+  expect outcome(short, 1, 3400)
+    == "3,400 3,100 400 0 1,000 1,700 400 200 300; Bank shortfall 100, Savings shortfall 500"
+  expect outcome(short, 1, 3600)
+    == "3,600 3,100 400 100 1,000 1,700 400 200 300; Savings shortfall 400"
+}
+
+test "a fork whose line has stopped at a billion finds the remainder itself" {
+  text = "Pay -> Card: as needed\nCard -> A: 900,000,000, fixed\nCard -> B: 5\nCard -> C: 5"
+  expect outcome(text, 3, 100_000_007)
+    == "1,000,000,000 900,000,000 100,000,007 0; Card shortfall 7"
+}
+
+// The second unit takes many lines in words to the limit.
+test "in any preview, the lines in words carry what the sums would give them" (seed: u32) {
+  unit = each(10_001, 10_000_000_000)
+  river = river_from(worded_lines(seed, unit))
+  for flow in river.flows {
+    expect figures(resize(river, flow.line, flow.cents)) == figures(river)
+    for cents in [0, unit * 3 + 1, unit * 10] {
+      resized = resize(river, flow.line, cents)
+      expect work_out(resized) == resized
+    }
+  }
+}
+
+test "a budget whose sums are all in one period stays in it, whatever is in words" (
+  seed: u32,
+  period: Period,
+) {
+  river = river_from(worded_lines(seed, 10_001, period: period))
+  for flow in river.flows.filter(it => it.words is none) {
+    resized = resize(river, flow.line, 123_457 * period.times_a_year)
+    expect resized.flows.all(it => it.words is not none or it.exact_period() == period)
+  }
 }
