@@ -33,6 +33,11 @@ pub fn open_with(text: Str) -> BrowserTab {
   tab
 }
 
+pub fn try_at(tab: BrowserTab, title: Str, amount: Str) {
+  tab.press_in(title, "enter")
+  tab.type("Amount", amount)
+}
+
 pub fn channel(title: Str, part: Str = "") -> Text { css("[data-channel=\"{title}\"] {part}") }
 pub fn site(title: Str, part: Str = "") -> Text { css("[data-site=\"{title}\"] {part}") }
 

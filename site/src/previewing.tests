@@ -1,16 +1,11 @@
 import test_tabs { BrowserTab, css, role }
 
-import ./pages { cells, channel, measure, open_page, open_with, site, small_budget }
+import ./pages { cells, channel, measure, open_page, open_with, site, small_budget, try_at }
 import ./rules/budget
 import ./rules/helpers { rent_behind_a_fork, rent_from_three_incomes }
 import ./rules/money
 
 with test_tabs
-
-fn try_at(tab: BrowserTab, title: Str, amount: Str) {
-  tab.press_in(title, "enter")
-  tab.type("Amount", amount)
-}
 
 fn try_food_at(tab: BrowserTab, amount: Str) { try_at(tab, "Bank → Food", amount) }
 

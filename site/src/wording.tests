@@ -1,8 +1,8 @@
 // Lines whose amounts are in words, on the page.
-import test_tabs { css }
+import test_tabs { BrowserTab, css, role }
 
-import ./pages { channel, measure, open_with, site }
-import ./rules/helpers { card_and_savings, pottery }
+import ./pages { cells, channel, measure, open_with, site, try_at }
+import ./rules/helpers { card_and_savings, pay_as_needed, pottery }
 
 with test_tabs
 
@@ -36,4 +36,86 @@ test "a line in words that can't stand is marked with its advice, and changes no
   expect tab.texts(css(".totals b")) == ["$3,000", "$2,900", "$100", "$0"]
   expect tab.count(channel("Pay → Card")) == 0
   expect measure(tab, channel("Bank → Gifts", ".water")) == 0.0
+}
+
+fn channel_sums(tab: BrowserTab) -> Text {
+  titles = [
+    "Bank → Card", "Bank → Savings", "Bank → Fun", "Card → Food", "Card → Clothes",
+    "Savings → Trip",
+  ]
+  titles.map(title => measure(tab, channel(title, ".water")).to_fixed(0)).join(" ")
+}
+
+test "keeping a preview rewrites its sums, and leaves the lines in words to follow them" {
+  tab = open_with(card_and_savings)
+  try_at(tab, "Card → Food", "1,400")
+  expect channel_sums(tab) == "2600 200 200 1400 200 0"
+  expect tab.has_text(css(".was"), "The budget says $600 a year.")
+  expect tab.attribute("Bank → Card", "data-tip")
+    == "Bank → Card: as needed, $2,600 a year (about $216.67 a month)"
+  tab.click("Keep this")
+  expect tab.value("Budget lines") == """
+    Pay -> Bank: 3,000
+    Bank -> Card: as needed
+    Bank -> Fun: 200 a year
+    Bank -> Savings: the rest
+    Card -> Rent: 1,000, fixed
+    Card -> Food: 1,400 a year
+    Card -> Clothes: 200 a year
+    Savings -> Loan: 200, fixed
+    Savings -> Trip: 0 a year
+    """
+  expect tab.is_visible("Rewrote 4 lines of the budget.")
+  expect channel_sums(tab) == "2600 200 200 1400 200 0" and tab.count(css(".shortfall")) == 0
+}
+
+test "trying a line in words says that they'll be replaced, and keeping it replaces only those" {
+  tab = open_with(card_and_savings)
+  tab.press_in("Bank → Card", "enter")
+  expect tab.value("Amount") == "2,000" and tab.texts(css(".period")) == ["a year"]
+  expect tab.texts(css(".was")) == [
+    "The budget says “as needed”, which comes to $2,000 a year. Keep this will replace those words with a sum.",
+  ]
+  tab.type("Amount", "1,500")
+  expect channel_sums(tab) == "1500 1100 400 300 200 300"
+  tab.click("Keep this")
+  expect tab.value("Budget lines").lines()[1..4]
+    == ["Bank -> Card: 1,500 a year", "Bank -> Fun: 400", "Bank -> Savings: the rest"]
+  expect channel_sums(tab) == "1500 1100 400 300 200 300"
+}
+
+test "a line that was left out doesn't come in when the words that it clashed with are replaced" {
+  tab = open_with("{card_and_savings}\nPay -> Card: as needed\nBank -> Gifts: the rest")
+  try_at(tab, "Bank → Card", "900")
+  expect tab.texts(css(".rival"))
+    == ["Line 10 clashes with those words, so it will get a # to stay left out."]
+  expect channel_sums(tab) == "900 1700 400 0 0 300"
+  tab.click("Keep this")
+  expect tab.value("Budget lines").lines()[9..]
+    == ["# Pay -> Card: as needed", "Bank -> Gifts: the rest"]
+  expect channel_sums(tab) == "900 1700 400 0 0 300"
+  expect tab.texts(site("Card shortfall", ".amount")) == ["$100"]
+}
+
+test "an income that has to pay for a line in words, or beside one, is warned of" {
+  (text, title, amount, changes, raise) = each(
+    (
+      pay_as_needed,
+      "Card → Rent",
+      "1,500",
+      "Pay | $1,500 | +$300 | Fun | $0 | −$200 | Rent | $1,500 | +$500",
+      "$300 a year more from Pay",
+    ),
+    (
+      pottery,
+      "Sales → Treats",
+      "250",
+      "Sales | $550 | +$150 | Treats | $250 | +$150",
+      "$150 a year more from Sales",
+    ),
+  )
+  tab = open_with(text)
+  try_at(tab, title, amount)
+  expect cells(tab, ".changes") == changes
+  expect tab.texts(role(:alert)) == ["This needs {raise} than it brings in now."]
 }

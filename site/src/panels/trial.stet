@@ -29,7 +29,19 @@ pub view TrialPanel(trial: Trial) {
         value={trial.cents}
         on.input={preview.set_cents(value)}
       />
-      <p class="muted was">"The budget says {dollars(@flow.cents / @times)} {@period}."</p>
+      if @flow.words is some(words) {
+        <p class="was">
+          "The budget says “{words.text}”, which comes to {dollars(@flow.cents)} a year. "
+          "Keep this will replace those words with a sum."
+        </p>
+      } else {
+        <p class="muted was">"The budget says {dollars(@flow.cents / @times)} {@period}."</p>
+      }
+      for rival in preview.rivals {
+        <p class="rival">
+          "Line {rival} clashes with those words, so it will get a " <code>"#"</code> " to stay left out."
+        </p>
+      }
       for raise in preview.needed_raises {
         <p class="alert warning" role="alert">
           <Icon name={icons.triangle_alert}/>

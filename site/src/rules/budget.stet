@@ -7,7 +7,9 @@ import ./names
 pub const max_flows = 200
 
 pub data Problem { key line: Size, mistake: Mistake }
-pub data Budget { flows: List<Flow> = [], problems: List<Problem> = [] }
+
+// `clashing` has the lines that were left out because of another line's words.
+pub data Budget { flows: List<Flow> = [], problems: List<Problem> = [], clashing: List<Flow> = [] }
 
 pub fn read(text: Str) -> Budget {
   claim result.flows.size <= 200
@@ -56,11 +58,13 @@ fn read_lines(text: Str) -> Budget {
 
 // Leaves out the lines in words that the other lines give no meaning to.
 fn sifted(typed: Budget) -> Budget {
-  var flows = List<Flow>(), problems = typed.problems
+  var flows = List<Flow>(), problems = typed.problems, clashing = List<Flow>()
   for flow in typed.flows {
-    match clashes.mistake_in(flow, flows, typed.flows) {
-      none => flows.push(flow)
-      some(mistake) => problems.push(Problem { line: flow.line, mistake })
+    if clashes.mistake_in(flow, flows, typed.flows) is some(mistake) {
+      problems.push(Problem { line: flow.line, mistake })
+      clashing.push(flow)
+    } else {
+      flows.push(flow)
     }
   }
 
@@ -71,12 +75,30 @@ fn sifted(typed: Budget) -> Budget {
     problems.push(Problem { line: flows.remove(dry).line, mistake: :rest_of_nothing })
   }
 
-  Budget { flows, problems }
+  Budget { flows, problems, clashing }
 }
 
 // "Savings" and "savings" are one place, which is named as it first appeared.
 fn first_spelling(edit spellings: Map<Text, Text>, name: Str) -> Text {
   spellings.get_or_insert(names.key(name), name)
+}
+
+// The lines that this one's words keep out of the budget.
+pub fn Budget.rivals_of(self, flow: Flow) -> List<Size> {
+  @clashing.filter(other => clashes.clash(flow, other)).map(other => other.line)
+}
+
+// The sums that a preview has changed. A line that's still in words will follow them by itself.
+pub fn changed_sums(typed: [Flow], previewed: [Flow]) -> List<Flow> {
+  previewed.filter(flow => flow.words is none and not typed.has(flow))
+}
+
+// Turns these lines into notes.
+pub fn set_aside(text: Str, numbers: [Size]) -> Text {
+  var lines = List<Text>()
+  for content in text.split('\n') { lines.push(content) }
+  for number in numbers { lines[number - 1] = "# {lines[number - 1]}" }
+  lines.join("\n")
 }
 
 // Writes these flows over the lines that they came from. Indents, comments and other lines stay.

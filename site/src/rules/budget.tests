@@ -1,8 +1,9 @@
 import unicode
 
-import ./helpers { Sketch, card_and_savings, write }
+import ./helpers { Sketch, card_and_savings, figures, river_from, worded_lines, write }
 import ./line { Mistake, Period }
 import ./money { Cents }
+import ./what_if
 
 test "a line with a mistake is reported, and the others are kept" {
   budget = read("# Ours\nPay -> Bank 10\n\nBank -> Rent\nBank -> Food 4")
@@ -180,4 +181,17 @@ test "a line past the limit neither feeds nor clashes with one before it" {
   filler = "A -> B 1\n".repeat(200)
   expect mistakes(["X -> Y: the rest", "{filler}A -> X: 5"]) == "1 rest_of_nothing, 201 too_many"
   expect mistakes(["B -> Y: the rest", "{filler}A -> Y: as needed"]) == "201 too_many"
+}
+
+test "a preview that's kept reads back with just the figures that it showed" (seed: u32) {
+  text = worded_lines(seed, 10_001, period: :month)
+  river = river_from(text)
+  for tried in river.flows {
+    shown = what_if.resize(river, tried.line, 500_000)
+    rewritten = rewrite(text, changed_sums(river.flows, shown.flows))
+    kept = river_from(set_aside(rewritten, read(text).rivals_of(tried)))
+    expect figures(kept) == figures(shown)
+    expect kept.flows.map(it => (it.line, it.words, it.is_fixed))
+      == river.flows.map(it => (it.line, if it == tried { none } else { it.words }, it.is_fixed))
+  }
 }

@@ -39,6 +39,9 @@ pub live chosen_line = @trial?.flow.line
 pub live has_changes = @trial is some(tried) and tried.cents != tried.flow.cents
 pub live needed_raises = raises.between(document.typed_delta, @shown_delta)
 
+// Once the tried line had lost its words, these lines would come in and change the figures.
+pub live rivals: List<Size> = if @trial is some(tried) { document.reading.rivals_of(tried.flow) } else { [] }
+
 pub fn change_at(site: Site) -> Int {
   @shown_delta.volume(site) - document.typed_delta.volume(site)
 }
@@ -67,7 +70,8 @@ pub fn discard() { @latest = none }
 
 pub fn keep() {
   if not @has_changes { return }
-  changed = @river.flows.filter(flow => not document.river.flows.has(flow))
-  document.replace_text(budget.rewrite(document.text, changed))
-  toasts.show("Rewrote {changed.size.with_noun("line", "lines")} of the budget.", kind: :success)
+  changed = budget.changed_sums(document.river.flows, @river.flows)
+  count = changed.size + @rivals.size
+  document.replace_text(budget.set_aside(budget.rewrite(document.text, changed), @rivals))
+  toasts.show("Rewrote {count.with_noun("line", "lines")} of the budget.", kind: :success)
 }
