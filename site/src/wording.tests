@@ -1,8 +1,9 @@
 // Lines whose amounts are in words, on the page.
 import test_tabs { BrowserTab, css, role }
 
-import ./pages { cells, channel, measure, open_with, site, try_at }
+import ./pages { cells, channel, measure, open_page, open_with, site, try_at }
 import ./rules/helpers { card_and_savings, pay_as_needed, pottery }
+import ./state/examples
 
 with test_tabs
 
@@ -118,4 +119,24 @@ test "an income that has to pay for a line in words, or beside one, is warned of
   try_at(tab, title, amount)
   expect cells(tab, ".changes") == changes
   expect tab.texts(role(:alert)) == ["This needs {raise} than it brings in now."]
+}
+
+test "in the opening budget, a higher rent is paid from the joint account's lagoon" {
+  tab = open_page()
+  expect tab.texts(css(".totals b")) == ["$112,800", "$108,480", "$6,720", "$2,400"]
+  try_at(tab, "Home → Rent", "2,500")
+  expect measure(tab, channel("Joint account → Home", ".water")) == 34_080.0
+  expect cells(tab, ".changes")
+    == "Rent | $30,000 | +$2,400 | Joint account lagoon | $4,320 | −$2,400"
+  expect tab.count(site("Home shortfall")) == 0
+  tab.click("Keep this")
+  expect tab.is_visible("Rewrote 1 line of the budget.")
+  expect tab.value("Budget lines") == examples.maya_and_theo.replace("Rent: 2,300", "Rent: 2,500")
+}
+
+test "both amounts are explained under the editor and in the panel" {
+  tab = open_with(card_and_savings)
+  expect ["as needed", "the rest"].all(words => tab.has_text(css(".grammar"), words))
+  tab.press_in("Card → Food", "enter")
+  expect ["as needed", "the rest"].all(words => tab.has_text(css(".rule-for-words"), words))
 }

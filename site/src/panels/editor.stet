@@ -50,6 +50,11 @@ pub view Editor() {
       ". End with " <code>"fixed"</code> " for a bill that can't be trimmed. "
       <code>"#"</code> " starts a note."
     </p>
+    <p>
+      "After the colon, " <code>"as needed"</code>
+      " carries what the next place pays out, less its other lines in. " <code>"the rest"</code>
+      " carries what enters the first place, less its other lines out. Neither goes below $0."
+    </p>
   </details>
 }
 

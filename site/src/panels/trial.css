@@ -4,7 +4,7 @@ h2 { font-size: 1.35rem; overflow-wrap: anywhere; }
 .period { white-space: nowrap; }
 .warning { font-weight: 600; overflow-wrap: anywhere; }
 .changes { flex: none; }
-.rule { font-size: 0.875rem; }
+.rule, .rule-for-words { font-size: 0.875rem; }
 
 /* Here the panel is below the map, so the warning comes up into sight during a drag. */
 @media (max-width: 860px) {

@@ -58,6 +58,14 @@ pub view TrialPanel(trial: Trial) {
     " is committed, and so is the money on its way there, so neither is trimmed. What's still "
     "missing is a shortfall at the fork that can't pay."
   </p>
+  <p class="muted rule-for-words">
+    "A line that's " <code>"as needed"</code>
+    " follows what its fork pays out, so the cost goes upstream to the first place that isn't fed "
+    "that way. It then gives way like any other branch, and other lines into its fork count as "
+    "fixed. " <code>"the rest"</code>
+    " takes any extra money. It gives way first, down to its committed part, and goes lower only "
+    "when the other branches have nothing left to give."
+  </p>
 }
 
 // What's typed stays in the field until the amount is changed in some other way. While it isn't an

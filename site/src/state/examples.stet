@@ -9,8 +9,8 @@ pub const maya_and_theo = """
   Pottery sales -> Fun money: 4,800 a year
 
   # Where we put it
-  Joint account -> Home: 2,640 a month, fixed
-  Joint account -> Everyday: 2,250 a month
+  Joint account -> Home: as needed
+  Joint account -> Everyday: as needed
   Joint account -> Savings: 1,300 a month
   Joint account -> Fun money: 500 a month
 
