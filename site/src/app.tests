@@ -1,6 +1,6 @@
 import test_tabs { BrowserTab, css, open_tab }
 
-import ./pages { channel, measure, open_page, open_with, site, small_budget }
+import ./pages { channel, measure, open_page, open_with, site, small_budget, tall_budget }
 
 with test_tabs
 
@@ -98,6 +98,24 @@ test "every site is inside the picture, and each pool lies on its own channel" {
     expect tab.bounding_box(site(pool, ".pool"))
       .overlaps(tab.bounding_box(channel(title, ".water")))
   }
+}
+
+test "each lagoon and shortfall names its fork, clear of every other label" {
+  tab = open_with(tall_budget())
+  for fork in 0..8 {
+    pool = "Fund {fork} {if fork % 2 == 0 { "shortfall" } else { "lagoon" }}"
+    expect tab.texts(site(pool, ".name")) == ["Fund {fork}"]
+  }
+
+  marks = tab.bounding_boxes(css("[data-site] :is(text, .pool)"))
+  for name in tab.bounding_boxes(css(":is(.lagoon, .shortfall) .name")) {
+    expect marks.count(mark => mark.overlaps(name)) == 1
+  }
+}
+
+test "a long name on a lagoon or a shortfall is inside the picture" {
+  name = "W".repeat(30)
+  expect_all_inside(open_with("Pay -> {name}: 9\n{name} -> Rent: {each(1, 900)}"))
 }
 
 test "the amount after a name in capitals isn't cut off" {

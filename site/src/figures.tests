@@ -47,8 +47,8 @@ test "a circle has no figures, and its lines lead back to the editor" {
 
 test "a single cent over or short is named on the map, in the table and in the tips" {
   tab = open_with("Pay -> Bank 100\nBank -> Card 99.99\nCard -> Shoes 100")
-  expect tab.texts(site("Bank lagoon", "text")) == ["$0.01", "unexplained"]
-  expect tab.texts(site("Card shortfall", "text")) == ["$0.01", "short"]
+  expect tab.texts(site("Bank lagoon", "text")) == ["Bank", "$0.01", "unexplained"]
+  expect tab.texts(site("Card shortfall", "text")) == ["Card", "$0.01", "short"]
   expect tab.attribute(site("Bank"), "data-tip") == "Bank: $100 in = $99.99 out + $0.01 unexplained"
   expect tab.attribute(site("Card"), "data-tip") == "Card: $99.99 in = $100 out − $0.01 short"
   tab.click("Forks")

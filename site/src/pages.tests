@@ -13,6 +13,18 @@ pub const small_budget = """
   Fun -> Trips: 200
   """
 
+// Its 39 lines have 25 kinds of spending. Four of its forks have lagoons, and four are short.
+pub fn tall_budget() -> Text {
+  var lines: List<Text> = []
+  for income in 0..6 { lines.push("Income {income} -> Bank: 400") }
+  for fork in 0..8 {
+    lines.push("Bank -> Fund {fork}: {if fork % 2 == 0 { 200 } else { 400 }}")
+  }
+
+  for bill in 0..25 { lines.push("Fund {bill % 8} -> Bill {bill}: 100") }
+  lines.join("\n")
+}
+
 // Animation is slow to draw without a GPU, so most tests ask for none.
 pub fn open_page(is_phone: Bool = false) -> BrowserTab {
   tab = open_blank_tab()

@@ -19,7 +19,7 @@ test "a preview lists and draws what would be left, and saves nothing" {
   expect tab.texts(site("Trips", ":is(.amount, .change)")) == ["$136", "−$64"]
   expect tab.is_visible("The budget says $25 a month.")
   expect tab.texts(css(".totals b")) == ["$1,150", "$1,200", "$0", "$50"]
-  expect tab.texts(site("Bank lagoon", "text")) == ["$0", "drained"]
+  expect tab.texts(site("Bank lagoon", "text")) == ["Bank", "$0", "drained"]
   expect measure(tab, channel("Bank → Food", ".water")) == 480.0
   expect measure(tab, channel("Bank → Fun", ".water")) == 120.0
   expect measure(tab, channel("Bank → Fun", ".former-bed")) == 200.0
@@ -80,7 +80,7 @@ test "an amount that can't be read can't be kept, until the slider replaces it" 
 test "a huge amount is a shortfall, and every channel is still on one scale" {
   tab = open_with(small_budget)
   try_food_at(tab, "1,000")
-  expect tab.texts(site("Bank shortfall", "text")) == ["$11,400", "short"]
+  expect tab.texts(site("Bank shortfall", "text")) == ["Bank", "$11,400", "short"]
   expect measure(tab, channel("Bank → Food", ".water")) == 12_000.0
   expect measure(tab, channel("Ann → Tax", ".water")) == 150.0
   expect measure(tab, channel("Bank → Fun", ".former-bed")) == 200.0

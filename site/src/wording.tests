@@ -12,6 +12,7 @@ test "lines in words are drawn and counted, and their tips give the words and th
   expect measure(tab, channel("Bank → Card", ".water")) == 2000.0
   expect measure(tab, channel("Bank → Savings", ".water")) == 600.0
   expect tab.texts(css(".totals b")) == ["$3,000", "$2,900", "$100", "$0"]
+  expect tab.texts(css(".lagoon text")) == ["Savings", "$100", "unexplained"]
   expect tab.attribute("Bank → Card", "data-tip")
     == "Bank → Card: as needed, $2,000 a year (about $166.67 a month)"
   expect tab.attribute("Bank → Savings", "data-tip")

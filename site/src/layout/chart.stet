@@ -115,7 +115,7 @@ fn shown_stops(layers: Layers) -> List<Bool> {
   is_shown
 }
 
-// Half the height of the pool at the end of a channel, which is always large enough for its label.
+// Half the height of the pool at the end of a channel, which is always large enough for its sum.
 pub fn pool_radius(width: F64) -> F64 { 29.0 + width * 0.5 }
 
 fn room_for(stop: Stop, scale: F64, is_shown: Bool) -> Room {
@@ -127,7 +127,7 @@ fn room_for(stop: Stop, scale: F64, is_shown: Bool) -> Room {
     some(:income) => (half + 82.0, half + 34.0)
     some(:fork) => (half + 62.0, half + 20.0)
     some(:spending) => (max(half + 8.0, 23.0), max(half + 8.0, 23.0))
-    some(:lagoon | :shortfall) => (pool_radius(width) + 8.0, pool_radius(width) + 8.0)
+    some(:lagoon | :shortfall) => (pool_radius(width) * 1.08 + 26.0, pool_radius(width) + 8.0)
   }
 
   Room { above, below }

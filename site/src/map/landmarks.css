@@ -7,7 +7,7 @@ text { fill: var(--ink); text-anchor: middle; }
 [data-site]:focus-visible { outline: 3px solid var(--ink); outline-offset: 3px; }
 
 /* A halo keeps a label clear where a channel passes behind it. */
-.income text, .fork text {
+.income text, .fork text, .lagoon .name, .shortfall .name {
   stroke: var(--land);
   stroke-width: 4;
   stroke-linejoin: round;
@@ -21,6 +21,8 @@ text { fill: var(--ink); text-anchor: middle; }
 .lagoon .pool { fill: var(--lagoon); stroke: var(--lagoon-edge); }
 .shortfall .pool { fill: var(--dry-bed); stroke: var(--drought); stroke-dasharray: 5 4; }
 .lagoon .amount, .shortfall .amount { font-weight: 700; }
+.lagoon .name, .shortfall .name { font-size: 19px; }
+.lagoon .name { fill: var(--lagoon-edge); }
 .shortfall text { fill: var(--drought); }
 .emptied .pool { fill: var(--land); stroke-dasharray: 2 5; }
 

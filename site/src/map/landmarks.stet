@@ -110,10 +110,10 @@ view Mouth(landmark: Landmark, dye_arrives: F64) {
 }
 
 view Pool(landmark: Landmark, caption: Str) {
-  <path
-    class="pool"
-    d={blob(origin, 60.0 + landmark.width * 0.1, pool_radius(landmark.width), landmark.site.name)}
-  />
+  live radius = pool_radius(landmark.width)
+
+  <path class="pool" d={blob(origin, 60.0 + landmark.width * 0.1, @radius, landmark.site.name)}/>
+  <text class="name" y={-@radius * 1.08 - 4.0}>{shortened(landmark.site.name)}</text>
   <text class="amount" y="-1">{dollars(landmark.cents)}</text>
   <text class="caption" y="16">{caption}</text>
 }

@@ -39,7 +39,9 @@ pub view TrialPanel(trial: Trial) {
       }
       for rival in preview.rivals {
         <p class="rival">
-          "Line {rival} clashes with those words, so it will get a " <code>"#"</code> " to stay left out."
+          "Line {rival} clashes with those words, so it will get a "
+          <code>"#"</code>
+          " to stay left out."
         </p>
       }
       for raise in preview.needed_raises {

@@ -14,7 +14,9 @@ pub type Terms {
   pub readonly asked: List<Cents>,
   pub readonly least: List<Cents>,
 }
-  claim are_parts_of(@flows, @committed) and @asked.size == @flows.size and @least.size == @flows.size
+  claim are_parts_of(@flows, @committed)
+    and @asked.size == @flows.size
+    and @least.size == @flows.size
   claim every flow in @flows { is_provided_for(@flows, @committed, flow.to) }
   claim every i, flow in @flows {
     if flow.line == @line {
@@ -54,9 +56,11 @@ pub fn with_sum_on(network: Network, line: Size) -> Network {
     result.flows[i] == Flow { ..flow, words: if flow.line == line { none } else { flow.words } }
   }
 
-  network.amended(
-    network.flows.map(flow => if flow.line == line { Flow { ..flow, words: none } } else { flow })
-  )
+  network.amended(network.flows.map(flow => if flow.line == line {
+    Flow { ..flow, words: none }
+  } else {
+    flow
+  }))
 }
 
 // Other lines into a fork that's fed as needed count as fixed. And a line in words is rounded by
@@ -66,12 +70,16 @@ fn as_counted(network: Network) -> Network {
   period = usual_period(flows)
   network.amended(flows.map(flow => {
     if flow.words is not none { return Flow { ..flow, period } }
-    Flow { ..flow, is_fixed: flow.is_fixed or (is_fed_as_needed(flows, flow.to) and pays(flows, flow.to)) }
+    Flow {
+      ..flow,
+      is_fixed: flow.is_fixed or (is_fed_as_needed(flows, flow.to) and pays(flows, flow.to)),
+    }
   }))
 }
 
 fn usual_period(flows: [Flow]) -> Period {
-  Period.all.max_by(period => flows.count(it => it.words is none and it.period == period)) else :year
+  Period.all.max_by(period => flows.count(it => it.words is none and it.period == period))
+    else :year
 }
 
 fn is_fed_as_needed(flows: [Flow], place: Str) -> Bool {

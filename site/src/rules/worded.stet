@@ -62,7 +62,10 @@ pub spec fn is_worked_out(flows: [Flow]) -> Bool {
       is_carried(flow.cents, typed_out(flows, flow.to) - (typed_in(flows, flow.to) - flow.cents))
     })
       and (if flow.words == :the_rest {
-        is_carried(flow.cents, typed_in(flows, flow.from) - (typed_out(flows, flow.from) - flow.cents))
+        is_carried(
+          flow.cents,
+          typed_in(flows, flow.from) - (typed_out(flows, flow.from) - flow.cents),
+        )
       })
   }
 }
@@ -75,12 +78,18 @@ pub spec fn meets_need(flows: [Flow], amounts: [Cents], index: Int) -> Bool {
   require amounts.size == flows.size and 0 <= index < flows.size
 
   fork = flows[index].to
-  is_carried(amounts[index], paid(flows, amounts, fork) - (received(flows, amounts, fork) - amounts[index]))
+  is_carried(
+    amounts[index],
+    paid(flows, amounts, fork) - (received(flows, amounts, fork) - amounts[index]),
+  )
 }
 
 pub spec fn takes_rest(flows: [Flow], amounts: [Cents], index: Int) -> Bool {
   require amounts.size == flows.size and 0 <= index < flows.size
 
   fork = flows[index].from
-  is_carried(amounts[index], received(flows, amounts, fork) - (paid(flows, amounts, fork) - amounts[index]))
+  is_carried(
+    amounts[index],
+    received(flows, amounts, fork) - (paid(flows, amounts, fork) - amounts[index]),
+  )
 }

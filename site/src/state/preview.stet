@@ -40,7 +40,11 @@ pub live has_changes = @trial is some(tried) and tried.cents != tried.flow.cents
 pub live needed_raises = raises.between(document.typed_delta, @shown_delta)
 
 // Once the tried line had lost its words, these lines would come in and change the figures.
-pub live rivals: List<Size> = if @trial is some(tried) { document.reading.rivals_of(tried.flow) } else { [] }
+pub live rivals: List<Size> = if @trial is some(tried) {
+  document.reading.rivals_of(tried.flow)
+} else {
+  []
+}
 
 pub fn change_at(site: Site) -> Int {
   @shown_delta.volume(site) - document.typed_delta.volume(site)
