@@ -113,6 +113,23 @@ test "each lagoon and shortfall names its fork, clear of every other label" {
   }
 }
 
+test "a tall map spreads across its frame, as the window changes and in a preview" {
+  set_time_limit(120s)
+  tab = open_with(tall_budget())
+  for (width, height, key) in [(1440, 900, "escape"), (1920, 900, "escape"), (1920, 900, "up")] {
+    tab.resize(width, height)
+    tab.press_in("Bank → Fund 1", key)
+    (frame, places) = (tab.bounding_box(css(".map")), tab.bounding_boxes(css("[data-site]")))
+    left = places.map(it => it.x).min() else panic("the map is empty")
+    right = places.map(it => it.x + it.width).max() else panic("the map is empty")
+    expect right - left > 0.8 * frame.width
+    expect frame.x < left and right < frame.x + frame.width
+    buttons = ["Zoom in", "Zoom out", "Show all"].map(label => tab.bounding_box(label))
+    expect not places.any(place => buttons.any(button => button.overlaps(place)))
+    expect_all_inside(tab)
+  }
+}
+
 test "a long name on a lagoon or a shortfall is inside the picture" {
   name = "W".repeat(30)
   expect_all_inside(open_with("Pay -> {name}: 9\n{name} -> Rent: {each(1, 900)}"))

@@ -16,6 +16,9 @@ const max_flood = 1.3
 const least_column_gap = 215.0
 const least_length = 720.0
 
+// Roughly what the map adds round a chart, for its labels and its shore.
+const side_margins = 540.0
+
 // Past the last column, channels run straight for this far, to end under the sea.
 pub const shore_width = 200.0
 
@@ -58,7 +61,9 @@ pub type Chart {
   claim every landmark in @landmarks { identical(landmark.width, F64(landmark.cents) * @scale) }
   claim @scale > 0.0
 
-pub fn Chart.new(delta: Delta, plan: Plan) -> Chart {
+// `frame_shape` is the frame's width over its height. A tall chart is lengthened to spread across
+// it.
+pub fn Chart.new(delta: Delta, plan: Plan, frame_shape: F64 = 0.0) -> Chart {
   // Each channel that's typed or has any money in it gets just one stream, and no other does.
   claim are_streams_of(result.streams, delta.channels)
 
@@ -85,8 +90,10 @@ pub fn Chart.new(delta: Delta, plan: Plan) -> Chart {
   heights = spacing.settle(layers, plan.order, rooms, ports)
 
   gaps = F64(layers.column_count - 1)
-  length = max(least_length, least_column_gap * gaps)
-  var points = List<Point>(), landmarks = List<Landmark>(), top = -300.0, bottom = 300.0
+  (top, bottom) = extent(heights, rooms, is_shown)
+  across_frame = picture_height(top, bottom) * frame_shape - side_margins
+  length = max(max(least_length, least_column_gap * gaps), across_frame)
+  var points = List<Point>(), landmarks = List<Landmark>()
   for i, stop in layers.stops {
     invariant every j in 0..i {
       if is_shown[j] and layers.stops[j].site is some(site) { landmarks.any(it => it.site == site) }
@@ -95,13 +102,29 @@ pub fn Chart.new(delta: Delta, plan: Plan) -> Chart {
     at = Point { x: F64(stop.column) * length / gaps, y: heights[i] }
     points.push(at)
     if not is_shown[i] { continue }
-    (top, bottom) = (min(top, at.y - rooms[i].above), max(bottom, at.y + rooms[i].below))
     site = stop.site else continue
     landmarks.push(Landmark { site, at, cents: stop.cents, width: F64(stop.cents) * scale })
   }
 
   streams = streams_along(routes_of(delta, layers, points, ports), delta.channels, scale)
   Chart { landmarks, streams, scale, length, top, bottom }
+}
+
+// The top and the bottom of all that's shown.
+fn extent(heights: [F64], rooms: [Room], is_shown: [Bool]) -> (F64, F64) {
+  var top = -300.0, bottom = 300.0
+  for i, y in heights {
+    if is_shown[i] {
+      (top, bottom) = (min(top, y - rooms[i].above), max(bottom, y + rooms[i].below))
+    }
+  }
+
+  (top, bottom)
+}
+
+// The strip below a chart has the key, and keeps the last label clear of the zoom buttons.
+pub fn picture_height(top: F64, bottom: F64) -> F64 {
+  bottom - top + max(70.0, (bottom - top) * 0.09)
 }
 
 fn shown_stops(layers: Layers) -> List<Bool> {

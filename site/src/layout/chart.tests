@@ -113,3 +113,12 @@ test "a preview keeps the scale, until the river is three tenths wider" {
   plan = Plan(Delta(network_of("Pay -> Rent 100")))
   expect is_near(Chart(Delta(network_of("Pay -> Rent {dollars}")), plan).streams[0].width, width)
 }
+
+test "only a chart that's too tall for its frame is lengthened, and no width changes" {
+  (bills, is_tall) = each((2, false), (30, true))
+  delta = Delta(network_of(List.filled_by(bills, i => "Pay -> Bill {i}: 5").join("\n")))
+  (plain, spread) = (Chart(delta, Plan(delta)), Chart(delta, Plan(delta), frame_shape: 1.3))
+  expect (spread.length > plain.length) == is_tall
+  expect (spread.scale, spread.top, spread.bottom) == (plain.scale, plain.top, plain.bottom)
+  expect_sites_filled(spread)
+}

@@ -1,13 +1,15 @@
 // The map, or the reason that there isn't one.
 import icons { Icon }
+import page
 import extra/zoomable { Zoom, Zoomable }
 
-import ../layout/chart { Chart, Landmark }
+import ../layout/chart { Chart, Landmark, picture_height }
 import ../panels/editor
 import ../rules/money { dollars }
 import ../rules/network { Circle }
 import ../state/document
 import ../state/dyes
+import ../state/frame
 import ../state/preview
 import ./focus { bring_into_view }
 import ./grip { Ruler }
@@ -21,6 +23,12 @@ const left_margin = max_name_width / 2.0 + 5.0
 // A small screen starts close to the springs, since the whole map would be too small to read.
 pub view DeltaMap(starts_close: Bool) {
   var zoom = if starts_close { Zoom(scale: 1.8, x: 0.28) } else { Zoom() }
+
+  task measure_frame {
+    await page.watch_rect("#map", found => {
+      if found is some(box) { frame.set_size(box.width, box.height) }
+    })
+  }
 
   <div id="map" class="map" on.focusin={@zoom = bring_into_view(@zoom)}>
     if document.circle is some(circle) {
@@ -51,7 +59,7 @@ pub view DeltaMap(starts_close: Bool) {
 
 view Drawing(chart: Chart) {
   live width = left_margin + chart.length + right_margin(chart)
-  live height = chart.bottom - chart.top + 70.0
+  live height = picture_height(chart.top, chart.bottom)
 
   <svg
     id="delta"

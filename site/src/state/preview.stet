@@ -11,6 +11,7 @@ import ../rules/parts { Site }
 import ../rules/raises
 import ../rules/what_if
 import ./document
+import ./frame
 
 // `flow` is as it was typed in `text`.
 pub data Trial { flow: Flow, cents: Cents, dial: Dial, text: Text }
@@ -33,7 +34,7 @@ live river = match @trial {
 
 // These are what the page shows, with or without a trial.
 pub live shown_delta = Delta(@river)
-pub live shown_chart = Chart(@shown_delta, document.plan)
+pub live shown_chart = Chart(@shown_delta, document.plan, frame_shape: frame.shape)
 
 pub live chosen_line = @trial?.flow.line
 pub live has_changes = @trial is some(tried) and tried.cents != tried.flow.cents
