@@ -13,17 +13,21 @@ import ./state/preview
 
 const narrow_screen = "(max-width: 860px)"
 
-const layout = [
-  Pane { label: "Budget", size: 464, least: 340 },
+var is_narrow = Window.matches_media(narrow_screen)
+var window_width = Window.size().0
+
+// From 1440 pixels up, the editor has room for 70 characters beside its line numbers and scroll
+// bar.
+live layout = [
+  Pane { label: "Budget", size: (@window_width * 46 / 100).clamp(464, 660), least: 340 },
   Pane { label: "Delta", least: 400 },
 ]
-
-var is_narrow = Window.matches_media(narrow_screen)
 
 task follow_window {
   loop {
     await Window.wait_for(["resize"])
     @is_narrow = Window.matches_media(narrow_screen)
+    @window_width = Window.size().0
   }
 }
 
@@ -39,7 +43,7 @@ view Page() {
         <Scene/>
         <Sidebar/>
       } else {
-        <Panes panes={layout}>
+        <Panes panes={@layout}>
           view pane(index) {
             if index == 0 { <Sidebar/> } else { <Scene/> }
           }

@@ -199,3 +199,21 @@ test "the link to a mistake shows its line and puts the caret there, whatever wa
   tab.press("7")
   expect tab.texts(site("Food", ".amount")) == ["$7"]
 }
+
+test "at 1440 by 900, a line of 70 characters fits the editor, even in a long budget" {
+  line = "Joint account -> Home insurance: 1,050.50 a month, fixed  # until June"
+  expect line.size == 70
+  tab = open_with("{line}{"\n# note".repeat(120)}")
+  tab.resize(1440, 900)
+  expect fits_editor(tab)
+  tab.reload()
+  expect fits_editor(tab)
+  tab.type("Budget lines", "{line} or so, we hope")
+  expect not fits_editor(tab)
+}
+
+// The field grows with its longest line, and scrolls inside the editor.
+fn fits_editor(tab: BrowserTab) -> Bool {
+  (editor, field) = (tab.bounding_box(css(".editor")), tab.bounding_box("Budget lines"))
+  editor.x <= field.x and field.x + field.width <= editor.x + editor.width
+}

@@ -19,4 +19,13 @@ button[aria-pressed="true"] {
 
 button[aria-pressed="true"] :global(svg) { fill: var(--dye); }
 
-.hint { margin-inline-start: auto; padding-inline-start: 1rem; font-size: 0.875rem; }
+/* It takes two lines before it's pushed out of sight. */
+.hint {
+  min-width: 10.5rem;
+  margin-inline-start: auto;
+  padding-inline-start: 1rem;
+  font-size: 0.875rem;
+  line-height: 1.1;
+  text-align: end;
+  white-space: normal;
+}

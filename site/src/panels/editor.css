@@ -1,4 +1,4 @@
-.editor { --code-min-height: 14rem; --code-max-height: max(14rem, 100dvh - 17rem); }
+.editor { --code-min-height: 14rem; --code-max-height: max(14rem, 100dvh - 19rem); }
 
 .problems { flex: none; margin: 0; padding: 0; list-style: none; }
 
