@@ -1,7 +1,7 @@
 import random
 import test_tabs { css }
 
-import ./pages { open_page, open_with, site }
+import ./pages { open_page, open_with, site, try_at }
 
 with test_tabs
 
@@ -24,6 +24,17 @@ test "the longest river is drawn, and can be previewed" {
   tab.press_in("F99 → S99", "enter")
   tab.type("Amount", "2")
   expect tab.texts(site("F100", ".change")) == ["−$1"]
+}
+
+test "a cost goes up the longest chain of lines in words, and the squeeze comes down another" {
+  set_time_limit(120s)
+  var text = "Pay -> N0: 1,000\nN0 -> R0: the rest\nN99 -> Rent: 600\nR97 -> Trip: 400\n"
+  for i in 0..99 { text.add("N{i} -> N{i + 1}: as needed\n") }
+  for i in 0..97 { text.add("R{i} -> R{i + 1}: the rest\n") }
+  tab = open_with(text)
+  expect tab.count(css(".grip")) == 200
+  try_at(tab, "N99 → Rent", "750")
+  expect tab.texts(css(".spending .change")).sorted() == ["+$150", "−$150"]
 }
 
 test "random use never makes the page panic" {
