@@ -1,5 +1,5 @@
 // Reads the whole text of a budget. A line with a mistake is reported and left out.
-import ./clashes
+import ./clashes { fit_together }
 import ./line { Flow, Mistake }
 import ./names
 
@@ -9,18 +9,26 @@ pub const max_flows = 200
 pub data Problem { key line: Size, mistake: Mistake }
 
 // `clashing` has the lines that were left out because of another line's words.
-pub data Budget { flows: List<Flow> = [], problems: List<Problem> = [], clashing: List<Flow> = [] }
+pub type Budget {
+  pub readonly flows: List<Flow> = [],
+  pub readonly problems: List<Problem> = [],
+  clashing: List<Flow> = [],
+}
+  claim fit_together(@flows)
+
+// What the lines say, each by itself.
+data Typed { flows: List<Flow> = [], problems: List<Problem> = [] }
 
 pub fn read(text: Str) -> Budget {
   claim result.flows.size <= 200
 
   // A preview finds its flow by the line, so no two may share one.
-  claim every later in 0..result.flows.size {
-    every earlier in 0..later { result.flows[earlier].line < result.flows[later].line }
-  }
+  claim are_in_order(result.flows)
 
   var typed = read_lines(text)
   loop {
+    invariant are_in_order(typed.flows)
+
     var budget = sifted(typed)
     if budget.flows.size <= max_flows {
       budget.problems.sort_by(problem => problem.line)
@@ -37,29 +45,41 @@ pub fn read(text: Str) -> Budget {
 
 // Reads each line by itself. One with a sum is never sifted out, so this stops at too many of
 // those.
-fn read_lines(text: Str) -> Budget {
-  var budget = Budget {}, spellings = Map<Text, Text>(), sums = 0
+fn read_lines(text: Str) -> Typed {
+  claim are_in_order(result.flows)
+
+  var typed = Typed {}, spellings = Map<Text, Text>(), sums = 0
   for index, content in text.lines() {
+    invariant are_in_order(typed.flows) and every flow in typed.flows { flow.line <= index }
+
     found = line.read(content, line: index + 1) catch mistake {
-      budget.problems.push(Problem { line: index + 1, mistake })
+      typed.problems.push(Problem { line: index + 1, mistake })
       continue
     }
 
     flow = found else continue
     from = first_spelling(edit spellings, flow.from)
     to = first_spelling(edit spellings, flow.to)
-    budget.flows.push(Flow { ..flow, from, to })
+    typed.flows.push(Flow { ..flow, from, to })
     if flow.words is none { sums += 1 }
     if sums > max_flows { break }
   }
 
-  budget
+  typed
 }
 
 // Leaves out the lines in words that the other lines give no meaning to.
-fn sifted(typed: Budget) -> Budget {
+fn sifted(typed: Typed) -> Budget {
+  proved require are_in_order(typed.flows)
+  claim are_in_order(result.flows)
+
   var flows = List<Flow>(), problems = typed.problems, clashing = List<Flow>()
-  for flow in typed.flows {
+  for at, flow in typed.flows {
+    invariant are_in_order(flows) and fit_together(flows)
+    invariant every kept in flows {
+      every i in at..typed.flows.size { kept.line < typed.flows[i].line }
+    }
+
     if clashes.mistake_in(flow, flows, typed.flows) is some(mistake) {
       problems.push(Problem { line: flow.line, mistake })
       clashing.push(flow)
@@ -70,6 +90,8 @@ fn sifted(typed: Budget) -> Budget {
 
   // A line that goes may have been the only one into the next place.
   loop {
+    invariant are_in_order(flows) and fit_together(flows)
+
     fed = Set.of(flows.map(flow => flow.to))
     dry = flows.find_where(flow => flow.words == :the_rest and not fed.has(flow.from)) else break
     problems.push(Problem { line: flows.remove(dry).line, mistake: :rest_of_nothing })
@@ -111,4 +133,10 @@ pub fn rewrite(text: Str, flows: [Flow]) -> Text {
   }
 
   lines.join("\n")
+}
+
+spec fn are_in_order(flows: [Flow]) -> Bool {
+  every later in 0..flows.size {
+    every earlier in 0..later { flows[earlier].line < flows[later].line }
+  }
 }

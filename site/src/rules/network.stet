@@ -1,10 +1,11 @@
 // Puts a budget's flows in the order that water would reach them, or finds the circle that makes
 // that impossible. Everything that's drawn comes from a Network, so a circle is never drawn.
+import ./clashes { fit_together }
 import ./line { Flow }
 import ./money { Cents }
 
 pub type Network { pub readonly flows: List<Flow> }
-  claim runs_downhill(@flows)
+  claim runs_downhill(@flows) and fit_together(@flows)
 
 // Each flow leads into the next, and the last leads into the first.
 pub data Circle { flows: List<Flow> }
@@ -37,6 +38,7 @@ spec fn passes_no_place_twice(steps: [Flow]) -> Bool {
 pub type Survey = downhill(Network) | circular(Circle)
 
 pub fn survey(flows: [Flow]) -> Survey {
+  proved require fit_together(flows)
   claim match result {
     :downhill(network) => is_permutation(network.flows, flows)
     :circular(circle) => is_circle(circle.flows, flows)
@@ -57,6 +59,7 @@ pub fn survey(flows: [Flow]) -> Survey {
     waiting = waiting.filter(flow => is_fed(flow, waiting))
   }
 
+  proof permutation_all_pairs(ordered, flows, (a, b) => not clashes.clash(a, b))
   :downhill(Network { flows: ordered })
 }
 

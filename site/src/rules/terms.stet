@@ -1,9 +1,12 @@
 // What each line asks for in a preview, and how little it can be left with.
-import ./commitments { are_parts_of, committed_parts, is_provided_for }
+import ./clashes { fit_together }
+import ./commitments { are_parts_of, committed_parts, is_provided_for, paid, received }
 import ./line { Flow, Period }
 import ./money { Cents }
-import ./network { Network }
+import ./network { Network, runs_downhill }
 import ./worded { meet_needs, meets_need }
+
+part proofs/terms
 
 // `flows` and `committed` are those of the budget as typed, and `line` is tried at `cents`.
 pub type Terms {
@@ -17,7 +20,9 @@ pub type Terms {
   claim are_parts_of(@flows, @committed)
     and @asked.size == @flows.size
     and @least.size == @flows.size
+  claim runs_downhill(@flows) and fit_together(@flows) and counts_as_fixed(@flows)
   claim every flow in @flows { is_provided_for(@flows, @committed, flow.to) }
+  claim every i in 0..@flows.size { @least[i] <= @asked[i] }
   claim every i, flow in @flows {
     if flow.line == @line {
       flow.words is none and @asked[i] == @cents and @least[i] == @cents
@@ -47,6 +52,7 @@ pub fn Terms.new(network: Network, line: Size, cents: Cents) -> Terms {
 
   meet_needs(edit asked, flows)
   meet_needs(edit least, flows)
+  proof asks_at_least(flows, least, asked, 0)
   Terms { flows, committed, line, cents, asked, least }
 }
 
@@ -66,6 +72,8 @@ pub fn with_sum_on(network: Network, line: Size) -> Network {
 // Other lines into a fork that's fed as needed count as fixed. And a line in words is rounded by
 // the budget's usual period, so that the lines that it feeds can keep theirs when they're trimmed.
 fn as_counted(network: Network) -> Network {
+  claim are_counted(result.flows, network.flows) and counts_as_fixed(result.flows)
+
   flows = network.flows
   period = usual_period(flows)
   network.amended(flows.map(flow => {
@@ -103,4 +111,10 @@ pub spec fn are_counted(counted: [Flow], typed: [Flow]) -> Bool {
 pub spec fn is_needy_fork(flows: [Flow], place: Str) -> Bool {
   (any flow in flows { flow.words == :as_needed and flow.to == place })
     and (any flow in flows { flow.from == place })
+}
+
+pub spec fn counts_as_fixed(flows: [Flow]) -> Bool {
+  every flow in flows {
+    if flow.words is none and is_needy_fork(flows, flow.to) { flow.is_fixed }
+  }
 }

@@ -5,14 +5,20 @@
 // uncommitted parts of its other branches in proportion, and they pass the squeeze on downstream.
 // Whatever is still missing is a shortfall. Extra money pools where it arrives, unless "the rest"
 // takes it on.
-import ./commitments { paid, received }
+import ./clashes { fit_together }
+import ./commitments { covers_its_bills, paid, received }
 import ./delta { typed_in, typed_out }
 import ./line { Flow }
 import ./money { Cents, max_cents }
 import ./network { Network }
 import ./shares { is_shared_out, share_out }
-import ./terms { Terms, with_sum_on }
-import ./worded { is_worked_out, overspend, rest_for }
+import ./terms { Terms, has_fixed_feeders, needs_nothing, others_bring_less, with_sum_on }
+import ./worded {
+  are_written_in, as_typed, follows_its_words, is_worked_out, meets_need, obeys_words, overspend,
+  same_sums, take_rest, takes_rest,
+}
+
+part proofs/what_if
 
 pub fn resize(network: Network, line: Size, cents: Cents) -> Network {
   spec typed = with_sum_on(network, line).flows
@@ -35,29 +41,65 @@ pub fn resize(network: Network, line: Size, cents: Cents) -> Network {
   }
 
   // Widening a channel makes or deepens no shortfall, except where its cost is borne.
-  claim if is_worked_out(typed) and widens(typed, line, cents) {
-    every flow in typed {
-      bears_cost(typed, flow.from, line, typed.size)
+  claim if is_worked_out(network.flows) and widens(network.flows, line, cents) {
+    every flow in network.flows {
+      bears_cost(terms.flows, flow.from, line, typed.size)
         or draws_a_billion(result.flows, flow.from)
-        or unfed(result.flows, flow.from) <= unfed(typed, flow.from)
+        or unfed(result.flows, flow.from) <= unfed(network.flows, flow.from)
     }
   }
 
-  with_sum_on(network, line).with_amounts(settle_all(Terms(network, line, cents)))
+  agreed = Terms(network, line, cents)
+  amounts = settle_all(agreed)
+  resized = with_sum_on(network, line).with_amounts(amounts)
+  prove resized.flows.map(it => it.cents) == amounts
+  proof all_obey(agreed, amounts, resized.flows)
+  proof is_no_shorter(agreed, amounts, network.flows, resized.flows)
+  resized
 }
 
 fn settle_all(terms: Terms) -> List<Cents> {
+  claim are_settled(terms, result)
+
   flows = terms.flows
   typed: List<Cents> = flows.map(flow => flow.cents)
   var amounts = terms.asked, visited = Set<Text>()
-  for flow in flows {
-    if visited.add(flow.from) { settle(edit amounts, terms, typed, flow.from) }
+  for at, flow in flows {
+    invariant are_in_bounds(terms, amounts)
+    invariant every i in 0..at { visited.has(flows[i].from) }
+    invariant every i in at..flows.size { not visited.has(flows[i].to) }
+    invariant every i in 0..flows.size {
+      visited.has(flows[i].from) or amounts[i] == terms.asked[i]
+    }
+
+    invariant every place in visited { is_settled(terms, amounts, place) }
+
+    if not visited.add(flow.from) { continue }
+    spec before = amounts
+    settle(edit amounts, terms, typed, flow.from)
+    prove every i in 0..flows.size {
+      if flows[i].from == flow.from { i >= at }
+    }
+
+    prove every place in visited {
+      if place != flow.from { is_settled(terms, amounts, place) }
+    } by {
+      stays_settled(terms, before, amounts, place)
+    }
   }
 
   amounts
 }
 
 fn settle(edit amounts: [Cents], terms: Terms, typed: [Cents], place: Str) {
+  proved require are_in_bounds(terms, amounts) and typed == terms.flows.map(flow => flow.cents)
+  proved require every i in 0..amounts.size {
+    if terms.flows[i].from == place { amounts[i] == terms.asked[i] }
+  }
+
+  claim is_settled(terms, amounts, place) and are_in_bounds(terms, amounts)
+  claim every i in 0..amounts.size { terms.flows[i].from == place or amounts[i] == old amounts[i] }
+
   flows = terms.flows
 
   // A place may stay as short as it was. For an income, that's the whole of what it paid.
@@ -68,25 +110,52 @@ fn settle(edit amounts: [Cents], terms: Terms, typed: [Cents], place: Str) {
   }
 
   missing = overspend(flows, amounts, place) - allowed
-  if missing > 0 { trim(edit amounts, terms, place, missing) }
+  proof as_typed(flows, typed, flows, place)
+  prove paid(flows, amounts, place) == paid(flows, terms.asked, place)
+  trim(edit amounts, terms, place, max(missing, 0))
+  proof has_same_means(flows, old amounts, amounts, place)
+  prove gives_way(terms, amounts, place)
+
   rest = flows.find_where(flow => flow.words == :the_rest and flow.from == place) else return
-  amounts[rest] = rest_for(flows, amounts, rest)
+  spec before = amounts
+  take_rest(edit amounts, flows, rest)
+  proof still_gives_way(terms, before, amounts, place)
 }
 
 // Such a place can't be left short, since its "as needed" line would then have to grow again.
 fn can_draw_more(flows: [Flow], amounts: [Cents], place: Str) -> Bool {
+  proved require amounts.size == flows.size and fit_together(flows)
+  claim result == has_room_to_draw(flows, amounts, place)
+
   need = flows.find_where(flow => flow.words == :as_needed and flow.to == place) else return false
   amounts[need] < max_cents
 }
 
 fn trim(edit amounts: [Cents], terms: Terms, place: Str, missing: Int) {
+  proved require are_in_bounds(terms, amounts) and missing >= 0
+  proved require every i in 0..amounts.size {
+    if terms.flows[i].from == place { amounts[i] == terms.asked[i] }
+  }
+
+  spec uncommitted = trimmed(terms, terms.least, place)
+  claim is_shared_out(
+    min(missing, uncommitted.sum()),
+    trimmed(terms, amounts, place),
+    uncommitted,
+    terms.flows,
+  )
+  claim are_in_bounds(terms, amounts)
+  claim every i in 0..amounts.size { terms.flows[i].from == place or amounts[i] == old amounts[i] }
+
   flows = terms.flows
   rooms: List<Int> = List.filled_by(flows.size, i => {
     if flows[i].from == place { terms.asked[i] - terms.least[i] } else { 0 }
   })
 
+  prove rooms == uncommitted
   shares = share_out(min(missing, rooms.sum()), rooms, flows)
   for i, share in shares { amounts[i] -= share }
+  prove shares == trimmed(terms, amounts, place)
 }
 
 // What the claims above say.
@@ -161,11 +230,15 @@ spec fn gives_way(terms: Terms, amounts: [Cents], place: Str) -> Bool {
 spec fn allowance(flows: [Flow], amounts: [Cents], place: Str) -> Int {
   require amounts.size == flows.size
 
-  has_room = any i in 0..flows.size {
+  if has_room_to_draw(flows, amounts, place) { 0 } else { unfed(flows, place) }
+}
+
+spec fn has_room_to_draw(flows: [Flow], amounts: [Cents], place: Str) -> Bool {
+  require amounts.size == flows.size
+
+  any i in 0..flows.size {
     flows[i].words == :as_needed and flows[i].to == place and amounts[i] < 100_000_000_000
   }
-
-  if has_room { 0 } else { unfed(flows, place) }
 }
 
 // What each of a place's branches gives up if it's left with these amounts, with 0 for "the rest"

@@ -2,11 +2,14 @@
 //
 // An "as needed" line depends only on lines further downstream, and "the rest" on those and on
 // lines further upstream. So one pass up the river and one back down settle them all.
+import ./clashes { fit_together }
 import ./commitments { paid, received }
 import ./delta { typed_in, typed_out }
 import ./line { Flow }
 import ./money { Cents, max_cents }
-import ./network { Network }
+import ./network { Network, runs_downhill }
+
+part proofs/worded
 
 pub fn work_out(network: Network) -> Network {
   claim is_worked_out(result.flows)
@@ -18,24 +21,81 @@ pub fn work_out(network: Network) -> Network {
   flows = network.flows
   var amounts: List<Cents> = flows.map(flow => flow.cents)
   meet_needs(edit amounts, flows)
-  for i, flow in flows {
-    if flow.words == :the_rest { amounts[i] = rest_for(flows, amounts, i) }
+  for at, flow in flows {
+    invariant amounts.size == flows.size
+    invariant every i in 0..flows.size {
+      if flows[i].words is none { amounts[i] == flows[i].cents }
+    }
+
+    invariant every i in 0..flows.size {
+      if flows[i].words == :as_needed { meets_need(flows, amounts, i) }
+    }
+
+    invariant every i in 0..at {
+      if flows[i].words == :the_rest { takes_rest(flows, amounts, i) }
+    }
+
+    if flow.words != :the_rest { continue }
+    spec before = amounts
+    take_rest(edit amounts, flows, at)
+    prove every i in 0..flows.size {
+      if flows[i].words == :as_needed { meets_need(flows, amounts, i) }
+    } by {
+      same_sums(flows, before, amounts, flows[i].to)
+    }
+
+    prove every i in 0..at {
+      if flows[i].words == :the_rest { takes_rest(flows, amounts, i) }
+    } by {
+      same_sums(flows, before, amounts, flows[i].from)
+    }
   }
 
-  network.with_amounts(amounts)
+  worked_out = network.with_amounts(amounts)
+  proof follows_its_words(flows, amounts, worked_out.flows)
+  worked_out
 }
 
 // Gives each "as needed" line what its fork pays out of these amounts, less its other lines in.
 pub fn meet_needs(edit amounts: [Cents], flows: [Flow]) {
-  for i, flow in reverse flows {
+  proved require amounts.size == flows.size and runs_downhill(flows) and fit_together(flows)
+  claim every i in 0..flows.size {
+    if flows[i].words == :as_needed {
+      meets_need(flows, amounts, i)
+    } else {
+      amounts[i] == old amounts[i]
+    }
+  }
+
+  for at, flow in reverse flows {
+    invariant every i in at..flows.size {
+      if flows[i].words == :as_needed { meets_need(flows, amounts, i) }
+    }
+
+    invariant every i in 0..flows.size {
+      flows[i].words == :as_needed or amounts[i] == old amounts[i]
+    }
+
     if flow.words != :as_needed { continue }
-    amounts[i] = carried(amounts[i] + overspend(flows, amounts, flow.to))
+    spec before = amounts
+    amounts[at] = carried(amounts[at] + overspend(flows, amounts, flow.to))
+    proof changes_one(flows, before, amounts, at, flow.to)
+    prove every i in at + 1..flows.size {
+      if flows[i].words == :as_needed { meets_need(flows, amounts, i) }
+    } by {
+      same_sums(flows, before, amounts, flows[i].to)
+    }
   }
 }
 
-// What enters the place that a line leaves, less its other lines out.
-pub fn rest_for(flows: [Flow], amounts: [Cents], index: Size) -> Cents {
-  carried(amounts[index] - overspend(flows, amounts, flows[index].from))
+// Gives a line what enters the place that it leaves, less that place's other lines out.
+pub fn take_rest(edit amounts: [Cents], flows: [Flow], index: Size) {
+  proved require index < flows.size == amounts.size and flows[index].from != flows[index].to
+  claim takes_rest(flows, amounts, index)
+  claim every i in 0..flows.size { i == index or amounts[i] == old amounts[i] }
+
+  amounts[index] = carried(amounts[index] - overspend(flows, amounts, flows[index].from))
+  proof changes_one(flows, old amounts, amounts, index, flows[index].from)
 }
 
 // A line in words stops at $0, and at the most that any line can carry.
@@ -52,6 +112,25 @@ pub fn overspend(flows: [Flow], amounts: [Cents], place: Str) -> Int {
   }
 
   total
+}
+
+// The sums decide what the lines in words carry. So a preview that's worked out is kept whole by
+// writing just its sums.
+pub proof fn sums_decide(shown: Network, kept: Network) {
+  require is_worked_out(shown.flows) and is_worked_out(kept.flows)
+  require kept.flows.size == shown.flows.size and every i, flow in shown.flows {
+    (kept.flows[i].from, kept.flows[i].to, kept.flows[i].words) == (flow.from, flow.to, flow.words)
+      and (if flow.words is none { kept.flows[i].cents == flow.cents })
+  }
+
+  claim every i, flow in shown.flows { kept.flows[i].cents == flow.cents }
+
+  spec first = shown.flows.map(flow => flow.cents)
+  spec second = kept.flows.map(flow => flow.cents)
+  follows_its_words(shown.flows, first, shown.flows)
+  follows_its_words(shown.flows, second, kept.flows)
+  needs_agree(shown.flows, first, second, 0)
+  rests_agree(shown.flows, first, second, first.size)
 }
 
 // What the claims above say.

@@ -1,0 +1,67 @@
+part of terms
+
+// The only other lines into a fork that's fed as needed have sums, and count as fixed.
+pub proof fn has_fixed_feeders(flows: [Flow], index: Int) {
+  require fit_together(flows) and counts_as_fixed(flows)
+  require 0 <= index < flows.size and flows[index].words == :as_needed
+  claim every i in 0..flows.size {
+    if i != index and flows[i].to == flows[index].to {
+      flows[i].words is none
+        and (if flows.any(flow => flow.from == flows[index].to) { flows[i].is_fixed })
+    }
+  }
+}
+
+// What enters a place by its other lines is no more, if each of them is no more.
+pub proof fn others_bring_less(flows: [Flow], low: [Cents], high: [Cents], index: Int) {
+  require low.size == flows.size and high.size == flows.size and 0 <= index < flows.size
+
+  spec place = flows[index].to
+
+  require every i in 0..flows.size {
+    if i != index and flows[i].to == place { low[i] <= high[i] }
+  }
+
+  claim received(flows, low, place) - low[index] <= received(flows, high, place) - high[index]
+
+  spec evened = low.with_item_at(index, high[index])
+  worded.changes_one(flows, low, evened, index, place)
+  prove received(flows, evened, place) <= received(flows, high, place)
+}
+
+// A fork needs no less to pay all that's asked of it than to pay the least.
+proof fn asks_at_least(flows: [Flow], least: [Cents], asked: [Cents], index: Int) {
+  require runs_downhill(flows) and fit_together(flows) and counts_as_fixed(flows)
+  require least.size == flows.size and asked.size == flows.size and 0 <= index <= flows.size
+  require every i in 0..flows.size {
+    if flows[i].words == :as_needed {
+      meets_need(flows, least, i) and meets_need(flows, asked, i)
+    } else {
+      least[i] <= asked[i] and (if flows[i].is_fixed { least[i] == asked[i] })
+    }
+  }
+
+  claim every i in index..flows.size { least[i] <= asked[i] }
+  decreases flows.size - index
+
+  if index == flows.size { return }
+  asks_at_least(flows, least, asked, index + 1)
+  if flows[index].words != :as_needed { return }
+  spec fork = flows[index].to
+  if flows.any(flow => flow.from == fork) {
+    has_fixed_feeders(flows, index)
+    others_bring_less(flows, asked, least, index)
+    prove paid(flows, least, fork) <= paid(flows, asked, fork)
+  } else {
+    needs_nothing(flows, least, index)
+  }
+}
+
+pub proof fn needs_nothing(flows: [Flow], amounts: [Cents], index: Int) {
+  require amounts.size == flows.size and 0 <= index < flows.size
+  require not flows.any(flow => flow.from == flows[index].to)
+  claim meets_need(flows, amounts, index) == (amounts[index] == 0)
+
+  prove paid(flows, amounts, flows[index].to) == 0
+  prove received(flows, amounts, flows[index].to) >= amounts[index]
+}

@@ -1,0 +1,120 @@
+part of worded
+
+pub proof fn same_sums(flows: [Flow], before: [Cents], after: [Cents], place: Str) {
+  require before.size == flows.size and after.size == flows.size
+  require every i in 0..flows.size {
+    if flows[i].from == place or flows[i].to == place { after[i] == before[i] }
+  }
+
+  claim paid(flows, after, place) == paid(flows, before, place)
+  claim received(flows, after, place) == received(flows, before, place)
+}
+
+pub proof fn changes_one(flows: [Flow], before: [Cents], after: [Cents], index: Int, place: Str) {
+  require before.size == flows.size and after.size == flows.size and 0 <= index < flows.size
+  require every i in 0..flows.size { i == index or after[i] == before[i] }
+
+  spec change = after[index] - before[index]
+  claim paid(flows, after, place) - paid(flows, before, place)
+    == if flows[index].from == place { change } else { 0 }
+  claim received(flows, after, place) - received(flows, before, place)
+    == if flows[index].to == place { change } else { 0 }
+}
+
+// `carrying` are the same lines, with the amounts written in.
+pub spec fn are_written_in(flows: [Flow], amounts: [Cents], carrying: [Flow]) -> Bool {
+  amounts.size == flows.size and carrying.size == flows.size and every i in 0..flows.size {
+    carrying[i].from == flows[i].from
+      and carrying[i].to == flows[i].to
+      and carrying[i].words == flows[i].words
+      and carrying[i].cents == amounts[i]
+  }
+}
+
+pub proof fn as_typed(flows: [Flow], amounts: [Cents], carrying: [Flow], place: Str) {
+  require are_written_in(flows, amounts, carrying)
+  claim typed_out(carrying, place) == paid(flows, amounts, place)
+  claim typed_in(carrying, place) == received(flows, amounts, place)
+}
+
+pub proof fn follows_its_words(flows: [Flow], amounts: [Cents], carrying: [Flow]) {
+  require are_written_in(flows, amounts, carrying)
+  claim is_worked_out(carrying) == obeys_words(flows, amounts)
+
+  prove every i in 0..flows.size {
+    typed_out(carrying, flows[i].to) == paid(flows, amounts, flows[i].to)
+      and typed_in(carrying, flows[i].to) == received(flows, amounts, flows[i].to)
+  } by {
+    as_typed(flows, amounts, carrying, flows[i].to)
+  }
+
+  prove every i in 0..flows.size {
+    typed_out(carrying, flows[i].from) == paid(flows, amounts, flows[i].from)
+      and typed_in(carrying, flows[i].from) == received(flows, amounts, flows[i].from)
+  } by {
+    as_typed(flows, amounts, carrying, flows[i].from)
+  }
+}
+
+pub spec fn obeys_words(flows: [Flow], amounts: [Cents]) -> Bool {
+  amounts.size == flows.size and every i in 0..flows.size {
+    (if flows[i].words == :as_needed { meets_need(flows, amounts, i) })
+      and (if flows[i].words == :the_rest { takes_rest(flows, amounts, i) })
+  }
+}
+
+spec fn are_both_answers(flows: [Flow], first: [Cents], second: [Cents]) -> Bool {
+  runs_downhill(flows)
+    and fit_together(flows)
+    and obeys_words(flows, first)
+    and obeys_words(flows, second)
+    and every i in 0..flows.size {
+      if flows[i].words is none { first[i] == second[i] }
+    }
+}
+
+// A line's rule gives it the same amount, wherever the other lines at its fork have the same.
+proof fn others_agree(flows: [Flow], first: [Cents], second: [Cents], index: Int, place: Str) {
+  require first.size == flows.size and second.size == flows.size and 0 <= index < flows.size
+  require every i in 0..flows.size {
+    if i != index and (flows[i].from == place or flows[i].to == place) { first[i] == second[i] }
+  }
+
+  spec change = second[index] - first[index]
+  claim paid(flows, second, place) - paid(flows, first, place)
+    == if flows[index].from == place { change } else { 0 }
+  claim received(flows, second, place) - received(flows, first, place)
+    == if flows[index].to == place { change } else { 0 }
+
+  spec between = first.with_item_at(index, second[index])
+  changes_one(flows, first, between, index, place)
+  same_sums(flows, between, second, place)
+}
+
+proof fn needs_agree(flows: [Flow], first: [Cents], second: [Cents], index: Int) {
+  require are_both_answers(flows, first, second) and 0 <= index <= flows.size
+  claim every i in index..flows.size {
+    if flows[i].words == :as_needed { first[i] == second[i] }
+  }
+
+  decreases flows.size - index
+
+  if index == flows.size { return }
+  needs_agree(flows, first, second, index + 1)
+  if flows[index].words == :as_needed { others_agree(flows, first, second, index, flows[index].to) }
+}
+
+proof fn rests_agree(flows: [Flow], first: [Cents], second: [Cents], count: Int) {
+  require are_both_answers(flows, first, second) and 0 <= count <= flows.size
+  require every i in 0..flows.size {
+    if flows[i].words == :as_needed { first[i] == second[i] }
+  }
+
+  claim every i in 0..count { first[i] == second[i] }
+  decreases count
+
+  if count == 0 { return }
+  spec last = count - 1
+  rests_agree(flows, first, second, last)
+  if flows[last].words == :the_rest { others_agree(flows, first, second, last, flows[last].from) }
+}
