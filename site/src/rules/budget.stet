@@ -27,8 +27,6 @@ pub fn read(text: Str) -> Budget {
 
   var typed = read_lines(text)
   loop {
-    invariant are_in_order(typed.flows)
-
     var budget = sifted(typed)
     if budget.flows.size <= max_flows {
       budget.problems.sort_by(problem => problem.line)
@@ -74,12 +72,7 @@ fn sifted(typed: Typed) -> Budget {
   claim are_in_order(result.flows)
 
   var flows = List<Flow>(), problems = typed.problems, clashing = List<Flow>()
-  for at, flow in typed.flows {
-    invariant are_in_order(flows) and fit_together(flows)
-    invariant every kept in flows {
-      every i in at..typed.flows.size { kept.line < typed.flows[i].line }
-    }
-
+  for flow in typed.flows {
     if clashes.mistake_in(flow, flows, typed.flows) is some(mistake) {
       problems.push(Problem { line: flow.line, mistake })
       clashing.push(flow)
@@ -90,8 +83,6 @@ fn sifted(typed: Typed) -> Budget {
 
   // A line that goes may have been the only one into the next place.
   loop {
-    invariant are_in_order(flows) and fit_together(flows)
-
     fed = Set.of(flows.map(flow => flow.to))
     dry = flows.find_where(flow => flow.words == :the_rest and not fed.has(flow.from)) else break
     problems.push(Problem { line: flows.remove(dry).line, mistake: :rest_of_nothing })

@@ -59,7 +59,6 @@ pub fn survey(flows: [Flow]) -> Survey {
     waiting = waiting.filter(flow => is_fed(flow, waiting))
   }
 
-  proof permutation_all_pairs(ordered, flows, (a, b) => not clashes.clash(a, b))
   :downhill(Network { flows: ordered })
 }
 

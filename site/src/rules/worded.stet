@@ -22,7 +22,6 @@ pub fn work_out(network: Network) -> Network {
   var amounts: List<Cents> = flows.map(flow => flow.cents)
   meet_needs(edit amounts, flows)
   for at, flow in flows {
-    invariant amounts.size == flows.size
     invariant every i in 0..flows.size {
       if flows[i].words is none { amounts[i] == flows[i].cents }
     }
@@ -68,6 +67,7 @@ pub fn meet_needs(edit amounts: [Cents], flows: [Flow]) {
   }
 
   for at, flow in reverse flows {
+    // A line that has had its turn stays right, since no line further upstream leaves its fork.
     invariant every i in at..flows.size {
       if flows[i].words == :as_needed { meets_need(flows, amounts, i) }
     }

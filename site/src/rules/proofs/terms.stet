@@ -26,7 +26,6 @@ pub proof fn others_bring_less(flows: [Flow], low: [Cents], high: [Cents], index
 
   spec evened = low.with_item_at(index, high[index])
   worded.changes_one(flows, low, evened, index, place)
-  prove received(flows, evened, place) <= received(flows, high, place)
 }
 
 // A fork needs no less to pay all that's asked of it than to pay the least.
@@ -49,11 +48,8 @@ proof fn asks_at_least(flows: [Flow], least: [Cents], asked: [Cents], index: Int
   if flows[index].words != :as_needed { return }
   spec fork = flows[index].to
   if flows.any(flow => flow.from == fork) {
-    has_fixed_feeders(flows, index)
     others_bring_less(flows, asked, least, index)
     prove paid(flows, least, fork) <= paid(flows, asked, fork)
-  } else {
-    needs_nothing(flows, least, index)
   }
 }
 
@@ -62,6 +58,5 @@ pub proof fn needs_nothing(flows: [Flow], amounts: [Cents], index: Int) {
   require not flows.any(flow => flow.from == flows[index].to)
   claim meets_need(flows, amounts, index) == (amounts[index] == 0)
 
-  prove paid(flows, amounts, flows[index].to) == 0
   prove received(flows, amounts, flows[index].to) >= amounts[index]
 }

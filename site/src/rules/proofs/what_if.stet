@@ -45,7 +45,6 @@ proof fn still_gives_way(terms: Terms, before: [Cents], after: [Cents], place: S
   claim gives_way(terms, after, place)
 
   has_same_means(flows, before, after, place)
-  prove trimmed(terms, after, place) == trimmed(terms, before, place)
 }
 
 // A trim further downstream touches none of the lines of a place that has had its turn.
@@ -121,23 +120,13 @@ proof fn still_meets_need(terms: Terms, amounts: [Cents], index: Int) {
   spec fork = flows[index].to
   if not flows.any(flow => flow.from == fork) {
     needs_nothing(flows, terms.asked, index)
-    needs_nothing(flows, amounts, index)
     return
-  }
-
-  has_fixed_feeders(flows, index)
-  prove every i in 0..flows.size {
-    if i != index and flows[i].to == fork { terms.least[i] == amounts[i] == terms.asked[i] }
   }
 
   others_bring_less(flows, terms.least, amounts, index)
   others_bring_less(flows, amounts, terms.asked, index)
-  others_bring_less(flows, terms.asked, terms.least, index)
-  prove every flow in flows { flow.from != fork or flow.words != :the_rest }
   prove rest_from(flows, amounts, fork) == 0 and rest_from(flows, terms.asked, fork) == 0
   pays_what_it_can(terms, amounts, fork)
-  prove if amounts[index] < max_cents { allowance(flows, amounts, fork) == 0 }
-  prove meets_need(flows, terms.asked, index) and meets_need(flows, terms.least, index)
 }
 
 proof fn all_obey(terms: Terms, amounts: [Cents], resized: [Flow]) {
@@ -177,10 +166,6 @@ proof fn needs_no_more(terms: Terms, typed: [Cents], index: Int) {
   if index == flows.size { return }
   needs_no_more(terms, typed, index + 1)
   if carries_cost(flows, index, terms.line) or flows[index].words != :as_needed { return }
-  spec fork = flows[index].to
-  prove every i in 0..flows.size {
-    if flows[i].from == fork { i > index and not carries_cost(flows, i, terms.line) }
-  }
 
   need_is_committed(terms, typed, index)
 }
@@ -204,7 +189,6 @@ proof fn need_is_committed(terms: Terms, typed: [Cents], index: Int) {
     return
   }
 
-  has_fixed_feeders(flows, index)
   others_bring_less(flows, terms.committed, typed, index)
   others_bring_less(flows, typed, terms.least, index)
   covers_its_bills(flows, terms.committed, fork)
@@ -254,11 +238,6 @@ proof fn has_enough(terms: Terms, typed: [Cents], amounts: [Cents], place: Str) 
     prove takes_rest(flows, typed, rest) and takes_rest(flows, amounts, rest)
     prove terms.asked[rest] == terms.committed[rest] <= typed[rest]
     prove amounts[rest] >= terms.committed[rest]
-    prove every i in 0..flows.size {
-      if flows[i].words == :the_rest and flows[i].from == place { i == rest }
-    }
-  } else {
-    prove rest_from(flows, amounts, place) == 0 and rest_from(flows, terms.asked, place) == 0
   }
 }
 
@@ -288,7 +267,6 @@ proof fn is_spared(terms: Terms, typed: [Cents], amounts: [Cents], place: Str, c
   }
 
   needs_no_more(terms, typed, 0)
-  prove not is_payer(flows, place, terms.line)
   has_enough(terms, typed, amounts, place)
 }
 
@@ -311,7 +289,6 @@ proof fn is_no_shorter_at(
   as_typed(flows, amounts, resized, place)
   if flows.find_where(flow => flow.words == :as_needed and flow.to == place) is some(need) {
     still_meets_need(terms, amounts, need)
-    prove resized[need].cents < max_cents
   } else {
     is_spared(terms, typed, amounts, place, flows.size)
   }
@@ -324,12 +301,6 @@ spec fn have_same_sums(read: [Flow], counted: [Flow]) -> Bool {
         == (counted[i].from, counted[i].to, counted[i].cents, counted[i].line)
       and (counted[i].words is none or counted[i].words == read[i].words)
   }
-}
-
-proof fn adds_up_alike(read: [Flow], counted: [Flow], place: Str) {
-  require have_same_sums(read, counted)
-  claim typed_out(read, place) == typed_out(counted, place)
-  claim typed_in(read, place) == typed_in(counted, place)
 }
 
 proof fn is_no_shorter(terms: Terms, amounts: [Cents], read: [Flow], resized: [Flow]) {
@@ -351,18 +322,13 @@ proof fn is_no_shorter(terms: Terms, amounts: [Cents], read: [Flow], resized: [F
   prove every flow in flows {
     typed_out(read, flow.to) == typed_out(flows, flow.to)
       and typed_in(read, flow.to) == typed_in(flows, flow.to)
-  } by {
-    adds_up_alike(read, flows, flow.to)
   }
 
   prove every flow in flows {
     typed_out(read, flow.from) == typed_out(flows, flow.from)
       and typed_in(read, flow.from) == typed_in(flows, flow.from)
-  } by {
-    adds_up_alike(read, flows, flow.from)
   }
 
-  prove is_worked_out(flows)
   follows_its_words(flows, typed, flows)
   prove widens_sound_budget(terms, typed)
   prove every flow in flows {

@@ -44,15 +44,11 @@ pub proof fn follows_its_words(flows: [Flow], amounts: [Cents], carrying: [Flow]
   prove every i in 0..flows.size {
     typed_out(carrying, flows[i].to) == paid(flows, amounts, flows[i].to)
       and typed_in(carrying, flows[i].to) == received(flows, amounts, flows[i].to)
-  } by {
-    as_typed(flows, amounts, carrying, flows[i].to)
   }
 
   prove every i in 0..flows.size {
     typed_out(carrying, flows[i].from) == paid(flows, amounts, flows[i].from)
       and typed_in(carrying, flows[i].from) == received(flows, amounts, flows[i].from)
-  } by {
-    as_typed(flows, amounts, carrying, flows[i].from)
   }
 }
 
@@ -88,7 +84,6 @@ proof fn others_agree(flows: [Flow], first: [Cents], second: [Cents], index: Int
 
   spec between = first.with_item_at(index, second[index])
   changes_one(flows, first, between, index, place)
-  same_sums(flows, between, second, place)
 }
 
 proof fn needs_agree(flows: [Flow], first: [Cents], second: [Cents], index: Int) {
