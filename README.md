@@ -1,6 +1,6 @@
 # The Household Delta
 
-A web page that draws a year's budget as a river delta. Incomes spring from the hills, accounts are forks, and spending reaches the sea. Money that no line explains pools in a lagoon, and spending that nothing pays for is a dry bed.
+A web page that draws a year's budget as a river delta. Incomes spring from the hills, accounts are forks, and spending reaches the sea. Money that no line explains pools in a lagoon, and spending that nothing pays for is a dry bed. Each is named for its fork, and a tall map spreads across its frame.
 
 It's written in Stet, whose pages are experimental. It has only been tried in Chromium.
 
@@ -45,7 +45,7 @@ These are marked and left out, and don't count toward the 200:
 
 - The line that you try gets exactly what you ask, even below its committed part.
 - A wider channel drains its fork's lagoon first. Then the other branches give way in proportion to their uncommitted parts, and never go below their committed parts. The same goes at each fork downstream. What's still missing is a shortfall at the fork that can't pay.
-- Extra money isn't spent for you. It covers a shortfall where it arrives, and then pools there.
+- Extra money isn't spent for you. It covers a shortfall where it arrives, and then pools there, unless `the rest` takes it on.
 - An income has no lagoon. It grows once its other branches have nothing left to give, and shrinks when one is narrowed. Whenever it grows, a warning above **Keep this** says by how much a year, and a screen reader announces it.
 
 Marking a bill `fixed` also protects the money on its way there. Each line has a **committed part**, worked out from the budget as typed, upstream through any number of forks.
@@ -70,11 +70,16 @@ The budget is saved in the browser, where it outlasts a crash, and is sent nowhe
 
 ## The rules that it keeps
 
-The proofs start from the flows that were read, and stop at the figures that the views are given. Reading the typed lines and writing them back are only tested, though it's proved that there are at most 200 flows and that no two share a line. That the page hands each rule the right budget is only tested, and so is all that the views draw. Apart from the search for a circle, the proofs are about calls that return, and it's only tested that the code doesn't panic or hang.
+The proofs start from the flows that were read, and stop at the figures that the views are given. Reading the typed lines and writing them back are only tested, though it's proved that there are at most 200 flows, that no two share a line, and that no two have words that clash. Which lines are left out, and with what advice, is only tested. That the page hands each rule the right budget is only tested, and so is all that the views draw. Apart from the search for a circle, the proofs are about calls that return, and it's only tested that the code doesn't panic or hang.
 
 **At every fork, money in equals money out plus a visible surplus or shortfall, to the cent.**
 - Proved: each flow becomes a channel of the same amount. A place is a fork just when it has flows both in and out, and is otherwise an income or spending. A fork's lagoon is exactly what its flows leave over, its shortfall is exactly what they overspend, and there are no other channels. The layout marks each lagoon and shortfall of a cent or more, and every place, with the right sum. That goes for previews too.
 - Tested: those marks are drawn inside the picture, and the labels, the tables and the year's totals show the right figures.
+
+**A line in words carries exactly what its rule gives.**
+- Proved: every `as needed` and `the rest` line does, to the cent, between $0 and a billion. That goes for previews too. Working them out changes no other line.
+- Proved: the sums decide those lines. Two budgets with the same lines and the same sums have the same figures, so Keep this needs to write only the sums.
+- Tested: after Keep this, the budget reads back with just the figures that the preview showed, and with the same lines left out.
 
 **All channels share one width scale.**
 - Proved: the layout has just one stream for each flow, and for each lagoon and shortfall that isn't empty, and no others. Each one's width is its cents times one number, which is above zero. There's no least width.
@@ -91,14 +96,14 @@ The proofs start from the flows that were read, and stop at the figures that the
 
 **A preview is fair.**
 - Proved: rounding a drag or an arrow key to a round sum never moves the channel the other way. Telling which way the pointer pulled is only tested.
-- Proved: the resized line gets just the amount that was asked for. No other line grows or goes below its committed part, no other fixed line changes, and nothing changes but amounts.
-- Proved: each place trims exactly what it can no longer pay once its lagoon is drained, or the whole uncommitted parts of its other branches if that's less. A shortfall that it already had isn't charged to them.
-- Proved: each branch that can give bears a share of that, in proportion to its uncommitted part. The rounding is under a cent for each payment of whichever of them is paid most often, so under 12 cents a year if they're monthly, and always under 52.
-- Tested: a budget that's all in one period stays in it. Where periods are mixed, a trimmed line may be rewritten by the year.
+- Proved: the resized line gets just the amount that was asked for. No other line with a sum grows or goes below its committed part, no other fixed line changes, and nothing changes but amounts and the tried line's words.
+- Proved: each place trims exactly what it can no longer pay once its lagoon is drained and `the rest` is down to its committed part, or the whole uncommitted parts of its other branches if that's less. An `as needed` line is one of those branches, at the size that it has after following the tried line. A shortfall that the place already had isn't charged to them, unless it's fed `as needed` and that line ends below a billion.
+- Proved: each branch that can give bears a share of that, in proportion to its uncommitted part. The rounding is under a cent for each payment of whichever of them is paid most often, so under 12 cents a year if they're monthly, and always under 52. A line in words is rounded as if it had the budget's commonest period.
+- Tested: previews with lines in words match a plain model. A budget whose sums are all in one period stays in it, unless a line in words is tried. Where periods are mixed, a trimmed line may be rewritten by the year.
 
 **A preview keeps fixed bills paid.**
-- Proved: widening a channel never makes or deepens a shortfall anywhere but at the fork that it leaves.
-- Proved: the committed parts follow the three rules above. The shares of a fork's need add up to just that need, or to the whole of those lines if that's less, so no bill is a cent short. Each share is rounded as a trim is, and that rounding can add up from fork to fork.
+- Proved: widening a channel makes or deepens a shortfall only at its payer, or at forks reached from there by `the rest` lines alone. With no lines in words, that's just the fork that it leaves. The one exception is a fork whose `as needed` line has stopped at a billion.
+- Proved: the committed parts follow the three rules above, and the two for forks that are fed `as needed`. The shares of a fork's need add up to just that need, or to the whole of those lines if that's less, so no bill is a cent short. Each share is rounded as a trim is, and that rounding can add up from fork to fork.
 
 **No preview raises an income without a warning.**
 - Proved: the list that the warning is drawn from has every income that has grown, with the exact sum, and no other.
@@ -112,10 +117,10 @@ One thing is checked on every call and not proved: that a sum which is divided, 
 
 | In site/src | |
 |-|-|
-| rules/ | Money, lines, names, circles, balances, dye, committed parts and previews. It has no vars or views |
-| rules/proofs/ | The lemmas behind the claims about dye and previews |
+| rules/ | Money, lines, names, circles, amounts in words, balances, dye, committed parts and previews. It has no vars or views |
+| rules/proofs/ | The lemmas behind the claims about dye, lines in words and previews |
 | layout/ | Columns, their order, heights and curves. It has no vars or views either |
-| state/ | The saved text, the preview and the dyes that have been dropped |
+| state/ | The saved text, the preview, the frame's shape and the dyes that have been dropped |
 | map/ | The SVG |
 | panels/ | The editor, the tables and the controls |
 
