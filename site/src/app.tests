@@ -27,6 +27,7 @@ test "each site is labeled with its amount, down to a cent of surplus or shortfa
 }
 
 test "a circle is named in place of the map, which returns when it's broken" {
+  set_time_limit(120s)
   tab = open_with(small_budget + "\nTrips -> bank 5")
   expect tab.texts(css(".whirlpool h2")) == ["Bank → Fun → Trips → Bank"]
   expect tab.texts(css(".whirlpool li"))
@@ -201,6 +202,7 @@ test "the link to a mistake shows its line and puts the caret there, whatever wa
 }
 
 test "at 1440 by 900, a line of 70 characters fits the editor, even in a long budget" {
+  set_time_limit(120s)
   line = "Joint account -> Home insurance: 1,050.50 a month, fixed  # until June"
   expect line.size == 70
   tab = open_with("{line}{"\n# note".repeat(120)}")

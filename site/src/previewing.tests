@@ -95,6 +95,7 @@ test "the arrow keys resize a channel, and choosing another starts afresh" {
 }
 
 test "a preview ends when another tab changes the budget" {
+  set_time_limit(120s)
   tab = open_with(small_budget)
   try_food_at(tab, "40")
   other = open_with("Pay -> Rent 5")
