@@ -46,7 +46,7 @@ These are marked and left out, and don't count toward the 200:
 - The line that you try gets exactly what you ask, even below its committed part.
 - A wider channel drains its fork's lagoon first. Then the other branches give way in proportion to their uncommitted parts, and never go below their committed parts. The same goes at each fork downstream. What's still missing is a shortfall at the fork that can't pay.
 - Extra money isn't spent for you. It covers a shortfall where it arrives, and then pools there, unless `the rest` takes it on.
-- An income has no lagoon. It grows once its other branches have nothing left to give, and shrinks when one is narrowed. Whenever it grows, a warning above **Keep this** says by how much a year, and a screen reader announces it.
+- An income has no lagoon. It grows once its other branches have nothing left to give, and shrinks when one is narrowed. Whenever it grows, a warning above **Keep this** says by how much, and a screen reader announces it.
 
 Marking a bill `fixed` also protects the money on its way there. Each line has a **committed part**, worked out from the budget as typed, upstream through any number of forks.
 
@@ -65,6 +65,15 @@ Lines in words take part in a preview too.
 **Keep this** rewrites the sums that changed, and Escape puts everything back. A line keeps its period, unless that would take a fraction of a cent, and is then written by the year. Only the tried line has its words replaced with a sum. If another line was left out for clashing with those words, it gets a `#` in front, or it would come in and change the figures that the preview showed. The panel says both beforehand.
 
 **Rest the pointer on a channel or a place,** or reach it with Tab, to see its figures, and a line's words if it has them. If the map is zoomed in, it moves to show whatever Tab reaches, at the same zoom. For a channel, that's its downstream end.
+
+**Choose Year or Month** with the switch below the map. It starts at Year, and the browser remembers the choice, which isn't downloaded and isn't a step for Undo. It changes only how figures are shown. No channel moves, percentages stay as they are, and what you type keeps its own period, as do a preview's Amount field, its slider and what it quotes from the budget.
+
+By the month, each figure is a twelfth of the year's, and the key measures a round sum a month. A tip gives the month's sum first, and the year's in brackets. A twelfth isn't always whole cents, so:
+
+- Figures are rounded to the nearest cent wherever they then add up. Where they wouldn't, some take the cent on the other side, so that every fork still balances. $100 a year split in half shows as $8.33 in, and $4.17 and $4.16 out. A twelfth that's whole cents is never moved, so a line that was typed by the month shows just what was typed.
+- Dye is rounded to fit those labels, which can put it a cent or two further off.
+- Money that rounds to nothing shows as `<$0.01`, so no lagoon, shortfall or warning disappears.
+- A preview's changes and its warning are the nearest twelfth of the year's. A preview is rounded afresh, just as it would be once kept, so a label can shift by a cent that isn't listed as a change.
 
 The budget is saved in the browser, where it outlasts a crash, and is sent nowhere. **Download** and **Open** move it as a text file.
 
