@@ -1,0 +1,110 @@
+// Turns a year's sums into a month's. Each taken to its nearest cent, they might not add up.
+
+// Half a cent goes away from zero, so a gain and an equal loss look alike.
+pub fn nearest(yearly: Int) -> Int {
+  claim is_within(result, yearly, 6)
+
+  if yearly < 0 { (yearly - 6) / 12 } else { (yearly + 6) / 12 }
+}
+
+// A leeway is in twelfths of a cent. At 11 or less, a twelfth that's whole cents has to be exact.
+pub spec fn is_within(monthly: Int, yearly: Int, leeway: Int) -> Bool {
+  -leeway <= monthly * 12 - yearly <= leeway
+}
+
+// Money that goes from one junction to another. A junction is anywhere that sums have to agree.
+pub data Leg<J> { from: J, to: J, yearly: Int } where yearly >= 0
+
+// A cent can be passed along a leg by adding it to the leg, or back up one by taking it off.
+data Pass { leg: Size, from: Size, to: Size, change: Int }
+
+// Gives each leg its cents for a month, so that what leaves a junction is what arrives there plus
+// its supply. It starts from the nearest cents, and allows more leeway only while a junction is
+// uneven. It gives up at `max_leeway`.
+pub fn balanced<J: Key + Copy + Owned>(
+  legs: [Leg<J>],
+  supplies: Map<J, Int>,
+  max_leeway: Int,
+) -> List<Int> {
+  require max_leeway >= 6
+  claim result.size == legs.size
+  claim every i in 0..legs.size {
+    result[i] >= 0 and is_within(result[i], legs[i].yearly, max_leeway)
+  }
+
+  yearly = legs.map(leg => leg.yearly)
+  var cents = yearly.map(nearest), spare = supplies, passes = List<Pass>()
+  for i, leg in legs {
+    spare.get_or_insert(leg.from, 0) -= cents[i]
+    spare.get_or_insert(leg.to, 0) += cents[i]
+    from = spare.position(leg.from) else panic("a junction was lost")
+    to = spare.position(leg.to) else panic("a junction was lost")
+    passes.push(Pass { leg: i, from, to, change: 1 })
+    passes.push(Pass { leg: i, from: to, to: from, change: -1 })
+  }
+
+  even_out(edit cents, yearly, spare.values(), passes, max_leeway)
+  cents
+}
+
+fn even_out(
+  edit cents: [Int],
+  yearly: [Int],
+  take spare: List<Int>,
+  passes: [Pass],
+  max_leeway: Int,
+) {
+  var exits = List.filled(spare.size, List<Pass>()), leeway = 6
+  for pass in passes { exits[pass.from].push(pass) }
+  while spare.any(it => it > 0) {
+    route = find_route(cents, yearly, spare, exits, leeway)
+    for (pass, moved) in route {
+      cents[pass.leg] = moved
+      spare[pass.from] -= 1
+      spare[pass.to] += 1
+    }
+
+    if route.is_empty() {
+      if leeway == max_leeway { return }
+      leeway = min(leeway + leeway / 12 + 1, max_leeway)
+    }
+  }
+}
+
+// A shortest way to pass one cent from a junction that has too many to one that has too few, with
+// the cents that each leg would then have. It's empty if there's no way.
+fn find_route(
+  cents: [Int],
+  yearly: [Int],
+  spare: [Int],
+  exits: [List<Pass>],
+  leeway: Int,
+) -> List<(Pass, Int)> {
+  var reached_by = List<(Pass, Int)?>.filled(spare.size, none), queue = Deque<Size>()
+  for junction, extra in spare {
+    if extra > 0 { queue.push_back(junction) }
+  }
+
+  while queue.pop_front() is some(junction) {
+    for pass in exits[junction] {
+      if spare[pass.to] > 0 or reached_by[pass.to] is not none { continue }
+      moved = cents[pass.leg] + pass.change
+      if moved < 0 or (moved * 12 - yearly[pass.leg]).abs() > leeway { continue }
+      reached_by[pass.to] = (pass, moved)
+      if spare[pass.to] < 0 { return traced_back(reached_by, pass.to) }
+      queue.push_back(pass.to)
+    }
+  }
+
+  []
+}
+
+fn traced_back(reached_by: [(Pass, Int)?], end: Size) -> List<(Pass, Int)> {
+  var route = List<(Pass, Int)>(), junction = end
+  while reached_by[junction] is some(step) {
+    route.push(step)
+    junction = step.0.from
+  }
+
+  route
+}
