@@ -1,8 +1,9 @@
 // A budget's figures by the month, rounded so that they add up just as the year's do.
 import ./delta { Delta }
-import ./money { Cents }
+import ./dye { Dye }
+import ./money { Cents, max_cents }
 import ./network { Network }
-import ./parts { Kind, Site, fork }
+import ./parts { Kind, Site, fork, income }
 import ./twelfths { Leg, is_within }
 
 // A fork's lines arrive at its inlet and leave from its outlet, and its pools join in the middle.
@@ -50,3 +51,45 @@ fn legs_of(river: Network) -> List<Leg<Junction>> {
 }
 
 fn leg(from: Junction, to: Junction, yearly: Int) -> Leg<Junction> { Leg { from, to, yearly } }
+
+// For each place where money ends, a month's cents of each dye, in the order of `dyes`. They're
+// rounded to fit the month's figures for that place and for the incomes.
+pub fn dye_at_ends(dyes: [Dye], year: Delta, month: Delta) -> Map<Site, List<Int>> {
+  ends = year.sites(:spending) + year.sites(:lagoon)
+  var supplies = Map<Junction, Int>(), legs = List<Leg<Junction>>()
+  var unspent = dyes.map(dye => month.volume(income(dye.income)))
+  for k, dye in dyes { supplies[:outlet(income(dye.income))] = unspent[k] }
+  supplies[:total(:shortfall)] = month.total(:shortfall)
+  for end in ends {
+    supplies[:inlet(end)] = -month.volume(end)
+    shares = dyes.map(dye => dye.at(end))
+    for k, dye in dyes {
+      legs.push(leg(:outlet(income(dye.income)), :inlet(end), shares[k]))
+    }
+
+    legs.push(leg(:total(:shortfall), :inlet(end), year.volume(end) - shares.sum()))
+  }
+
+  // Dye never goes where it didn't by the year. So with lines of a few cents there may be no fit,
+  // and then a cent is left clear sooner than credited twice.
+  cents = twelfths.balanced(legs, supplies, max_leeway: max_cents)
+  var found = Map<Site, List<Int>>()
+  for i, end in ends {
+    found[end] = fitted(cents[i * (dyes.size + 1)..], month.volume(end), edit unspent)
+  }
+
+  found
+}
+
+// As much of each share as the place has room for, and its income has left.
+fn fitted(shares: [Int], room: Int, edit unspent: [Int]) -> List<Int> {
+  var parts = List<Int>(), left = room
+  for k in 0..unspent.size {
+    cents = min(shares[k], min(left, unspent[k]))
+    parts.push(cents)
+    left -= cents
+    unspent[k] -= cents
+  }
+
+  parts
+}

@@ -1,4 +1,6 @@
+import ./dye
 import ./helpers { Sketch, network_of, river_from, worded_lines, write_downhill }
+import ./parts { spending }
 
 // Every sum that the page shows, apart from dye, in the same order for a year as for a month.
 fn all_figures(delta: Delta) -> List<Int> {
@@ -48,4 +50,56 @@ test "figures are the nearest cents whenever those add up" (seed: u32) {
   nearest = all_figures(Delta(river)).map(cents => (cents + 6) / 12)
   plain = Delta(river.with_amounts(river.flows.map(flow => (flow.cents + 6) / 12)))
   if all_figures(plain) == nearest { expect all_figures(delta_of(river)) == nearest }
+}
+
+fn dye_of(text: Str) -> Map<Site, List<Int>> {
+  river = network_of(text)
+  dye_at_ends(dye.follow_all(Delta(river)), Delta(river), delta_of(river))
+}
+
+test "two dyes that would both round up don't overfill a place" {
+  found = dye_of("Ann -> Bank 50\nBob -> Bank 50\nBank -> Rent 100")
+  expect found[spending("Rent")].sorted() == [416, 417]
+}
+
+test "dye is its nearest twelfth where that fits" {
+  found = dye_of("Ann -> Bank 600\nBob -> Bank 300\nBank -> Rent 600\nBank -> Food 300")
+  expect (found[spending("Rent")], found[spending("Food")]) == ([3333, 1667], [1667, 833])
+}
+
+// Gives the cents of all the incomes that end nowhere.
+fn checked_dye(river: Network) -> Int {
+  (year, month) = (Delta(river), delta_of(river))
+  dyes = dye.follow_all(year)
+  var unspent = dyes.map(it => month.volume(income(it.income)))
+  for end, shares in dye_at_ends(dyes, year, month) {
+    expect shares.sum() <= month.volume(end)
+    for k, cents in shares {
+      yearly = dyes[k].at(end)
+      expect cents >= 0 and (cents * 12 - yearly).abs() <= 24
+      if yearly == 0 { expect cents == 0 }
+      unspent[k] -= cents
+    }
+  }
+
+  expect unspent.all(cents => cents >= 0)
+  unspent.sum()
+}
+
+test "all of a month's income ends somewhere, within two cents of each twelfth" (seed: u32) {
+  expect checked_dye(river_from(worded_lines(seed, unit: each(1001, 10_000)))) == 0
+}
+
+test "no cent of dye is credited twice, however small the lines" (
+  sketches: List<Sketch>,
+  seed: u32,
+) {
+  _ = checked_dye(network_of(write_downhill(sketches)))
+  _ = checked_dye(river_from(worded_lines(seed, unit: 1)))
+}
+
+test "a share that doesn't fit is cut to the place's room, and to what its income has left" {
+  var unspent: List<Int> = [2, 9, 9]
+  expect fitted([3, 4, 4], room: 8, edit unspent) == [2, 4, 2]
+  expect unspent == [0, 5, 7]
 }

@@ -20,7 +20,7 @@ data Pass { leg: Size, from: Size, to: Size, change: Int }
 
 // Gives each leg its cents for a month, so that what leaves a junction is what arrives there plus
 // its supply. It starts from the nearest cents, and allows more leeway only while a junction is
-// uneven. It gives up at `max_leeway`.
+// uneven. It gives up at `max_leeway`. A leg that's dry by the year stays dry.
 pub fn balanced<J: Key + Copy + Owned>(
   legs: [Leg<J>],
   supplies: Map<J, Int>,
@@ -37,6 +37,7 @@ pub fn balanced<J: Key + Copy + Owned>(
   for i, leg in legs {
     spare.get_or_insert(leg.from, 0) -= cents[i]
     spare.get_or_insert(leg.to, 0) += cents[i]
+    if leg.yearly == 0 { continue }
     from = spare.position(leg.from) else panic("a junction was lost")
     to = spare.position(leg.to) else panic("a junction was lost")
     passes.push(Pass { leg: i, from, to, change: 1 })

@@ -16,3 +16,5 @@ test "a junction is left uneven before a leg goes past its leeway, or below noth
   expect side_by_side([24], whole: 5, max_leeway: 36) == [5]
   expect side_by_side([1, 48], whole: 1, max_leeway: 99) == [0, 1]
 }
+
+expect side_by_side([0, 24], whole: 5, max_leeway: 99) == [0, 5]
