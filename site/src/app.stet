@@ -7,6 +7,7 @@ import widgets/tooltips
 import ./map/map { DeltaMap }
 import ./panels/dye_bar { DyeBar }
 import ./panels/sidebar { Sidebar }
+import ./panels/spans { SpanSwitch, Steady }
 import ./panels/toolbar { Toolbar }
 import ./panels/totals { Totals }
 import ./state/preview
@@ -35,7 +36,11 @@ view Page() {
   <div class="app" on.keydown.escape={preview.discard()}>
     <header>
       <h1><Icon name={icons.waves}/>"The Household Delta"</h1>
-      <p class="muted wide-only">"A year of money, from where it springs to where it goes."</p>
+      <div class="muted wide-only">
+        <Steady>
+          view wording(over) { "A {over.name} of money, from where it springs to where it goes." }
+        </Steady>
+      </div>
       <Toolbar/>
     </header>
     <main>
@@ -57,5 +62,9 @@ view Page() {
 }
 
 view Scene() {
-  <div class="scene"><DyeBar/><DeltaMap starts_close={@is_narrow}/><Totals/></div>
+  <div class="scene">
+    <DyeBar/>
+    <DeltaMap starts_close={@is_narrow}/>
+    <div class="foot"><SpanSwitch/><Totals/></div>
+  </div>
 }

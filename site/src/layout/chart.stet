@@ -197,11 +197,12 @@ fn streams_along(routes: [List<Point>], channels: [Channel], scale: F64) -> List
   streams
 }
 
-// A round sum for the map's key, which is at most 30 wide.
-pub fn Chart.key_cents(self) -> Int {
+// A round sum for the map's key. Paid so many times a year, it's at most 30 wide.
+pub fn Chart.key_cents(self, times_a_year: Int = 1) -> Int {
+  scale = @scale * F64(times_a_year)
   var power = 1
-  while F64(power * 10) * @scale <= 30.0 { power *= 10 }
-  power * ([5, 2].first_where(times => F64(power * times) * @scale <= 30.0) else 1)
+  while F64(power * 10) * scale <= 30.0 { power *= 10 }
+  power * ([5, 2].first_where(times => F64(power * times) * scale <= 30.0) else 1)
 }
 
 // What the claims above say.

@@ -14,6 +14,7 @@ test "widths are in proportion, and an empty lagoon or shortfall isn't drawn" {
   expect chart.landmarks.map(it => it.site.title())
     == ["Pay", "Bank", "Rent", "Card", "Shoes", "Bank lagoon", "Card shortfall"]
   expect chart.key_cents() == 2000
+  expect chart.key_cents(times_a_year: 12) == 200
 }
 
 test "every cent is in a stream that's drawn" (sketches: List<Sketch>) {

@@ -1,8 +1,9 @@
 // The springs, forks, pools and mouths, with their labels.
 import ../layout/chart { Chart, Landmark, pool_radius }
 import ../layout/course { Point }
-import ../rules/money { dollars, percent, signed }
+import ../rules/money { percent }
 import ../state/dyes
+import ../state/figures
 import ../state/preview
 import ./lettering { shortened }
 import ./streams { arrival }
@@ -61,14 +62,14 @@ view Spring(landmark: Landmark) {
     if tint.is_dropped { <path class="stain" d={@shore}/> }
     <path class="drop" d="M0-13C4-7 9-2 9 4A9 9 0 0 1-9 4C-9-2-4-7 0-13Z"/>
   </g>
-  <Signpost name={@name} amount={dollars(landmark.cents)} height={@radius * 1.06}/>
+  <Signpost name={@name} amount={figures.at(landmark.site).dollars()} height={@radius * 1.06}/>
 }
 
 view Fork(landmark: Landmark) {
   live half = landmark.width / 2.0 + 5.0
-  live balance = preview.shown_delta.balance(landmark.site.name)
-  live amount = dollars(@balance.money_in)
-    + (if @balance.shortfall > 0 { " of {dollars(@balance.money_out)}" } else { "" })
+  live balance = figures.balance(landmark.site.name)
+  live amount = @balance.money_in.dollars()
+    + (if @balance.shortfall.yearly > 0 { " of {@balance.money_out.dollars()}" } else { "" })
 
   <rect class="weir" x="-5" y={-@half} width="10" height={2.0 * @half} rx="5"/>
   <Signpost name={landmark.site.name} amount={@amount} height={@half}/>
@@ -80,30 +81,30 @@ view Signpost(name: Str, amount: Str, height: F64) {
 }
 
 view Mouth(landmark: Landmark, dye_arrives: F64) {
-  live change = preview.change_at(landmark.site)
+  live change = figures.change_at(landmark.site)
 
   // During a preview, the second line is for what has changed.
   live tints =
     dyes.dropped.filter(tint => not preview.has_changes and tint.dye.at(landmark.site) > 0)
 
-  <text x="38" y={if @tints.is_empty() and @change == 0 { 6 } else { -2 }}>
+  <text x="38" y={if @tints.is_empty() and @change.yearly == 0 { 6 } else { -2 }}>
     <tspan class="name">{shortened(landmark.site.name)}</tspan>
-    <tspan class="amount" dx="8">{dollars(landmark.cents)}</tspan>
+    <tspan class="amount" dx="8">{figures.at(landmark.site).dollars()}</tspan>
   </text>
-  if @change != 0 {
-    <text class="change" class.less={@change < 0} x="38" y="18">{signed(@change)}</text>
+  if @change.yearly != 0 {
+    <text class="change" class.less={@change.yearly < 0} x="38" y="18">{@change.signed()}</text>
   }
   <text x="30" y="17">
     for tint in @tints {
-      cents = tint.dye.at(landmark.site)
-      share = percent(cents, landmark.cents)
+      dye = figures.dye_at(landmark.site, tint)
+      share = percent(dye.yearly, landmark.cents)
       <tspan
         class="share dye-{tint.color}"
         class.spreading={tint.is_spreading}
         dx="8"
         style.animation-delay="{dye_arrives}s"
       >
-        if dyes.dropped.size == 1 { "● {share} · {dollars(cents)}" } else { "● {share}" }
+        if dyes.dropped.size == 1 { "● {share} · {dye.dollars()}" } else { "● {share}" }
       </tspan>
     }
   </text>
@@ -114,6 +115,6 @@ view Pool(landmark: Landmark, caption: Str) {
 
   <path class="pool" d={blob(origin, 60.0 + landmark.width * 0.1, @radius, landmark.site.name)}/>
   <text class="name" y={-@radius * 1.08 - 4.0}>{shortened(landmark.site.name)}</text>
-  <text class="amount" y="-1">{dollars(landmark.cents)}</text>
+  <text class="amount" y="-1">{figures.at(landmark.site).dollars()}</text>
   <text class="caption" y="16">{caption}</text>
 }

@@ -9,6 +9,7 @@ import ../rules/money { dollars }
 import ../rules/network { Circle }
 import ../state/document
 import ../state/dyes
+import ../state/figures
 import ../state/frame
 import ../state/preview
 import ./focus { bring_into_view }
@@ -87,7 +88,8 @@ fn right_margin(chart: Chart) -> F64 {
   195.0 + max(mouths.map(label_width).max() else 0.0, 180.0)
 }
 
-// A lone dye gives its sum as well as its share.
+// A lone dye gives its sum as well as its share. The room is for the year's sum in both views, so
+// that the switch doesn't move the map.
 fn label_width(mouth: Landmark) -> F64 {
   amount = 8.0 + amount_width(mouth.cents)
   shares = F64(dyes.dropped.count(tint => tint.dye.at(mouth.site) > 0)) * share_width
@@ -95,11 +97,12 @@ fn label_width(mouth: Landmark) -> F64 {
 }
 
 view ScaleKey(chart: Chart) {
-  live cents = chart.key_cents()
+  live times = figures.span.times_a_year
+  live cents = chart.key_cents(times_a_year: @times)
 
   <g class="key" transform="translate({24.0 - left_margin} {chart.bottom + 24.0})">
-    <path d="M0 0h90" stroke-width={F64(@cents) * chart.scale}/>
-    <text x="100" y="5">"A channel this wide carries {dollars(@cents)} a year"</text>
+    <path d="M0 0h90" stroke-width={F64(@cents * @times) * chart.scale}/>
+    <text x="100" y="5">"A channel this wide carries {dollars(@cents)} {figures.period}"</text>
   </g>
 }
 

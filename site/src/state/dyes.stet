@@ -11,7 +11,8 @@ const spreading_time = 4s
 
 var dyed_incomes: List<Text> = []
 
-pub data Tint { key income: Text, color: Int, is_dropped: Bool, is_spreading: Bool, dye: Dye }
+// `number` is its place among all the tints.
+pub data Tint { key income: Text, number: Size, color: Int, is_dropped: Bool, is_spreading: Bool, dye: Dye }
 
 // Every income has one, whether or not it has been dropped.
 pub live all = tints_for(dye.follow_all(preview.shown_delta))
@@ -22,6 +23,7 @@ fn tints_for(dyes: [Dye]) -> List<Tint> {
   for i, traced in dyes {
     tints.push(Tint {
       income: traced.income,
+      number: i,
       color: i % color_count,
       is_dropped: @dyed_incomes.has(traced.income),
       is_spreading: spread.running_for(traced.income),

@@ -27,7 +27,7 @@ task forget_when_text_changes {
   @latest = none
 }
 
-live river = match @trial {
+pub live river = match @trial {
   some(tried) => what_if.resize(document.river, tried.flow.line, tried.cents)
   none => document.river
 }

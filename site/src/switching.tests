@@ -1,0 +1,113 @@
+// Showing the figures by the month.
+import test_tabs { BrowserTab, css }
+
+import ./pages { channel, measure, open_page, open_with, site, tall_budget }
+import ./state/examples
+
+with test_tabs
+
+const budget_c = """
+  Pay -> Bank: 900 every two weeks
+  Tutoring -> Bank: 150 a week
+  Bank -> Rent: 1,400 a month, fixed
+  Bank -> Card: as needed
+  Bank -> Trips: 1,200
+  Card -> Food: 120 a week
+  Card -> Water: 240 a quarter, fixed
+  Trips -> Portugal: 1,800
+  """
+
+fn by_the_month(text: Str) -> BrowserTab {
+  tab = open_with(text)
+  tab.click("Month")
+  tab
+}
+
+fn chosen(tab: BrowserTab) -> List<Text> { tab.texts(css(".segmented [aria-pressed=true]")) }
+fn totals(tab: BrowserTab) -> Text { tab.texts(css(".totals > *")).join(" ") }
+
+fn labels(tab: BrowserTab, titles: [Str], part: Str = ".amount") -> Text {
+  titles.flat_map(title => tab.texts(site(title, part))).join(" | ")
+}
+
+test "the page starts by the year, and remembers the month" {
+  set_time_limit(120s)
+  tab = open_page()
+  expect chosen(tab) == ["Year"]
+  tab.click("Month")
+  expect totals(tab)
+    == "In a month: $9,400 earned = $9,040 spent or saved + $560 unexplained − $200 short"
+  expect labels(tab, ["Rent", "Portugal"]) == "$2,300 | $650"
+  expect tab.is_disabled("Undo") and tab.value("Budget lines") == examples.maya_and_theo
+
+  tab.reload()
+  expect chosen(tab) == ["Month"]
+  expect tab.is_visible("A month of money, from where it springs to where it goes.")
+  expect not tab.screen().contains("In a year")
+  tab.click("Year")
+  expect totals(tab)
+    == "In a year: $112,800 earned = $108,480 spent or saved + $6,720 unexplained − $2,400 short"
+  expect tab.screen().contains("In a year")
+}
+
+test "the switch works by keyboard, and by touch on a phone" {
+  tab = open_page(is_phone: true)
+  tab.focus("Year")
+  tab.press("tab")
+  tab.press("space")
+  expect chosen(tab) == ["Month"]
+  tab.tap("Year")
+  expect chosen(tab) == ["Year"] and not tab.overflows_horizontally(css("html"))
+}
+
+test "the map and its totals give a month of every period" {
+  set_time_limit(120s)
+  tab = by_the_month(budget_c)
+  expect tab.texts(css(".totals b")) == ["$2,600", "$2,150", "$500", "$50"]
+  expect labels(tab, ["Pay", "Tutoring", "Rent", "Food", "Water", "Portugal"])
+    == "$1,950 | $650 | $1,400 | $520 | $80 | $150"
+  expect labels(tab, ["Bank", "Trips", "Bank lagoon", "Trips shortfall"])
+    == "$2,600 | $100 of $150 | $500 | $50"
+  expect tab.texts(css(".key text")) == ["A channel this wide carries $200 a month"]
+  expect measure(tab, channel("Bank → Rent", ".water")) == 1400.0
+
+  tab.click("Dye Pay")
+  expect labels(tab, ["Rent", "Portugal"], ".share") == "● 75% · $1,050 | ● 50% · $75"
+}
+
+test "a line with no period is still for the year, and the download is the same" {
+  set_time_limit(120s)
+  text = "{budget_c}\nBank -> Gifts: 600"
+  tab = by_the_month(budget_c)
+  tab.type("Budget lines", text)
+  expect labels(tab, ["Gifts", "Bank lagoon"]) == "$50 | $450"
+  for step in ["Download", "Year", "Download"] { tab.click(step) }
+  expect tab.downloads().map(file => file.text()) == [text, text]
+}
+
+test "labels add up where the nearest cents wouldn't, and a monthly line stays as typed" {
+  tab = by_the_month("Pay -> Bank 220.12\nBank -> Gym 10.01 a month\nBank -> Rent 50")
+  expect labels(tab, ["Pay", "Bank", "Gym", "Rent", "Bank lagoon"])
+    == "$18.34 | $18.34 | $10.01 | $4.17 | $4.16"
+  expect tab.texts(css(".totals b")) == ["$18.34", "$14.18", "$4.16", "$0"]
+}
+
+test "a lagoon or a shortfall of a cent a year still shows on the map" {
+  tab = by_the_month("Pay -> Bank 120\nBank -> Card 119.99\nCard -> Shoes 120")
+  expect tab.texts(site("Bank lagoon", "text")) == ["Bank", "<$0.01", "unexplained"]
+  expect tab.texts(site("Card shortfall", "text")) == ["Card", "<$0.01", "short"]
+  expect tab.texts(css(".totals b")) == ["$10", "$10", "<$0.01", "<$0.01"]
+}
+
+// Each width makes the heading or the totals wrap at a different place.
+test "no channel moves or changes its width, in any window" {
+  set_time_limit(120s)
+  tab = open_with(each(examples.maya_and_theo, tall_budget()))
+  for width in [390, 870, 990, 1010, 1200, 1400, 1440] {
+    tab.resize(width, 900)
+    tab.click("Year")
+    before = tab.bounding_boxes(css(".map, .water"))
+    tab.click("Month")
+    expect tab.bounding_boxes(css(".map, .water")) == before
+  }
+}
