@@ -111,3 +111,32 @@ test "no channel moves or changes its width, in any window" {
     expect tab.bounding_boxes(css(".map, .water")) == before
   }
 }
+
+fn tip(tab: BrowserTab, target: Str) -> Text {
+  tab.attribute(target, "data-tip") else panic("that has no tip")
+}
+
+test "tips give the month and then the year, and a screen reader is told the month" {
+  set_time_limit(120s)
+  tab = by_the_month(budget_c)
+  tab.click("Dye Pay")
+  expect tip(tab, "Bank → Card") == "Bank → Card: as needed, $600 a month ($7,200 a year)"
+  expect tip(tab, site("Rent"))
+    == "Rent: $1,400 a month ($16,800 a year) · $1,050 a month ($12,600 a year) from Pay"
+  expect tip(tab, site("Trips"))
+    == "Trips: $100 in = $150 out − $50 short a month ($1,200 in = $1,800 out − $600 short a year)"
+  expect tip(tab, site("Trips shortfall")) == "Trips shortfall: $50 a month ($600 a year)"
+  expect tab.attribute("Bank → Card", "aria-valuetext") == "$600 a month"
+  expect tab.attribute("Bank → Card", "aria-valuenow") == "600"
+  tab.click("Year")
+  expect tab.attribute("Bank → Card", "aria-valuetext") == "$7,200 a year"
+}
+
+test "tips give the same rounded figures as the map" {
+  tab = by_the_month("Pay -> Bank 100.01\nBank -> Rent 50\nBank -> Food 50")
+  expect labels(tab, ["Rent", "Food"]) == "$4.16 | $4.17"
+  expect tip(tab, "Bank → Rent") == "Bank → Rent: about $4.16 a month ($50 a year)"
+  expect tip(tab, site("Bank lagoon")) == "Bank lagoon: <$0.01 a month ($0.01 a year)"
+  expect tip(tab, site("Bank"))
+    .starts_with("Bank: $8.33 in = $8.33 out + <$0.01 unexplained a month")
+}

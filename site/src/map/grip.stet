@@ -2,7 +2,8 @@
 import page
 
 import ../layout/chart { Stream }
-import ../rules/money { Cents, dollars, max_cents }
+import ../rules/money { Cents, max_cents }
+import ../state/figures
 import ../state/preview
 import ./tips
 
@@ -20,6 +21,7 @@ data Drag { pointer: Int, start_y: F64, start_cents: Cents, cents_per_pixel: F64
 
 pub view Grip(stream: Stream, line: Size) {
   var drag: Drag? = none
+  live figure = figures.on_channel(stream.number)
 
   fn grab(press: PointerEvent, side: F64) {
     // A finger has to tap a channel before it can drag it, and otherwise moves the map.
@@ -75,9 +77,9 @@ pub view Grip(stream: Stream, line: Size) {
     role="slider"
     tabindex="0"
     aria-label={stream.channel.title()}
-    data-tip={if @drag is none { tips.about_channel(stream.channel) } else { none }}
-    aria-valuenow={stream.channel.cents / 100}
-    aria-valuetext="{dollars(stream.channel.cents)} a year"
+    data-tip={if @drag is none { tips.about_channel(stream.channel, @figure) } else { none }}
+    aria-valuenow={@figure.cents / 100}
+    aria-valuetext="{@figure.dollars()} {figures.period}"
     on.click={if event.touch { preview.choose(line) }}
     on.keydown={press_key(event)}
   >

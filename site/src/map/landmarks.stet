@@ -67,7 +67,7 @@ view Spring(landmark: Landmark) {
 
 view Fork(landmark: Landmark) {
   live half = landmark.width / 2.0 + 5.0
-  live balance = figures.balance(landmark.site.name)
+  live balance = figures.balance(landmark.site.name, figures.span)
   live amount = @balance.money_in.dollars()
     + (if @balance.shortfall.yearly > 0 { " of {@balance.money_out.dollars()}" } else { "" })
 

@@ -1,35 +1,48 @@
 // What the map says about the thing that the pointer rests on.
 import ../rules/money { dollars }
 import ../rules/parts { Channel, Site }
+import ../rules/span { Figure, Span }
 import ../state/dyes
+import ../state/figures
 import ../state/preview
 
-pub fn about_channel(channel: Channel) -> Text {
+pub fn about_channel(channel: Channel, figure: Figure) -> Text {
   words = if channel.line is some(line) { preview.words_on(line) } else { none }
-  "{channel.title()}: {words.map(it => "{it.text}, ") else ""}{by_year_and_month(channel.cents)}"
+  "{channel.title()}: {words.map(it => "{it.text}, ") else ""}{by_both_spans(figure)}"
 }
 
 pub fn about_site(site: Site) -> Text {
-  if site.kind == :fork { return "{site.name}: {equation(site.name)}" }
-  var tip = "{site.title()}: {by_year_and_month(preview.shown_delta.volume(site))}"
-  if site.kind == :income { return tip }
+  if site.kind == :fork { return "{site.name}: {about_fork(site.name)}" }
+  var tip = "{site.title()}: {by_both_spans(figures.at(site))}"
+  if site.kind is :income | :shortfall { return tip }
   for tint in dyes.dropped {
-    cents = tint.dye.at(site)
-    if cents > 0 { tip.add(" · {dollars(cents)} from {tint.income}") }
+    dye = figures.dye_at(site, tint)
+    if dye.yearly == 0 { continue }
+    sum = if figures.span == :year { dye.dollars() } else { by_both_spans(dye) }
+    tip.add(" · {sum} from {tint.income}")
   }
 
   tip
 }
 
-fn by_year_and_month(cents: Int) -> Text {
-  roughly = if cents % 12 == 0 { "" } else { "about " }
-  "{dollars(cents)} a year ({roughly}{dollars((cents + 6) / 12)} a month)"
+fn by_both_spans(figure: Figure) -> Text {
+  year = "{dollars(figure.yearly)} a year"
+  roughly = if figure.yearly % 12 == 0 { "" } else { "about " }
+  match figures.span {
+    :year => "{year} ({roughly}{dollars(Span.month.figure(figure.yearly).cents)} a month)"
+    :month => "{if figure.cents == 0 { "" } else { roughly }}{figure.dollars()} a month ({year})"
+  }
 }
 
-fn equation(fork: Str) -> Text {
-  balance = preview.shown_delta.balance(fork)
-  var text = "{dollars(balance.money_in)} in = {dollars(balance.money_out)} out"
-  if balance.surplus > 0 { text.add(" + {dollars(balance.surplus)} unexplained") }
-  if balance.shortfall > 0 { text.add(" − {dollars(balance.shortfall)} short") }
+fn about_fork(fork: Str) -> Text {
+  year = equation(fork, :year)
+  if figures.span == :year { year } else { "{equation(fork, :month)} a month ({year} a year)" }
+}
+
+fn equation(fork: Str, over: Span) -> Text {
+  balance = figures.balance(fork, over)
+  var text = "{balance.money_in.dollars()} in = {balance.money_out.dollars()} out"
+  if balance.surplus.yearly > 0 { text.add(" + {balance.surplus.dollars()} unexplained") }
+  if balance.shortfall.yearly > 0 { text.add(" − {balance.shortfall.dollars()} short") }
   text
 }

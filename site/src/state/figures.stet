@@ -30,11 +30,17 @@ pub fn at(site: Site) -> Figure {
   Figure { cents: if @span == :year { yearly } else { @monthly_delta.volume(site) }, yearly }
 }
 
+// `number` is the channel's place in its delta.
+pub fn on_channel(number: Size) -> Figure {
+  yearly = preview.shown_delta.channels[number].cents
+  Figure { cents: if @span == :year { yearly } else { @monthly_delta.channels[number].cents }, yearly }
+}
+
 pub data Sides { money_in: Figure, money_out: Figure, surplus: Figure, shortfall: Figure }
 
-pub fn balance(fork: Str) -> Sides {
+pub fn balance(fork: Str, over: Span) -> Sides {
   year = preview.shown_delta.balance(fork)
-  shown = if @span == :year { year } else { @monthly_delta.balance(fork) }
+  shown = if over == :year { year } else { @monthly_delta.balance(fork) }
   Sides {
     money_in: Figure { cents: shown.money_in, yearly: year.money_in },
     money_out: Figure { cents: shown.money_out, yearly: year.money_out },
