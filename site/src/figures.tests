@@ -19,7 +19,7 @@ test "the dye's table lists all that an income pays for, largest first" {
   tab.click("Where the dye goes")
   expect tab.is_visible("Drop dye into an income, and this lists everything that it pays for.")
   tab.click("Dye Ann")
-  expect tab.texts(css(".destinations h2")) == ["Ann, $750"]
+  expect tab.texts(css(".destinations h2")) == ["Ann, $750 a year"]
   expect cells(tab, ".destinations")
     == "Rent | $240 | 60% | Food | $180 | 60% | Tax | $150 | 100% | Trips | $96 | 48% | "
       + "Bank lagoon | $60 | 60% | Films | $24 | 48%"

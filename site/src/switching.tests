@@ -1,7 +1,7 @@
 // Showing the figures by the month.
 import test_tabs { BrowserTab, css }
 
-import ./pages { channel, measure, open_page, open_with, site, tall_budget }
+import ./pages { cells, channel, measure, open_page, open_with, site, tall_budget }
 import ./state/examples
 
 with test_tabs
@@ -139,4 +139,41 @@ test "tips give the same rounded figures as the map" {
   expect tip(tab, site("Bank lagoon")) == "Bank lagoon: <$0.01 a month ($0.01 a year)"
   expect tip(tab, site("Bank"))
     .starts_with("Bank: $8.33 in = $8.33 out + <$0.01 unexplained a month")
+}
+
+test "the forks' table is for a month, and says so" {
+  tab = by_the_month(budget_c)
+  tab.click("Forks")
+  expect cells(tab, ".forks")
+    == "Bank | $2,600 | $2,100 | $500 unexplained | Card | $600 | $600 | even | "
+      + "Trips | $100 | $150 | $50 short"
+  expect tab.has_text(css(".panel"), "These sums are for a month.")
+  tab.click("Year")
+  expect tab.has_text(css(".panel"), "These sums are for the year.")
+  expect cells(tab, ".forks").starts_with("Bank | $31,200 | $25,200 | $6,000 unexplained")
+}
+
+test "each row of the forks' table balances to the cent, and only an even fork is called even" {
+  tab = by_the_month("Pay -> Bank 100\nBank -> Card 50\nCard -> Shoes 50.01")
+  tab.click("Forks")
+  expect cells(tab, ".forks")
+    == "Bank | $8.33 | $4.17 | $4.16 unexplained | Card | $4.17 | $4.17 | <$0.01 short"
+}
+
+test "the dye's table is for a month, with the same percentages" {
+  tab = open_with(budget_c)
+  for step in ["Dye Pay", "Month", "Where the dye goes"] { tab.click(step) }
+  expect tab.texts(css(".destinations h2")) == ["Pay, $1,950 a month"]
+  expect tab.has_text(css(".destinations thead"), "A month")
+  expect cells(tab, ".destinations")
+    == "Rent | $1,050 | 75% | Food | $390 | 75% | Bank lagoon | $375 | 75% | "
+      + "Portugal | $75 | 50% | Water | $60 | 75%"
+}
+
+test "two dyes add up to the place that they share, and each to its own income" {
+  tab = by_the_month("Ann -> Bank 50\nBob -> Bank 50\nBank -> Rent 100")
+  for step in ["Dye Ann", "Dye Bob", "Where the dye goes"] { tab.click(step) }
+  expect labels(tab, ["Ann", "Bob", "Rent"]) == "$4.16 | $4.17 | $8.33"
+  expect tab.texts(css(".destinations h2")) == ["Ann, $4.16 a month", "Bob, $4.17 a month"]
+  expect cells(tab, ".destinations") == "Rent | $4.16 | 50% | Rent | $4.17 | 50%"
 }

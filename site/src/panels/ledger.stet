@@ -3,9 +3,11 @@ import fields
 import extra/data_table
 
 import ../rules/delta { Balance }
-import ../rules/money { dollars, percent }
+import ../rules/money { percent }
+import ../rules/span { Figure }
 import ../state/document
 import ../state/dyes { Tint }
+import ../state/figures
 
 data ForkRow { name: Text, money_in: Int, money_out: Int, left: Int }
 ForkRow is fields.Fields
@@ -26,7 +28,7 @@ pub view Forks() {
   live table = data_table.table(@rows, row => row.name, @columns, is_paged: false)
 
   <p class="muted">
-    "A fork is a place that money both enters and leaves. These sums are for the year."
+    "A fork is a place that money both enters and leaves. These sums are for {figures.stretch}."
   </p>
   <data_table.Table
     table={@table}
@@ -36,14 +38,15 @@ pub view Forks() {
     empty="There are no forks on the map."
   >
     view cell(row, field) {
+      shown = figures.balance(row.name, figures.span)
       match field {
-        "money_in" => "{dollars(row.money_in)}"
-        "money_out" => "{dollars(row.money_out)}"
+        "money_in" => "{shown.money_in.dollars()}"
+        "money_out" => "{shown.money_out.dollars()}"
         "left" if row.left > 0 => <b class="surplus">
-          "{dollars(row.left)} " <small>"unexplained"</small>
+          "{shown.surplus.dollars()} " <small>"unexplained"</small>
         </b>
         "left" if row.left < 0 => <b class="short">
-          "{dollars(-row.left)} " <small>"short"</small>
+          "{shown.shortfall.dollars()} " <small>"short"</small>
         </b>
         "left" => <span class="muted">"even"</span>
         else => "{row.name}"
@@ -59,7 +62,8 @@ pub view DyeReport() {
   for tint in dyes.dropped { <Destinations tint={tint}/> }
 }
 
-data Destination { id: Text, title: Text, cents: Int, whole: Int }
+// `cents` and `whole` are the year's, so that the order and the percentages are the same by the month.
+data Destination { id: Text, title: Text, cents: Int, whole: Int, shown: Int }
 Destination is fields.Fields
 
 fn destinations(tint: Tint) -> List<Destination> {
@@ -70,6 +74,7 @@ fn destinations(tint: Tint) -> List<Destination> {
     title: site.title(),
     cents: tint.dye.at(site),
     whole: delta.volume(site),
+    shown: figures.dye_at(site, tint).cents,
   })
 
   rows.sorted_by(row => -row.cents)
@@ -78,14 +83,15 @@ fn destinations(tint: Tint) -> List<Destination> {
 view Destinations(tint: Tint) {
   live columns = [
     data_table.column("title", "Ends up in", cell_class: "wrap"),
-    data_table.column("cents", "A year"),
+    data_table.column("cents", "A {figures.span.name}"),
     data_table.column("covers", "Covers", numeric: true, has_data: false),
   ]
   live rows = destinations(tint)
+  live total = Figure { cents: @rows.sum(row => row.shown), yearly: @rows.sum(row => row.cents) }
   live table = data_table.table(@rows, row => row.id, @columns, is_paged: false)
 
   <section class="destinations dye-{tint.color}">
-    <h2>"{tint.income}, {dollars(@rows.sum(row => row.cents))}"</h2>
+    <h2>"{tint.income}, {@total.dollars()} {figures.period}"</h2>
     <data_table.Table
       table={@table}
       label="Where {tint.income} ends up"
@@ -94,7 +100,7 @@ view Destinations(tint: Tint) {
     >
       view cell(row, field) {
         match field {
-          "cents" => "{dollars(row.cents)}"
+          "cents" => "{Figure { cents: row.shown, yearly: row.cents }.dollars()}"
           "covers" => {
             "{percent(row.cents, row.whole)}"
             <span class="gauge"><span style.width="{row.cents * 100 / row.whole}%"></span></span>

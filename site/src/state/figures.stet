@@ -13,8 +13,9 @@ pub live span = @saved.value
 
 pub fn choose(chosen: Span) { @saved.set(chosen) }
 
-// As in "a month".
+// As in "$40 a year", and "over the year".
 pub live period = "a {@span.name}"
+pub live stretch: Text = if @span == :year { "the year" } else { "a month" }
 
 live monthly_delta = monthly.delta_of(preview.river)
 live monthly_dye =
