@@ -42,6 +42,28 @@ test "random use never makes the page panic" {
   open_page().run_random_steps(60)
 }
 
+test "random use by the month never makes the page panic" {
+  set_time_limit(120s)
+  tab = open_page()
+  tab.click("Month")
+  tab.run_random_steps(40)
+}
+
+test "the most dyes that can mix, in the most places, add up by the month" {
+  set_time_limit(240s)
+  var text = ""
+  for i in 0..100 {
+    text.add("Pay {i} -> Bank: {1000 + i}\nBank -> Bill {i}: {1000 + i}\n")
+  }
+
+  tab = open_with(text)
+  for step in ["Dye Pay 97", "Month"] { tab.click(step) }
+  expect tab.texts(css(".totals b")) == ["$8,745.83", "$8,745.83", "$0", "$0"]
+  tab.click("Where the dye goes")
+  income = tab.texts(site("Pay 97", ".amount"))[0]
+  expect tab.texts(css(".destinations h2")) == ["Pay 97, {income} a month"]
+}
+
 test "a paste of something else lists only its first few mistakes" {
   notes = open_with("Dear diary\n".repeat(30)).texts(css(".problems li"))
   expect notes.size == 5 and notes[4] == "And 26 more."

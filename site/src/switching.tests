@@ -1,7 +1,7 @@
 // Showing the figures by the month.
-import test_tabs { BrowserTab, css }
+import test_tabs { BrowserTab, css, role }
 
-import ./pages { cells, channel, measure, open_page, open_with, site, tall_budget }
+import ./pages { cells, channel, measure, open_page, open_with, site, tall_budget, try_at }
 import ./state/examples
 
 with test_tabs
@@ -176,4 +176,68 @@ test "two dyes add up to the place that they share, and each to its own income" 
   expect labels(tab, ["Ann", "Bob", "Rent"]) == "$4.16 | $4.17 | $8.33"
   expect tab.texts(css(".destinations h2")) == ["Ann, $4.16 a month", "Bob, $4.17 a month"]
   expect cells(tab, ".destinations") == "Rent | $4.16 | 50% | Rent | $4.17 | 50%"
+}
+
+test "a preview stays open through the switch, and keeps the same lines" {
+  set_time_limit(120s)
+  tab = by_the_month(budget_c)
+  try_at(tab, "Bank → Rent", "1,962")
+  expect cells(tab, ".changes")
+    == "Rent | $1,962 | +$562 | Food | $468 | −$52 | Portugal | $140 | −$10 | "
+      + "Bank lagoon | $0 | −$500"
+  expect tab.has_text(css(".changes thead"), "Over a month")
+  expect labels(tab, ["Rent", "Food"], ".change") == "+$562 | −$52"
+
+  tab.click("Year")
+  expect cells(tab, ".changes").starts_with("Rent | $23,544 | +$6,744 | Food | $5,616 | −$624")
+  expect tab.has_text(css(".changes thead"), "Over the year") and tab.value("Amount") == "1,962"
+
+  tab.click(each("Month", "Year"))
+  before = chosen(tab)
+  tab.click("Keep this")
+  expect tab.value("Budget lines") == """
+    Pay -> Bank: 900 every two weeks
+    Tutoring -> Bank: 150 a week
+    Bank -> Rent: 1,962 a month, fixed
+    Bank -> Card: as needed
+    Bank -> Trips: 1,080 a year
+    Card -> Food: 108 a week
+    Card -> Water: 240 a quarter, fixed
+    Trips -> Portugal: 1,680 a year
+    """
+  tab.click("Undo")
+  expect tab.value("Budget lines") == budget_c and chosen(tab) == before
+}
+
+test "a preview's controls keep the line's period, and its warning is for a month" {
+  tab = by_the_month(budget_c)
+  tab.press_in("Tutoring → Bank", "enter")
+  expect tab.value("Amount") == "150" and tab.texts(css(".period")) == ["a week"]
+  expect tab.attribute("Width", "aria-valuetext") == "$150 a week"
+  expect tab.is_visible("The budget says $150 a week.")
+  tab.type("Amount", "180")
+  expect tab.texts(role(:alert))
+    == ["This needs $130 a month more from Tutoring than it brings in now."]
+  expect cells(tab, ".changes") == "Tutoring | $780 | +$130 | Bank lagoon | $630 | +$130"
+}
+
+test "a raise of a cent a year is still listed and warned of" {
+  tab = by_the_month("Pay -> Rent 120")
+  try_at(tab, "Pay → Rent", "120.01")
+  expect tab.texts(role(:alert))
+    == ["This needs <$0.01 a month more from Pay than it brings in now."]
+  expect cells(tab, ".changes") == "Pay | $10 | +<$0.01 | Rent | $10 | +<$0.01"
+}
+
+test "on a phone, the switch is beside a preview's Amount field" {
+  set_time_limit(120s)
+  tab = open_page(is_phone: true)
+  try_at(tab, "Home → Rent", "2,500")
+  for control in ["Month", "Amount"] {
+    box = tab.bounding_box(control)
+    expect box.y >= 0.0 and box.y + box.height <= 800.0
+  }
+
+  tab.tap("Month")
+  expect cells(tab, ".changes") == "Rent | $2,500 | +$200 | Joint account lagoon | $360 | −$200"
 }

@@ -3,9 +3,11 @@ import fields
 import icons { Icon }
 import extra/data_table
 
-import ../rules/money { Cents, digits, dollars, signed }
+import ../rules/money { Cents, digits, dollars }
 import ../rules/parts { Kind }
+import ../rules/span { Figure }
 import ../state/document
+import ../state/figures
 import ../state/preview { Trial }
 
 pub view TrialPanel(trial: Trial) {
@@ -45,9 +47,10 @@ pub view TrialPanel(trial: Trial) {
         </p>
       }
       for raise in preview.needed_raises {
+        more = figures.span.figure(raise.cents).dollars()
         <p class="alert warning" role="alert">
           <Icon name={icons.triangle_alert}/>
-          "This needs {dollars(raise.cents)} a year more from {raise.income} than it brings in now."
+          "This needs {more} {figures.period} more from {raise.income} than it brings in now."
         </p>
       }
     </AmountField>
@@ -111,7 +114,8 @@ fn read_yearly(typed: Str, times: Int) -> Cents? {
   Cents.of(try (try money.parse(typed.trim())).checked_mul(times))
 }
 
-data Change { id: Text, title: Text, left: Int, change: Int }
+// `left` and `change` are the year's, and `shown` stands for `left`.
+data Change { id: Text, title: Text, left: Int, shown: Int, change: Int }
 Change is fields.Fields
 
 // A fork isn't listed, since what passes it is counted where it ends up.
@@ -120,9 +124,9 @@ fn list_changes() -> List<Change> {
   for kind in Kind.all {
     if kind == :fork { continue }
     for site in preview.shown_delta.sites(kind) {
-      (left, change) = (preview.shown_delta.volume(site), preview.change_at(site))
+      (left, change) = (figures.at(site), preview.change_at(site))
       if change != 0 {
-        changes.push(Change { id: site.id(), title: site.title(), left, change })
+        changes.push(Change { id: site.id(), title: site.title(), left: left.yearly, shown: left.cents, change })
       }
     }
   }
@@ -132,7 +136,7 @@ fn list_changes() -> List<Change> {
 
 view Changes() {
   live columns = [
-    data_table.column("title", "Over the year", cell_class: "wrap"),
+    data_table.column("title", "Over {figures.stretch}", cell_class: "wrap"),
     data_table.column("left", "Would be"),
     data_table.column("change", "Change"),
   ]
@@ -141,8 +145,8 @@ view Changes() {
   <data_table.Table table={@table} label="Changes" class="changes" cards={false}>
     view cell(row, field) {
       match field {
-        "left" => "{dollars(row.left)}"
-        "change" => <b>{signed(row.change)}</b>
+        "left" => "{Figure { cents: row.shown, yearly: row.left }.dollars()}"
+        "change" => <b>{figures.span.figure(row.change).signed()}</b>
         else => "{row.title}"
       }
     }
