@@ -38,7 +38,9 @@ view Page() {
       <h1><Icon name={icons.waves}/>"The Household Delta"</h1>
       <div class="muted wide-only">
         <Steady>
-          view wording(over) { "A {over.name} of money, from where it springs to where it goes." }
+          view wording(over) {
+            "A {over.name} of money, from where it springs to where it goes."
+          }
         </Steady>
       </div>
       <Toolbar/>

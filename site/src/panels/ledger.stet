@@ -62,7 +62,8 @@ pub view DyeReport() {
   for tint in dyes.dropped { <Destinations tint={tint}/> }
 }
 
-// `cents` and `whole` are the year's, so that the order and the percentages are the same by the month.
+// `cents` and `whole` are the year's, so that the order and the percentages are the same by the
+// month.
 data Destination { id: Text, title: Text, cents: Int, whole: Int, shown: Int }
 Destination is fields.Fields
 

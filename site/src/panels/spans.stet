@@ -5,11 +5,7 @@ import ../state/figures
 pub view SpanSwitch() {
   <div class="segmented" role="group" aria-label="Show figures by the">
     for choice in Span.all {
-      <button
-        class="small"
-        aria-pressed={choice == figures.span}
-        on.click={figures.choose(choice)}
-      >
+      <button class="small" aria-pressed={choice == figures.span} on.click={figures.choose(choice)}>
         {choice.label}
       </button>
     }
@@ -21,7 +17,9 @@ pub view SpanSwitch() {
 pub view Steady(wording: view(Span)) {
   <div class="steady">
     for choice in Span.all {
-      <div class={if choice == figures.span { "chosen" } else { "unseen" }}>wording(choice)</div>
+      <div class={if choice == figures.span { "chosen" } else { "unseen" }}>
+        wording(choice)
+      </div>
     }
   </div>
 }

@@ -126,7 +126,13 @@ fn list_changes() -> List<Change> {
     for site in preview.shown_delta.sites(kind) {
       (left, change) = (figures.at(site), preview.change_at(site))
       if change != 0 {
-        changes.push(Change { id: site.id(), title: site.title(), left: left.yearly, shown: left.cents, change })
+        changes.push(Change {
+          id: site.id(),
+          title: site.title(),
+          left: left.yearly,
+          shown: left.cents,
+          change,
+        })
       }
     }
   }

@@ -28,9 +28,7 @@ pub fn balanced<J: Key + Copy + Owned>(
 ) -> List<Int> {
   require max_leeway >= 6
   claim result.size == legs.size
-  claim every i in 0..legs.size {
-    result[i] >= 0 and is_within(result[i], legs[i].yearly, max_leeway)
-  }
+  claim every i in 0..legs.size { is_allowed(result[i], legs[i].yearly, max_leeway) }
 
   yearly = legs.map(leg => leg.yearly)
   var cents = yearly.map(nearest), spare = supplies, passes = List<Pass>()
@@ -55,11 +53,18 @@ fn even_out(
   passes: [Pass],
   max_leeway: Int,
 ) {
+  proved require max_leeway >= 6 and are_allowed(cents, yearly, 6)
+  claim are_allowed(cents, yearly, max_leeway)
+
   var exits = List.filled(spare.size, List<Pass>()), leeway = 6
   for pass in passes { exits[pass.from].push(pass) }
   while spare.any(it => it > 0) {
+    invariant leeway <= max_leeway and are_allowed(cents, yearly, max_leeway)
+
     route = find_route(cents, yearly, spare, exits, leeway)
     for (pass, moved) in route {
+      invariant are_allowed(cents, yearly, max_leeway)
+
       cents[pass.leg] = moved
       spare[pass.from] -= 1
       spare[pass.to] += 1
@@ -81,13 +86,19 @@ fn find_route(
   exits: [List<Pass>],
   leeway: Int,
 ) -> List<(Pass, Int)> {
+  claim every step in result { is_sound(step, yearly, leeway) }
+
   var reached_by = List<(Pass, Int)?>.filled(spare.size, none), queue = Deque<Size>()
   for junction, extra in spare {
     if extra > 0 { queue.push_back(junction) }
   }
 
   while queue.pop_front() is some(junction) {
+    invariant are_sound(reached_by, yearly, leeway)
+
     for pass in exits[junction] {
+      invariant are_sound(reached_by, yearly, leeway)
+
       if spare[pass.to] > 0 or reached_by[pass.to] is not none { continue }
       moved = cents[pass.leg] + pass.change
       if moved < 0 or (moved * 12 - yearly[pass.leg]).abs() > leeway { continue }
@@ -101,6 +112,8 @@ fn find_route(
 }
 
 fn traced_back(reached_by: [(Pass, Int)?], end: Size) -> List<(Pass, Int)> {
+  claim every step in result { reached_by.has(some(step)) }
+
   var route = List<(Pass, Int)>(), junction = end
   while reached_by[junction] is some(step) {
     route.push(step)
@@ -108,4 +121,24 @@ fn traced_back(reached_by: [(Pass, Int)?], end: Size) -> List<(Pass, Int)> {
   }
 
   route
+}
+
+// What the claims above say.
+
+spec fn is_allowed(monthly: Int, yearly: Int, leeway: Int) -> Bool {
+  monthly >= 0 and is_within(monthly, yearly, leeway)
+}
+
+spec fn are_allowed(cents: [Int], yearly: [Int], leeway: Int) -> Bool {
+  cents.size == yearly.size and every i in 0..cents.size { is_allowed(cents[i], yearly[i], leeway) }
+}
+
+spec fn is_sound(step: (Pass, Int), yearly: [Int], leeway: Int) -> Bool {
+  step.0.leg < yearly.size and is_allowed(step.1, yearly[step.0.leg], leeway)
+}
+
+spec fn are_sound(steps: [(Pass, Int)?], yearly: [Int], leeway: Int) -> Bool {
+  every found in steps {
+    if found is some(step) { is_sound(step, yearly, leeway) }
+  }
 }

@@ -12,7 +12,14 @@ const spreading_time = 4s
 var dyed_incomes: List<Text> = []
 
 // `number` is its place among all the tints.
-pub data Tint { key income: Text, number: Size, color: Int, is_dropped: Bool, is_spreading: Bool, dye: Dye }
+pub data Tint {
+  key income: Text,
+  number: Size,
+  color: Int,
+  is_dropped: Bool,
+  is_spreading: Bool,
+  dye: Dye,
+}
 
 // Every income has one, whether or not it has been dropped.
 pub live all = tints_for(dye.follow_all(preview.shown_delta))

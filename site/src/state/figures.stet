@@ -18,6 +18,7 @@ pub live period = "a {@span.name}"
 pub live stretch: Text = if @span == :year { "the year" } else { "a month" }
 
 live monthly_delta = monthly.delta_of(preview.river)
+
 live monthly_dye =
   monthly.dye_at_ends(dyes.all.map(tint => tint.dye), preview.shown_delta, @monthly_delta)
 
@@ -34,7 +35,10 @@ pub fn at(site: Site) -> Figure {
 // `number` is the channel's place in its delta.
 pub fn on_channel(number: Size) -> Figure {
   yearly = preview.shown_delta.channels[number].cents
-  Figure { cents: if @span == :year { yearly } else { @monthly_delta.channels[number].cents }, yearly }
+  Figure {
+    cents: if @span == :year { yearly } else { @monthly_delta.channels[number].cents },
+    yearly,
+  }
 }
 
 pub data Sides { money_in: Figure, money_out: Figure, surplus: Figure, shortfall: Figure }
