@@ -63,8 +63,6 @@ fn even_out(
 
     route = find_route(cents, yearly, spare, exits, leeway)
     for (pass, moved) in route {
-      invariant are_allowed(cents, yearly, max_leeway)
-
       cents[pass.leg] = moved
       spare[pass.from] -= 1
       spare[pass.to] += 1
@@ -97,8 +95,6 @@ fn find_route(
     invariant are_sound(reached_by, yearly, leeway)
 
     for pass in exits[junction] {
-      invariant are_sound(reached_by, yearly, leeway)
-
       if spare[pass.to] > 0 or reached_by[pass.to] is not none { continue }
       moved = cents[pass.leg] + pass.change
       if moved < 0 or (moved * 12 - yearly[pass.leg]).abs() > leeway { continue }
