@@ -161,6 +161,13 @@ test "every label fits the picture, whatever its letters, its sum and its dyes" 
   }
 }
 
+test "a month's labels fit the room that's kept for the year's" {
+  name = "W".repeat(30)
+  tab = open_with("Pay -> {name}: {each("0.01", "1", "999,999,999.99")}")
+  for step in ["Dye Pay", "Month"] { tab.click(step) }
+  expect_all_inside(tab)
+}
+
 const channel_styles: [u8] = embed "map/streams.css"
 const key_styles: [u8] = embed "map/map.css"
 

@@ -241,3 +241,16 @@ test "on a phone, the switch is beside a preview's Amount field" {
   tab.tap("Month")
   expect cells(tab, ".changes") == "Rent | $2,500 | +$200 | Joint account lagoon | $360 | −$200"
 }
+
+test "a dye by the month outlasts its places, a circle and an empty budget" {
+  set_time_limit(120s)
+  tab = by_the_month(budget_c)
+  tab.click("Dye Pay")
+  for text in ["Pay -> Hat 24", "Pay -> Hat 1\nHat -> Pay 1", "", "Tips -> Gum 1\nPay -> Gum 36"] {
+    tab.type("Budget lines", "")
+    tab.paste("Budget lines", text)
+    expect chosen(tab) == ["Month"]
+  }
+
+  expect labels(tab, ["Gum"], ".share") == "● 97% · $3"
+}
