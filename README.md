@@ -71,9 +71,10 @@ Lines in words take part in a preview too.
 By the month, each figure is a twelfth of the year's, and the key measures a round sum a month. A tip gives the month's sum first, and the year's in brackets. A twelfth isn't always whole cents, so:
 
 - Figures are rounded to the nearest cent wherever they then add up. Where they wouldn't, some take the cent on the other side, so that every fork still balances. $100 a year split in half shows as $8.33 in, and $4.17 and $4.16 out. A twelfth that's whole cents is never moved, so a line that was typed by the month shows just what was typed.
-- Dye is rounded to fit those labels, which can put it a cent or two further off.
+- The totals add up too, and so do the lines out of an income or into spending. By the year, a tip's "about" is always the nearest cent, so it can be a cent from the month's label.
+- Dye is rounded to fit those labels, which on rare budgets puts it a cent or more from its twelfth. It never goes where it didn't by the year, so with lines of a few cents, a cent may be left clear.
 - Money that rounds to nothing shows as `<$0.01`, so no lagoon, shortfall or warning disappears.
-- A preview's changes and its warning are the nearest twelfth of the year's. A preview is rounded afresh, just as it would be once kept, so a label can shift by a cent that isn't listed as a change.
+- A preview's changes and its warning are the nearest twelfth of the year's, and so can be a cent from the difference between two labels. A preview is rounded afresh, just as it would be once kept, so a label can shift by a cent that isn't listed as a change.
 
 The budget is saved in the browser, where it outlasts a crash, and is sent nowhere. **Download** and **Open** move it as a text file.
 
@@ -120,16 +121,21 @@ The proofs start from the flows that were read, and stop at the figures that the
 
 One thing is checked on every call and not proved: that a sum which is divided, of dye, of trimming or of a fork's need, is no more than its branches have room for. The page would panic if it were.
 
+**By the month, the figures are twelfths that still add up.**
+- Proved: each line is less than a cent from a twelfth of its year, and is exactly that when it's whole cents, as it is for a line typed by the month. Every fork balances to the cent on those lines. Together the dyes never hold more of a place than it has money. That goes for previews too.
+- Tested: every other figure but dye, such as a lagoon, a place or a total, is also less than a cent from its twelfth, and all are the nearest cents whenever those add up. On budgets of up to 16 lines, each dye is within two cents of its twelfth, and adds up to its income unless the lines are of a few cents.
+- Tested: the labels, tables, tips and warning show those figures. The switch moves no channel, and leaves the text, the dyes, a preview and what Keep this writes as they were.
+
 **Channels are ordered to reduce crossings.** This is only tested. The order is never worse than the one that the search starts from, and rivers that never join and have no shortfall are drawn with no crossings. A shortfall joins from the side, so it may have to cross a neighbor to reach its fork. On thirty sample budgets whose rivers do join, about nine crossings in ten are removed. The order isn't always the best possible, and a preview keeps the one that it began with.
 
 ## The code
 
 | In site/src | |
 |-|-|
-| rules/ | Money, lines, names, circles, amounts in words, balances, dye, committed parts and previews. It has no vars or views |
+| rules/ | Money, lines, names, circles, amounts in words, balances, dye, committed parts, previews and twelfths. It has no vars or views |
 | rules/proofs/ | The lemmas behind the claims about dye, lines in words and previews |
 | layout/ | Columns, their order, heights and curves. It has no vars or views either |
-| state/ | The saved text, the preview, the frame's shape and the dyes that have been dropped |
+| state/ | The saved text, the preview, the frame's shape, the dyes that have been dropped, and the figures by the year or the month |
 | map/ | The SVG |
 | panels/ | The editor, the tables and the controls |
 
