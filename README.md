@@ -80,7 +80,12 @@ The budget is saved in the browser, where it outlasts a crash, and is sent nowhe
 
 ## The rules that it keeps
 
-The proofs start from the flows that were read, and stop at the figures that the views are given. Reading the typed lines and writing them back are only tested, though it's proved that there are at most 200 flows, that no two share a line, and that no two have words that clash. Which lines are left out, and with what advice, is only tested. That the page hands each rule the right budget is only tested, and so is all that the views draw. Apart from the search for a circle, the proofs are about calls that return, and it's only tested that the code doesn't panic or hang.
+The proofs start from the flows that were read, and stop at the figures that the page is given to draw. For every rule below, these are only tested:
+
+- Reading the typed lines and writing them back, including which lines are left out and with what advice. It's proved just that there are at most 200 flows, that no two share a line, and that no two have words that clash.
+- That the page hands each rule the right budget and the right amount.
+- All that's drawn.
+- That the code doesn't panic or hang, apart from the search for a circle.
 
 **At every fork, money in equals money out plus a visible surplus or shortfall, to the cent.**
 - Proved: each flow becomes a channel of the same amount. A place is a fork just when it has flows both in and out, and is otherwise an income or spending. A fork's lagoon is exactly what its flows leave over, its shortfall is exactly what they overspend, and there are no other channels. The layout marks each lagoon and shortfall of a cent or more, and every place, with the right sum. That goes for previews too.
@@ -105,15 +110,18 @@ The proofs start from the flows that were read, and stop at the figures that the
 - Tested: all of an income ends in spending or a lagoon. Rounding also adds up from fork to fork. On budgets of up to 14 lines, the cents by which a share misses the exact one are at most the number of incomes times the number of forks. A test with 100 incomes has the last one 66 cents out.
 
 **A preview is fair.**
-- Proved: rounding a drag or an arrow key to a round sum never moves the channel the other way. Telling which way the pointer pulled is only tested.
+- Proved: when a channel is dragged or given an arrow key, rounding to a round sum never moves it the other way.
+- Not proved: the amount that a drag starts from, which way it pulled, and the slider. One case is known to be wrong: during a preview, pressing another channel that it has changed can give that channel an amount you didn't ask for (see REVIEWS.md).
 - Proved: the resized line gets just the amount that was asked for. No other line with a sum grows or goes below its committed part, no other fixed line changes, and nothing changes but amounts and the tried line's words.
-- Proved: each place trims exactly what it can no longer pay once its lagoon is drained and `the rest` is down to its committed part, or the whole uncommitted parts of its other branches if that's less. An `as needed` line is one of those branches, at the size that it has after following the tried line. A shortfall that the place already had isn't charged to them, unless it's fed `as needed` and that line ends below a billion.
-- Proved: each branch that can give bears a share of that, in proportion to its uncommitted part. The rounding is under a cent for each payment of whichever of them is paid most often, so under 12 cents a year if they're monthly, and always under 52. A line in words is rounded as if it had the budget's commonest period.
+- Proved: a place first uses up its lagoon and the uncommitted part of `the rest`. Then it trims its other branches by exactly what it still can't pay, as far as their uncommitted parts go. An `as needed` line is trimmed like the others, once it has followed the tried line.
+- Proved: nothing is trimmed to pay off a shortfall that was already there. The exception is a fork that's fed `as needed`, if that line ends below a billion.
+- Proved: the branches share a trim in proportion to their uncommitted parts. Rounding moves a share by less than 52 cents a year, and by less than 12 if they're all monthly sums. A line in words is rounded as if it had the budget's commonest period, but where one shares the trim, only the 52 cents is proved.
 - Tested: previews with lines in words match a plain model. A budget whose sums are all in one period stays in it, unless a line in words is tried. Where periods are mixed, a trimmed line may be rewritten by the year.
 
 **A preview keeps fixed bills paid.**
 - Proved: widening a channel makes or deepens a shortfall only at its payer, or at forks reached from there by `the rest` lines alone. With no lines in words, that's just the fork that it leaves. The one exception is a fork whose `as needed` line has stopped at a billion.
-- Proved: the committed parts follow the three rules above, and the two for forks that are fed `as needed`. The shares of a fork's need add up to just that need, or to the whole of those lines if that's less, so no bill is a cent short. Each share is rounded as a trim is, and that rounding can add up from fork to fork.
+- So a fixed bill can still go unpaid at those forks, or wherever you narrow a line below its committed part. The bill keeps its amount, and the gap shows as a shortfall.
+- Proved: the committed parts follow the rules under "Using it". The lines into a fork commit all that it needs, to the cent, or all that they carry if that's less. Each line's share is rounded as a trim is, and that rounding can add up from fork to fork.
 
 **No preview raises an income without a warning.**
 - Proved: the list that the warning is drawn from has every income that has grown, with the exact sum, and no other.
@@ -122,8 +130,10 @@ The proofs start from the flows that were read, and stop at the figures that the
 One thing is checked on every call and not proved: that a sum which is divided, of dye, of trimming or of a fork's need, is no more than its branches have room for. The page would panic if it were.
 
 **By the month, the figures are twelfths that still add up.**
-- Proved: each line is less than a cent from a twelfth of its year, and is exactly that when it's whole cents, as it is for a line typed by the month. Every fork balances to the cent on those lines. Together the dyes never hold more of a place than it has money. That goes for previews too.
-- Tested: every other figure but dye, such as a lagoon, a place or a total, is also less than a cent from its twelfth, and all are the nearest cents whenever those add up. On budgets of up to 16 lines, each dye is within two cents of its twelfth, and adds up to its income unless the lines are of a few cents.
+- Proved: each line is less than a cent from a twelfth of its year, and is exactly that when it's whole cents, as it is for a line typed by the month. Together the dyes never hold more of a lagoon, or of any spending, than it has money. That goes for previews too.
+- Tested: the figures shown at each fork add up to the cent. That isn't proved, since the proofs would let rounding leave a few stray cents that the page doesn't show.
+- Tested: each lagoon, shortfall, place and total is less than a cent from its twelfth. Lines and these figures are the nearest cents whenever those add up.
+- Tested: on budgets of up to 16 lines, each dye is within two cents of its twelfth, and adds up to its income unless the lines are of a few cents.
 - Tested: the labels, tables, tips and warning show those figures. The switch moves no channel, and leaves the text, the dyes, a preview and what Keep this writes as they were.
 
 **Channels are ordered to reduce crossings.** This is only tested. The order is never worse than the one that the search starts from, and rivers that never join and have no shortfall are drawn with no crossings. A shortfall joins from the side, so it may have to cross a neighbor to reach its fork. On thirty sample budgets whose rivers do join, about nine crossings in ten are removed. The order isn't always the best possible, and a preview keeps the one that it began with.
