@@ -13,6 +13,8 @@ pub const small_budget = """
   Fun -> Trips: 200
   """
 
+pub const rent_and_food = "Pay -> Bank: 1,000\nBank -> Rent: 500\nBank -> Food: 500"
+
 // Its 39 lines have 25 kinds of spending. Four of its forks have lagoons, and four are short.
 pub fn tall_budget() -> Text {
   var lines: List<Text> = []
