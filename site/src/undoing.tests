@@ -1,6 +1,8 @@
+import random
 import test_tabs { BrowserTab, css, wait }
 
 import ./pages { open_with, rent_and_food, try_at }
+import ./state/examples
 
 with test_tabs
 
@@ -96,4 +98,101 @@ test "the undo keys take back a preview that was kept, and change nothing during
   expect budget_text(tab) == kept
   tab.click("Undo")
   expect budget_text(tab) == rent_and_food
+}
+
+const undo_keys = ["ctrl+z", "meta+z"]
+const redo_keys = ["ctrl+shift+z", "ctrl+y", "meta+shift+z", "meta+y"]
+
+// Each text that the budget has had, and which of them it ought to have now.
+data Past { texts: List<Text>, at: Int = 0 }
+
+fn Past.add(edit self, text: Text) {
+  if text == @texts[@at] { return }
+  @texts = @texts[..=@at] + [text]
+  @at += 1
+}
+
+fn Past.step(edit self, is_back: Bool) {
+  @at = if is_back { max(@at - 1, 0) } else { min(@at + 1, @texts.size - 1) }
+}
+
+type Move =
+  | line
+  | same_letter
+  | example
+  | button
+  | key
+  | key_in_menu
+  | key_in_preview
+  | key_in_dialog
+
+test "any mix of keys, buttons and edits goes through just the texts that the budget has had" {
+  set_time_limit(240s)
+  var rng = random.new(each(1, 2, 3)), past = Past { texts: [rent_and_food] }
+  var moves: List<Move> = Move.all + [:line, :line, :button, :button, :key, :key, :key, :key]
+  rng.shuffle(edit moves)
+  tab = open_saved(rent_and_food)
+  for move in [Move.line] + moves {
+    (text, is_back) = (past.texts[past.at], rng.below(2) == 0)
+    key = if is_back { undo_keys[rng.below(2)] } else { redo_keys[rng.below(4)] }
+    is_own_work = text != examples.maya_and_theo
+    match move {
+      :line => {
+        line = "a->b:{rng.below(10)}"
+        add_line(tab, line)
+        wait(3s)
+        past.add("{text}\n{line}")
+      }
+      :same_letter => {
+        for press in ["ctrl+home", "shift+right", text[..1]] { tab.press_in("Budget lines", press) }
+        wait(3s)
+      }
+      :example => {
+        start_from(tab, "Two paychecks")
+        if is_own_work { tab.click("Replace") }
+        past.add(examples.maya_and_theo)
+      }
+      :button => {
+        button = if is_back { "Undo" } else { "Redo" }
+        if tab.is_enabled(button) { tab.click(button) }
+        past.step(is_back)
+      }
+      :key => {
+        tab.press_in(["Budget lines", "The delta", "Month", "Download"][rng.below(4)], key)
+        past.step(is_back)
+      }
+      :key_in_menu => {
+        tab.click("Start from")
+        for press in [key, "escape"] { tab.press(press) }
+        past.step(is_back)
+      }
+      :key_in_preview => {
+        try_at(tab, if text.starts_with("Pay") { "Bank → Rent" } else { "Home → Rent" }, "7")
+        for target in ["Amount", "Put it back"] { tab.press_in(target, key) }
+        tab.click("Put it back")
+      }
+      :key_in_dialog => if is_own_work {
+        start_from(tab, "A blank page")
+        tab.press(key)
+        tab.click("Cancel")
+      }
+    }
+
+    expect (move, budget_text(tab)) == (move, past.texts[past.at])
+    expect (move, tab.is_enabled("Undo")) == (move, past.at > 0)
+    expect (move, tab.is_enabled("Redo")) == (move, past.at < past.texts.size - 1)
+  }
+}
+
+test "under a dialog, the undo keys leave what has just been typed" {
+  tab = open_saved(rent_and_food)
+  add_line(tab, "a->b:7")
+  start_from(tab, "A blank page")
+  for key in undo_keys[..] + redo_keys {
+    tab.press(key)
+    expect tab.texts(css(".totals b"))[0] == "$1,007"
+  }
+
+  tab.click("Cancel")
+  expect budget_text(tab) == "{rent_and_food}\na->b:7"
 }
