@@ -76,6 +76,8 @@ By the month, each figure is a twelfth of the year's, and the key measures a rou
 - Money that rounds to nothing shows as `<$0.01`, so no lagoon, shortfall or warning disappears.
 - A preview's changes and its warning are the nearest twelfth of the year's, and so can be a cent from the difference between two labels. A preview is rounded afresh, just as it would be once kept, so a label can shift by a cent that isn't listed as a change.
 
+**Undo and Redo** go through the last 200 changes to the text. Ctrl+Z is Undo, and Ctrl+Shift+Z and Ctrl+Y are Redo, with Command for Ctrl on a Mac. They work wherever the focus is, but during a preview or under a dialog these keys never change the budget. Nor do Undo and Redo in the browser's own menus. A reload, or a change in another tab, leaves nothing to undo.
+
 The budget is saved in the browser, where it outlasts a crash, and is sent nowhere. **Download** and **Open** move it as a text file.
 
 ## The rules that it keeps
@@ -136,6 +138,8 @@ One thing is checked on every call and not proved: that a sum which is divided, 
 - Tested: on budgets of up to 16 lines, each dye is within two cents of its twelfth, and adds up to its income unless the lines are of a few cents.
 - Tested: the labels, tables, tips and warning show those figures. The switch moves no channel, and leaves the text, the dyes, a preview and what Keep this writes as they were.
 
+**Undoing and redoing only give a text that the budget has had, and lose no step until you edit.** This is only tested, on shuffled mixes of keys, buttons and edits. A test can't reach the browser's own menus, so their commands were tried by hand.
+
 **Channels are ordered to reduce crossings.** This is only tested. The order is never worse than the one that the search starts from, and rivers that never join and have no shortfall are drawn with no crossings. A shortfall joins from the side, so it may have to cross a neighbor to reach its fork. On thirty sample budgets whose rivers do join, about nine crossings in ten are removed. The order isn't always the best possible, and a preview keeps the one that it began with.
 
 ## The code
@@ -149,4 +153,4 @@ One thing is checked on every call and not proved: that a sum which is divided, 
 | map/ | The SVG |
 | panels/ | The editor, the tables and the controls |
 
-The page uses Stet's look, icons, code_view, data_table, panes, zoomable, undo, uploads, dialog, menus, tabs, toasts and tooltips. It leaves out shortcuts, which is for a list of commands, since the only key for the whole page is Escape.
+The page uses Stet's look, icons, code_view, data_table, panes, zoomable, undo, uploads, dialog, menus, tabs, toasts and tooltips. Of shortcuts it uses only the names of keys, since that part's listener leaves Ctrl+Z to a text field.

@@ -10,6 +10,7 @@ import ./panels/sidebar { Sidebar }
 import ./panels/spans { SpanSwitch, Steady }
 import ./panels/toolbar { Toolbar }
 import ./panels/totals { Totals }
+import ./panels/undo_keys
 import ./state/preview
 
 const narrow_screen = "(max-width: 860px)"
@@ -33,7 +34,7 @@ task follow_window {
 }
 
 view Page() {
-  <div class="app" on.keydown.escape={preview.discard()}>
+  <div class="app" on.keydown={undo_keys.press(event)} on.keydown.escape={preview.discard()}>
     <header>
       <h1><Icon name={icons.waves}/>"The Household Delta"</h1>
       <div class="muted wide-only">

@@ -26,7 +26,10 @@ pub view Editor() {
       placeholder="Paycheck -> Rent: 900 a month"
       value={edit @draft}
       marks={marks_on(document.text, @marked_lines)}
-      on.input={document.set_typed(@draft)}
+      on.beforeinput={if is_browsers_undo(event) { event.prevent_default() }}
+      on.input={
+        if is_browsers_undo(event) { @draft = document.text } else { document.set_typed(@draft) }
+      }
     />
   </div>
   <ul class="problems" aria-label="Mistakes" aria-live="polite">
@@ -56,6 +59,12 @@ pub view Editor() {
       " carries what enters the first place, less its other lines out. Neither goes below $0."
     </p>
   </details>
+}
+
+// The browser's own history of the field knows only of typing, so replaying it would garble the
+// text. It doesn't always ask first, and what it has done is then put back.
+fn is_browsers_undo(change: TextEvent) -> Bool {
+  change.input_type is "historyUndo" | "historyRedo"
 }
 
 fn marks_on(text: Str, numbers: [Size]) -> List<Mark> {

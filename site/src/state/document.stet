@@ -39,6 +39,8 @@ action typing() {
 }
 
 pub fn set_typed(typed: Str) {
+  if typed == @text { return }
+
   // Wiping a selection starts a new step, or Undo would skip what had just been typed in it.
   if not typing.running or erased(@text, typed).char_count() > 1 { @history.record(@text) }
   typing()
