@@ -1,0 +1,63 @@
+import test_tabs { BrowserTab, css }
+
+import ./layout/course { Point }
+import ./pages { cells, channel, open_page, open_with, rent_and_food, stroke_width, try_at }
+
+with test_tabs
+
+fn at_desk(tab: BrowserTab) -> BrowserTab {
+  tab.resize(1440, 900)
+  tab
+}
+
+// A channel's water as it's drawn, in the pixels of the map's frame.
+data Drawn { middle: List<Point>, width: F64 }
+
+fn drawn(tab: BrowserTab, water: Str) -> Drawn {
+  (frame, ruler) = (tab.bounding_box(css(".map")), tab.bounding_box(css("#ruler")))
+  zoom = ruler.width / 100.0
+  path = tab.attribute(water, "d") else panic("it has no course")
+  middle = path[1..].split('L').list().map(point => {
+    at = point.words().list().filter_map(it => it.to_float())
+    Point { x: ruler.x - frame.x + at[0] * zoom, y: ruler.y - frame.y + at[1] * zoom }
+  })
+
+  Drawn { middle, width: stroke_width(tab, water) * zoom }
+}
+
+fn water_of(tab: BrowserTab, title: Str) -> Drawn { drawn(tab, channel(title, ".water")) }
+
+// So many pixels from the middle toward the lower bank, halfway along the first bend.
+fn Drawn.across(self, pixels: F64) -> Point {
+  (before, at, after) = (@middle[9], @middle[10], @middle[11])
+  (run, drop) = (after.x - before.x, after.y - before.y)
+  length = (run * run + drop * drop).sqrt()
+  Point { x: at.x - drop / length * pixels, y: at.y + run / length * pixels }
+}
+
+// `side` is 1 for the lower bank, and -1 for the upper.
+fn Drawn.bank(self, side: F64) -> Point { @across(side * @width / 2.0) }
+
+fn pull(tab: BrowserTab, from: Point, pixels_down: F64) {
+  tab.point_at(css(".map"), from.x, from.y)
+  tab.pointer_down()
+  tab.point_at(css(".map"), from.x, from.y + pixels_down)
+  tab.pointer_up()
+}
+
+test "a second channel is pulled from its typed amount, and not from what a preview left it" {
+  tab = at_desk(open_with(rent_and_food))
+  if each(false, true) { try_at(tab, "Bank → Rent", "700") }
+  pull(tab, water_of(tab, "Bank → Food").bank(1.0), 8.0)
+  expect tab.value("Amount") == "550"
+  expect cells(tab, ".changes") == "Rent | $450 | −$50 | Food | $550 | +$50"
+}
+
+test "a click that slips on a second channel leaves it as it was typed" {
+  tab = at_desk(open_page())
+  for (title, typed) in [("Everyday → Groceries", "900"), ("Joint account → Home", "31,680")] {
+    try_at(tab, "Home → Rent", "3,400")
+    pull(tab, water_of(tab, title).across(0.0), 1.0)
+    expect tab.value("Amount") == typed and tab.is_disabled("Keep this")
+  }
+}
