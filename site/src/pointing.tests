@@ -61,3 +61,46 @@ test "a click that slips on a second channel leaves it as it was typed" {
     expect tab.value("Amount") == typed and tab.is_disabled("Keep this")
   }
 }
+
+const chained = """
+  Pay -> Bank: 1,000
+  Bank -> Rent: 500
+  Bank -> Card: as needed
+  Card -> Food: 300
+  Bank -> Savings: the rest
+  """
+
+// The Amount once the button is down, after a slip of two pixels, and after a long pull outward.
+fn amounts_in_drag(tab: BrowserTab, title: Str) -> List<Text> {
+  from = water_of(tab, title).bank(1.0)
+  tab.point_at(css(".map"), from.x, from.y)
+  tab.pointer_down()
+  var amounts: List<Text> = [tab.value("Amount")]
+  for pixels in [2.0, 150.0] {
+    tab.point_at(css(".map"), from.x, from.y + pixels)
+    amounts.push(tab.value("Amount"))
+  }
+
+  tab.pointer_up()
+  amounts
+}
+
+test "a drag starts from what its preview shows, whatever was being tried before" {
+  set_time_limit(120s)
+  (title, typed) = each(
+    ("Pay → Bank", "1,000"),
+    ("Bank → Card", "300"),
+    ("Card → Food", "300"),
+    ("Bank → Savings", "200"),
+  )
+  tab = at_desk(open_with(chained))
+  afresh = amounts_in_drag(tab, title)
+  expect afresh[..2] == [typed, typed] and afresh[2] != typed
+  expect amounts_in_drag(tab, title)[..2] == [afresh[2], afresh[2]]
+
+  // These make a lagoon or a shortfall, trim the others, and shrink the whole map.
+  for amount in ["0", "800", "900,000,000"] {
+    try_at(tab, "Bank → Rent", amount)
+    expect (amount, amounts_in_drag(tab, title)) == (amount, afresh)
+  }
+}
