@@ -16,8 +16,15 @@ const least_pull = 3.0
 const thin_channel = 14.0
 
 // `outward` is 1 if pulling down widens the channel, and -1 if pulling up does. On a thin channel
-// it's none until the first pull, which is taken to be outward.
-data Drag { pointer: Int, start_y: F64, start_cents: Cents, cents_per_pixel: F64, outward: F64? }
+// it's none until the first pull, which is taken to be outward. `cents_per_pixel` is measured at
+// that pull too, since a press that ends another channel's preview can resize the map.
+data Drag {
+  pointer: Int,
+  start_y: F64,
+  start_cents: Cents,
+  outward: F64?,
+  cents_per_pixel: F64? = none,
+}
 
 pub view Grip(stream: Stream, line: Size) {
   var drag: Drag? = none
@@ -28,12 +35,12 @@ pub view Grip(stream: Stream, line: Size) {
     if press.button != 0 or (press.touch and preview.chosen_line != line) { return }
     press.stop_propagation()
     preview.choose(line)
+    trial = preview.trial else return
     zoom = pixels_per_unit() else return
     @drag = Drag {
       pointer: press.id,
       start_y: press.client_y,
-      start_cents: stream.channel.cents,
-      cents_per_pixel: 1.0 / (preview.shown_chart.scale * zoom),
+      start_cents: trial.cents,
       outward: if stream.width * zoom < thin_channel { none } else { side },
     }
   }
@@ -45,10 +52,12 @@ pub view Grip(stream: Stream, line: Size) {
     distance = move.client_y - held.start_y
     if distance.abs() < least_pull { return preview.set_cents(held.start_cents) }
 
+    zoom = pixels_per_unit() else return
+    cents_per_pixel = held.cents_per_pixel else (1.0 / (preview.shown_chart.scale * zoom))
     outward = held.outward else (distance / distance.abs())
-    change = (distance * outward * held.cents_per_pixel).to_int_clamped(-max_cents, max_cents)
+    change = (distance * outward * cents_per_pixel).to_int_clamped(-max_cents, max_cents)
     preview.set_cents(trial.dial.pulled(held.start_cents, change))
-    @drag = Drag { ..held, outward }
+    @drag = Drag { ..held, outward, cents_per_pixel }
   }
 
   fn cancel() {
