@@ -1,7 +1,7 @@
-import test_tabs { BrowserTab, css }
+import test_tabs { BrowserTab, css, role, wait }
 
 import ./layout/course { Point }
-import ./pages { cells, channel, open_page, open_with, rent_and_food, stroke_width, try_at }
+import ./pages { cells, channel, open_page, open_with, rent_and_food, site, stroke_width, try_at }
 
 with test_tabs
 
@@ -103,4 +103,43 @@ test "a drag starts from what its preview shows, whatever was being tried before
     try_at(tab, "Bank → Rent", amount)
     expect (amount, amounts_in_drag(tab, title)) == (amount, afresh)
   }
+}
+
+const three_bills = """
+  Pay -> Bank: 4,000 a month
+  Bank -> Rent: 2,000 a month
+  Bank -> Bills: 60 a month   # phone
+  Bank -> Bills: 90 a month   # power
+  Bank -> Bills: 50 a month   # water
+  """
+
+// Channels count from 0, in the order that they're drawn.
+fn nth_channel(number: Int, part: Str) -> Text {
+  css(".stream:nth-child({number + 1} of .stream) {part}")
+}
+
+fn tips_at(tab: BrowserTab, spot: Point) -> List<Text> {
+  tab.point_at(css(".map"), spot.x, spot.y)
+  wait(400ms)
+  tab.texts(role(:tooltip))
+}
+
+fn click_at(tab: BrowserTab, spot: Point) { pull(tab, spot, 0.0) }
+
+test "each of three thin lines between the same places has its own tip and click" {
+  set_time_limit(120s)
+  tab = at_desk(open_with(three_bills))
+  for _ in 0..each(0, 2) { tab.click("Zoom in") }
+  bills = [2, 3, 4].map(n => drawn(tab, nth_channel(n, ".water")).across(0.0)).sorted_by(it => it.y)
+  for i, (month, year) in [("60", "720"), ("90", "1,080"), ("50", "600")] {
+    expect tips_at(tab, bills[i]) == ["Bank → Bills: ${year} a year (${month} a month)"]
+    click_at(tab, bills[i])
+    expect tab.value("Amount") == month
+  }
+
+  click_at(tab, bills[0])
+  tab.type("Amount", "70")
+  tab.click("Keep this")
+  expect tab.value("Budget lines") == three_bills.replace("60", "70")
+  expect tab.texts(site("Bank lagoon", ".amount")) == ["$21,480"]
 }
