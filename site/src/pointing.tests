@@ -1,7 +1,9 @@
-import test_tabs { BrowserTab, css, role, wait }
+import random
+import test_tabs { BoundingBox, BrowserTab, css, role, wait }
 
 import ./layout/course { Point }
 import ./pages { cells, channel, open_page, open_with, rent_and_food, site, stroke_width, try_at }
+import ./state/examples
 
 with test_tabs
 
@@ -142,4 +144,148 @@ test "each of three thin lines between the same places has its own tip and click
   tab.click("Keep this")
   expect tab.value("Budget lines") == three_bills.replace("60", "70")
   expect tab.texts(site("Bank lagoon", ".amount")) == ["$21,480"]
+}
+
+// How far a spot is outside the water, which is less than 0 if it's in it.
+fn Drawn.gap_to(self, spot: Point) -> F64 {
+  var least = 1e9
+  if not (@middle[0].x <= spot.x <= @middle[@middle.size - 1].x) { return least }
+  for i in 1..@middle.size {
+    (from, to) = (@middle[i - 1], @middle[i])
+    (run, drop, x, y) = (to.x - from.x, to.y - from.y, spot.x - from.x, spot.y - from.y)
+    part = ((x * run + y * drop) / (run * run + drop * drop)).clamp(0.0, 1.0)
+    (across, down) = (x - part * run, y - part * drop)
+    least = min(least, (across * across + down * down).sqrt())
+  }
+
+  least - @width / 2.0
+}
+
+// `channel` is the one that's meant, as `nth_channel` counts them.
+data Target { spot: Point, channel: Int }
+
+// Spots in the water of each typed channel and on the land beside it, going by the picture alone.
+fn draw_targets(tab: BrowserTab, count: Int) -> List<Target> {
+  waters = List.filled_by(tab.count(css(".stream")), n => drawn(tab, nth_channel(n, ".water")))
+  is_typed = List.filled_by(waters.size, n => tab.count(nth_channel(n, ".grip")) == 1)
+  frame = tab.bounding_box(css(".map"))
+  (places, labels) =
+    (tab.bounding_boxes(css(".weir, .pool")), tab.bounding_boxes(css("#delta text")))
+  var targets = List<Target>(), rng = random.new(5)
+  while targets.size < count {
+    near = waters[rng.below(waters.size)]
+    at = near.middle[rng.below(near.middle.size - 1)]
+    spot = Point { x: at.x, y: at.y + (rng.float() - 0.5) * (near.width + 4.0) }
+    dot = BoundingBox {
+      x: frame.x + spot.x - 2.0,
+      y: frame.y + spot.y - 2.0,
+      width: 4.0,
+      height: 4.0,
+    }
+
+    gaps = waters.map(water => water.gap_to(spot))
+    nearest = gaps.sorted()
+    is_in_frame = 0.0 < spot.x < frame.width and 0.0 < spot.y < frame.height
+    if places.any(it => it.overlaps(dot)) or not is_in_frame { continue }
+
+    // A path is written to a tenth of a unit, so these are too close to call.
+    if gaps.any(gap => gap.abs() < 0.05) or nearest[1] - nearest[0] < 0.05 { continue }
+    if nearest[0] > 0.0 and labels.any(it => it.overlaps(dot)) { continue }
+    meant = gaps.find_last_where(gap => gap < 0.0) else gaps.find(nearest[0]) else continue
+    if is_typed[meant] { targets.push(Target { spot, channel: meant }) }
+  }
+
+  targets
+}
+
+// Thin lines and one of $0 run side by side, and cross each other and wider ones.
+const tangled = """
+  Ann -> Bank: 3,000
+  Ann -> Jar: 40
+  Bob -> Jar: 25
+  Bob -> Bank: 60
+  Ann -> Gum: 15
+  Bank -> Gum: 20
+  Bank -> Rent: 2,900
+  Bank -> Gum: 35
+  Bank -> Tea: 0
+  Bank -> Tea: 12
+  Jar -> Rent: 30
+  Jar -> Tea: 45
+  """
+
+fn is_chosen(tab: BrowserTab, number: Int) -> Bool {
+  tab.count(css(".stream.chosen:nth-child({number + 1} of .stream)")) == 1
+}
+
+test "a tip and a click go to the water on top, or from the land to the nearest bank" {
+  set_time_limit(240s)
+  tab = at_desk(open_with(each(three_bills, tangled, examples.maya_and_theo)))
+  for target in draw_targets(tab, 25) {
+    tip = tab.attribute(nth_channel(target.channel, ".grip"), "data-tip") else panic("no tip")
+    expect (target, tips_at(tab, target.spot)) == (target, [tip])
+    click_at(tab, target.spot)
+    expect is_chosen(tab, target.channel) and tab.is_focused(nth_channel(target.channel, ".grip"))
+  }
+}
+
+fn tap_at(tab: BrowserTab, spot: Point) {
+  tab.finger_down(css(".map"), spot.x, spot.y)
+  tab.finger_up()
+
+  // Two quick taps would zoom in.
+  wait(1s)
+}
+
+test "a tap goes to the water on top, or from the land to the nearest bank" {
+  set_time_limit(240s)
+  tab = open_page(is_phone: true)
+  tab.type("Budget lines", each(three_bills, tangled))
+  for target in draw_targets(tab, 20) {
+    tap_at(tab, target.spot)
+    expect (target, is_chosen(tab, target.channel)) == (target, true)
+  }
+}
+
+test "water is picked through a label, which has its own tip over the land" {
+  tab = at_desk(open_page())
+  (frame, label) = (tab.bounding_box(css(".map")), tab.bounding_box(site("Fun money", ".amount")))
+  (left, y) = (label.x - frame.x, label.y + label.height / 2.0 - frame.y)
+  behind = water_of(tab, "Joint account → Fun money").middle.min_by(it => (it.y - y).abs())
+    else panic("it has no course")
+  expect left < behind.x < left + label.width
+  expect tips_at(tab, behind) == ["Joint account → Fun money: $6,000 a year ($500 a month)"]
+  click_at(tab, behind)
+  expect tab.value("Amount") == "500"
+  expect tips_at(tab, Point { x: left + label.width - 5.0, y })
+    == ["Fun money: $10,800 in = $13,200 out − $2,400 short"]
+}
+
+test "a tap beside a fork or a spring goes to the water, and one on them or on the sea doesn't" {
+  open_with(three_bills).close()
+  tab = open_page(is_phone: true)
+  tab.click("Show all")
+  frame = tab.bounding_box(css(".map"))
+  (spring, weir) = (tab.bounding_box(site("Pay", ".pool")), tab.bounding_box(site("Bank", ".weir")))
+  rent = water_of(tab, "Bank → Rent").middle
+  (weir_end, level) = (weir.x + weir.width - frame.x, spring.y + spring.height / 2.0 - frame.y)
+  spring_end = spring.x + spring.width - frame.x
+  for (x, y, amount, dyes) in [
+    (weir_end + 2.0, rent[0].y, "2,000", 1),
+    (spring_end + 2.0, level, "4,000", 1),
+    (rent[0].x + 0.5, rent[0].y, "4,000", 1),
+    (rent[21].x - 2.0, rent[21].y, "4,000", 1),
+    (weir_end + 2.0, rent[0].y, "2,000", 1),
+    (spring_end - 8.0, level, "2,000", 0),
+  ] {
+    tap_at(tab, Point { x, y })
+    expect (tab.value("Amount"), tab.count(css(".stain"))) == (amount, dyes)
+  }
+}
+
+test "a channel of $0 is pulled open from the land on either side" {
+  tab = at_desk(open_with("{rent_and_food}\nBank -> Fun: 0"))
+  side = each(-1.0, 1.0)
+  pull(tab, water_of(tab, "Bank → Fun").across(side * 3.0), side * 8.0)
+  expect tab.value("Amount") == "50"
 }
