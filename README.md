@@ -64,6 +64,8 @@ Lines in words take part in a preview too.
 
 **Keep this** rewrites the sums that changed, and Escape puts everything back. A line keeps its period, unless that would take a fraction of a cent, and is then written by the year. Only the tried line has its words replaced with a sum. If another line was left out for clashing with those words, it gets a `#` in front, or it would come in and change the figures that the preview showed. The panel says both beforehand.
 
+**The pointer goes to the channel whose water is under it,** for a click, a tap, a drag or a tip, even through a label. Where channels cross, that's the one on top. From the land just beside a channel it goes to the nearest bank, which is how you grab a very thin one, or one of $0. One that has no land or water of its own can be reached with Tab.
+
 **Rest the pointer on a channel or a place,** or reach it with Tab, to see its figures, and a line's words if it has them. If the map is zoomed in, it moves to show whatever Tab reaches, at the same zoom. For a channel, that's its downstream end.
 
 **Choose Year or Month** with the switch below the map. It starts at Year, and the browser remembers the choice, which isn't downloaded and isn't a step for Undo. It changes only how figures are shown. No channel moves, percentages stay as they are, and what you type keeps its own period, as do a preview's Amount field, its slider and what it quotes from the budget.
@@ -138,6 +140,10 @@ One thing is checked on every call and not proved: that a sum which is divided, 
 - Tested: on budgets of up to 16 lines, each dye is within two cents of its twelfth, and adds up to its income unless the lines are of a few cents.
 - Tested: the labels, tables, tips and warning show those figures. The switch moves no channel, and leaves the text, the dyes, a preview and what Keep this writes as they were.
 
+**Pointing at a channel's water chooses that channel.**
+- Proved: of the channels whose water is found to be under the pointer, the one that's drawn last is picked. Measuring where the pointer is, and picking from the land, are only tested.
+- Tested: tips, clicks and taps at random spots go to the channel that the picture shows there.
+
 **Undoing and redoing only give a text that the budget has had, and lose no step until you edit.** This is only tested, on shuffled mixes of keys, buttons and edits. A test can't reach the browser's own menus, so their commands were tried by hand.
 
 **Channels are ordered to reduce crossings.** This is only tested. The order is never worse than the one that the search starts from, and rivers that never join and have no shortfall are drawn with no crossings. A shortfall joins from the side, so it may have to cross a neighbor to reach its fork. On thirty sample budgets whose rivers do join, about nine crossings in ten are removed. The order isn't always the best possible, and a preview keeps the one that it began with.
@@ -148,7 +154,7 @@ One thing is checked on every call and not proved: that a sum which is divided, 
 |-|-|
 | rules/ | Money, lines, names, circles, amounts in words, balances, dye, committed parts, previews and twelfths. It has no vars or views |
 | rules/proofs/ | The lemmas behind the claims about dye, lines in words and previews |
-| layout/ | Columns, their order, heights and curves. It has no vars or views either |
+| layout/ | Columns, their order, heights and curves, and which channel is at a point. It has no vars or views either |
 | state/ | The saved text, the preview, the frame's shape, the dyes that have been dropped, and the figures by the year or the month |
 | map/ | The SVG |
 | panels/ | The editor, the tables and the controls |

@@ -55,6 +55,25 @@ pub fn through(points: [Point]) -> Text {
   "M" + points.map(point => "{point.x.to_fixed(1)} {point.y.to_fixed(2)}").join("L")
 }
 
+// How far a point is from the course, toward its lower bank. It's none past either end, where a
+// stroke is cut off square.
+pub fn Course.offset_of(self, point: Point) -> F64? {
+  var nearest: F64? = none, is_past_previous = false
+  for i in 1..@samples.size {
+    (from, to) = (@samples[i - 1].at, @samples[i].at)
+    (run, drop, x, y) = (to.x - from.x, to.y - from.y, point.x - from.x, point.y - from.y)
+    length = (run * run + drop * drop).sqrt()
+    (along, across) = ((x * run + y * drop) / length, (y * run - x * drop) / length)
+
+    // On the outside of a bend, a point can be past one stretch and short of the next.
+    is_beside = along <= length and (along >= 0.0 or is_past_previous)
+    if is_beside and (nearest is not some(least) or across.abs() < least.abs()) { nearest = across }
+    is_past_previous = along > length
+  }
+
+  nearest
+}
+
 pub fn Course.start(self) -> Point { @samples[0].at }
 pub fn Course.end(self) -> Point { @samples[@samples.size - 1].at }
 

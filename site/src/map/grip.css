@@ -1,1 +1,2 @@
-.grip { stroke: transparent; outline: none; cursor: ns-resize; }
+.grip { stroke: transparent; outline: none; }
+.grip, .held { cursor: ns-resize; }

@@ -1,14 +1,14 @@
-// The unseen handle that lies over a channel, by which it's dragged wider or narrower.
+// The unseen handles that lie over the channels, by which they're dragged wider or narrower.
+import browser
 import page
 
+import ../layout/aim { Aim, aim_at, reach }
 import ../layout/chart { Stream }
+import ../layout/course { Point }
 import ../rules/money { Cents, max_cents }
 import ../state/figures
 import ../state/preview
 import ./tips
-
-// How far past its bank a channel can still be grabbed.
-const reach = 6.0
 
 // In screen pixels. A press that moves less than the first is a click, and in a channel that's
 // thinner than the second, nobody can aim for one bank.
@@ -19,6 +19,7 @@ const thin_channel = 14.0
 // it's none until the first pull, which is taken to be outward. `cents_per_pixel` is measured at
 // that pull too, since a press that ends another channel's preview can resize the map.
 data Drag {
+  line: Size,
   pointer: Int,
   start_y: F64,
   start_cents: Cents,
@@ -26,29 +27,71 @@ data Drag {
   cents_per_pixel: F64? = none,
 }
 
-pub view Grip(stream: Stream, line: Size) {
-  var drag: Drag? = none
-  live figure = figures.on_channel(stream.number)
+var drag: Drag? = none
+live held_line = @drag?.line
 
-  fn grab(press: PointerEvent, side: F64) {
+// The channel that the pointer was last seen at, which is worked out from the chart. Only its
+// handle reaches past its banks, since if they all did, they'd cover each other's water.
+var aimed: Aim? = none
+
+pub live aimed_line = @aimed?.line
+pub live is_on_water = @aimed_line is not none and @aimed?.is_on_water() == true
+
+// A finger's aim stays where it landed, though it may slip as it lifts.
+pub fn hover(pointer: PointerEvent) {
+  if not pointer.touch { take_aim(pointer) }
+}
+
+pub fn take_aim(pointer: PointerEvent) {
+  ruler = page.rect("#ruler") else return
+  zoom = pixels_per_unit() else return
+  point = Point { x: (pointer.client_x - ruler.x) / zoom, y: (pointer.client_y - ruler.y) / zoom }
+  @aimed = aim_at(point, preview.shown_chart.streams)
+  if @aimed is not none and is_over_cover(pointer) { @aimed = none }
+}
+
+// Channels end out of sight, under these.
+fn is_over_cover(pointer: PointerEvent) -> Bool {
+  document.elements_from_point(pointer.client_x, pointer.client_y)
+    .any(element => element.matches(".weir, .pool, .sea"))
+}
+
+// The browser may move a tap to some place that's near it, so this goes by where the finger landed.
+pub fn tap() {
+  if @aimed_line is some(line) { preview.choose(line) }
+}
+
+// Hears the presses on all the channels and their banks.
+pub view Grips(children: view()) {
+  // If the map went away during a drag, the end of that drag was never heard.
+  task let_go { @drag = none }
+
+  fn grab(press: PointerEvent) {
+    take_aim(press)
+    at = @aimed else return
+    line = at.line else return
+
     // A finger has to tap a channel before it can drag it, and otherwise moves the map.
     if press.button != 0 or (press.touch and preview.chosen_line != line) { return }
     press.stop_propagation()
     preview.choose(line)
     trial = preview.trial else return
     zoom = pixels_per_unit() else return
+    side = if at.offset < 0.0 { -1.0 } else { 1.0 }
     @drag = Drag {
+      line,
       pointer: press.id,
       start_y: press.client_y,
       start_cents: trial.cents,
-      outward: if stream.width * zoom < thin_channel { none } else { side },
+      outward: if at.width * zoom < thin_channel { none } else { side },
     }
   }
 
   fn pull(move: PointerEvent) {
     held = @drag else return
     trial = preview.trial else return
-    if held.pointer != move.id or trial.flow.line != line { return }
+    if held.pointer != move.id or trial.flow.line != held.line { return }
+    move.stop_propagation()
     distance = move.client_y - held.start_y
     if distance.abs() < least_pull { return preview.set_cents(held.start_cents) }
 
@@ -62,8 +105,23 @@ pub view Grip(stream: Stream, line: Size) {
 
   fn cancel() {
     held = @drag.take() else return
-    if preview.chosen_line == line { preview.set_cents(held.start_cents) }
+    if preview.chosen_line == held.line { preview.set_cents(held.start_cents) }
   }
+
+  <g
+    class="grips"
+    class.held={@drag is not none}
+    on.pointerdown={grab(event)}
+    on.pointermove={pull(event)}
+    on.pointerup={if @drag?.pointer == event.id { @drag = none }}
+    on.pointercancel={if @drag?.pointer == event.id { cancel() }}
+  >
+    children()
+  </g>
+}
+
+pub view Grip(stream: Stream, line: Size) {
+  live figure = figures.on_channel(stream.number)
 
   fn press_key(key: KeyEvent) {
     match key.key {
@@ -82,31 +140,22 @@ pub view Grip(stream: Stream, line: Size) {
 
   <g
     class="grip"
-    class.held={@drag is not none}
     role="slider"
     tabindex="0"
     aria-label={stream.channel.title()}
-    data-tip={if @drag is none { tips.about_channel(stream.channel, @figure) } else { none }}
+    data-tip={if @held_line == line { none } else { tips.about_channel(stream.channel, @figure) }}
     aria-valuenow={@figure.cents / 100}
     aria-valuetext="{@figure.dollars()} {figures.period}"
-    on.click={if event.touch { preview.choose(line) }}
     on.keydown={press_key(event)}
   >
     // Tab brings this spot into view, since no other channel crosses one where it arrives.
     end = stream.course.end()
     x = min(end.x, preview.shown_chart.length)
     <circle class="arrival" cx={x} cy={end.y} r="1" stroke="none"/>
-    for side in [-1, 1] {
-      breadth = stream.width / 2.0 + reach
-      <path
-        d={stream.course.path(F64(side) * breadth / 2.0)}
-        stroke-width={breadth + 0.5}
-        on.pointerdown={grab(event, F64(side))}
-        on.pointermove={pull(event)}
-        on.pointerup={@drag = none}
-        on.pointercancel={cancel()}
-      />
-    }
+    <path
+      d={stream.course.path()}
+      stroke-width={stream.width + (if @aimed_line == line { 2.0 * reach } else { 0.0 })}
+    />
   </g>
 }
 

@@ -14,6 +14,11 @@ text { fill: var(--ink); text-anchor: middle; }
   paint-order: stroke;
 }
 
+/* The pointer goes through these labels to the water that shows behind them. */
+:global(.on-water) :is(.income text, .fork text, .lagoon .name, .shortfall .name) {
+  pointer-events: none;
+}
+
 .spending text { text-anchor: start; }
 .spending .name { font-style: italic; }
 

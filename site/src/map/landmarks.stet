@@ -5,6 +5,7 @@ import ../rules/money { percent }
 import ../state/dyes
 import ../state/figures
 import ../state/preview
+import ./grip
 import ./lettering { shortened }
 import ./streams { arrival }
 import ./tips
@@ -43,7 +44,8 @@ pub view Landmarks(chart: Chart) {
   }
 }
 
-// The dye bar has a button that does the same as a click here, for those who use a keyboard.
+// The dye bar has a button that does the same as a click here, for those who use a keyboard. A
+// tap that the browser has moved here from a channel is that channel's.
 view Spring(landmark: Landmark) {
   live name = landmark.site.name
   live radius = 22.0 + landmark.width * 0.5
@@ -56,7 +58,7 @@ view Spring(landmark: Landmark) {
     class="spring dye-{tint.color}"
     class.dyed={tint.is_dropped}
     class.spreading={tint.is_spreading}
-    on.click={dyes.toggle(@name)}
+    on.click={if not event.touch or grip.aimed_line is none { dyes.toggle(@name) }}
   >
     <path class="pool" d={@shore}/>
     if tint.is_dropped { <path class="stain" d={@shore}/> }

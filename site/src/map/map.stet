@@ -13,7 +13,7 @@ import ../state/figures
 import ../state/frame
 import ../state/preview
 import ./focus { bring_into_view }
-import ./grip { Ruler }
+import ./grip { Grips, Ruler }
 import ./landmarks { Landmarks }
 import ./lettering { amount_width, max_name_width, name_width, share_width, shortened }
 import ./scenery { Land, Sea }
@@ -65,19 +65,30 @@ view Drawing(chart: Chart) {
   <svg
     id="delta"
     class.trying={preview.trial is not none}
+    class.on-water={grip.is_on_water}
     viewBox="{-left_margin} {chart.top - 10.0} {@width} {@height}"
     role="group"
     aria-label="Map"
+    on.pointerover={grip.hover(event)}
+    on.pointermove={grip.hover(event)}
   >
     <Ruler/>
-    <Land chart={chart}/>
-    <Banks streams={chart.streams}/>
-    for stream in chart.streams {
-      <Water stream={stream} scale={chart.scale} length={chart.length}/>
-    }
-    <Sea chart={chart}/>
-    if not preview.has_changes { <Plumes chart={chart}/> }
-    <Landmarks chart={chart}/>
+    <g
+      role="presentation"
+      on.pointerdown={grip.take_aim(event)}
+      on.click={if event.touch { grip.tap() }}
+    >
+      <Land chart={chart}/>
+      <Grips>
+        <Banks streams={chart.streams}/>
+        for stream in chart.streams {
+          <Water stream={stream} scale={chart.scale} length={chart.length}/>
+        }
+      </Grips>
+      <Sea chart={chart}/>
+      if not preview.has_changes { <Plumes chart={chart}/> }
+      <Landmarks chart={chart}/>
+    </g>
     <ScaleKey chart={chart}/>
   </svg>
 }

@@ -3,6 +3,9 @@
 .edge { stroke: var(--water-edge); }
 .water { stroke: var(--water); }
 
+/* These spill past their own water, and mustn't keep the pointer from a neighbor's. */
+.edge, .former-bed, .plume { pointer-events: none; }
+
 /* A shortfall is a dry bed, where there ought to be water. */
 .dry .edge { stroke: var(--drought); stroke-dasharray: 5 4; }
 .dry .water { stroke: var(--dry-bed); }

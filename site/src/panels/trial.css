@@ -8,5 +8,5 @@ h2 { font-size: 1.35rem; overflow-wrap: anywhere; }
 
 /* Here the panel is below the map, so the warning comes up into sight during a drag. */
 @media (max-width: 860px) {
-  :global(body:has(.grip.held)) .warning { position: fixed; inset: auto 0.75rem 0.5rem; }
+  :global(body:has(.grips.held)) .warning { position: fixed; inset: auto 0.75rem 0.5rem; }
 }
