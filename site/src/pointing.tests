@@ -289,3 +289,19 @@ test "a channel of $0 is pulled open from the land on either side" {
   pull(tab, water_of(tab, "Bank → Fun").across(side * 3.0), side * 8.0)
   expect tab.value("Amount") == "50"
 }
+
+test "a tip that lies over another channel doesn't keep the pointer from it" {
+  tab = at_desk(open_with(three_bills))
+  power = drawn(tab, nth_channel(3, ".water")).across(0.0)
+  _ = tips_at(tab, water_of(tab, "Bank → Rent").across(0.0))
+  (frame, tip) = (tab.bounding_box(css(".map")), tab.bounding_box(role(:tooltip)))
+  expect tip.overlaps(BoundingBox {
+    x: frame.x + power.x,
+    y: frame.y + power.y,
+    width: 1.0,
+    height: 1.0,
+  })
+
+  click_at(tab, power)
+  expect tab.value("Amount") == "90"
+}
