@@ -33,4 +33,4 @@
 h2 { font-family: var(--font-heading); }
 
 /* A tip mustn't keep the pointer from the channel under it. */
-[role="tooltip"] { pointer-events: none; }
+.tip { pointer-events: none; }
