@@ -305,3 +305,24 @@ test "a tip that lies over another channel doesn't keep the pointer from it" {
   click_at(tab, power)
   expect tab.value("Amount") == "90"
 }
+
+test "pushing a thin channel's bank inward narrows it, and pulling it outward widens it" {
+  set_time_limit(120s)
+  (title, narrower, wider) =
+    each(("Everyday → Groceries", "620", "1,180"), ("Fun money → Eating out", "170", "730"))
+  tab = at_desk(open_page())
+  water = water_of(tab, title)
+  for side in [-1.0, 1.0] {
+    expect amount_after(tab, water.bank(side), -4.0 * side) == narrower
+    expect amount_after(tab, water.bank(side), 4.0 * side) == wider
+    expect amount_after(tab, water.across(0.0), 4.0 * side) == wider
+  }
+}
+
+// The preview is put back afterward.
+fn amount_after(tab: BrowserTab, from: Point, pixels_down: F64) -> Text {
+  pull(tab, from, pixels_down)
+  amount = tab.value("Amount")
+  tab.click("Put it back")
+  amount
+}
