@@ -3,6 +3,7 @@ import test_tabs { BoundingBox, BrowserTab, css, role, wait }
 
 import ./layout/course { Point }
 import ./pages { cells, channel, open_page, open_with, rent_and_food, site, stroke_width, try_at }
+import ./rules/money
 import ./state/examples
 
 with test_tabs
@@ -325,4 +326,44 @@ fn amount_after(tab: BrowserTab, from: Point, pixels_down: F64) -> Text {
   amount = tab.value("Amount")
   tab.click("Put it back")
   amount
+}
+
+const many_widths = """
+  Pay -> Bank: 2,000
+  Bank -> None: 0
+  Bank -> Hair: 10
+  Bank -> Thin: 60
+  Bank -> Slim: 160
+  Bank -> Wide: 400
+  """
+
+fn sum_in(amount: Str) -> Int { money.parse(amount) else panic("that isn't a sum") }
+
+test "a mouse takes the bank on its side of the middle, at any width and any zoom" {
+  set_time_limit(240s)
+  (name, typed) =
+    each(("None", 0), ("Hair", 1000), ("Thin", 6000), ("Slim", 16_000), ("Wide", 40_000))
+  tab = at_desk(open_with(many_widths))
+  for _ in 0..2 {
+    water = water_of(tab, "Bank → {name}")
+    for offset in [-2.3, -1.7, 1.7, 2.3, -water.width / 2.0 - 3.0] {
+      outward = if offset < 0.0 { -6.0 } else { 6.0 }
+      pushed = sum_in(amount_after(tab, water.across(offset), -outward))
+      is_unsure = water.width < 14.0 and offset.abs() <= 2.0
+      expect if is_unsure { pushed > typed } else { pushed < typed or pushed == 0 }
+      expect sum_in(amount_after(tab, water.across(offset), outward)) > typed
+    }
+
+    tab.click("Zoom in")
+  }
+}
+
+test "a finger's first pull widens a thin channel, even from its bank" {
+  open_with(many_widths).close()
+  tab = open_page(is_phone: true)
+  from = water_of(tab, "Bank → Slim").bank(1.0)
+  tap_at(tab, from)
+  tab.finger_down(css(".map"), from.x, from.y)
+  tab.finger_move(css(".map"), from.x, from.y + each(-20.0, 20.0))
+  expect sum_in(tab.value("Amount")) > 16_000
 }
