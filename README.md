@@ -43,6 +43,8 @@ These are marked and left out, and don't count toward the 200:
 
 **Drag a channel's bank** to preview another width. You can also click a channel and type an amount, or reach it with Tab and use the arrow keys. On a touch screen, tap it first. Choosing another channel starts afresh from the budget as typed, and a second drag of the same one goes on from where the first ended.
 
+With a mouse, a press on either side of a channel's middle takes that side's bank. Outward widens it, and inward narrows it. That has one limit, on a channel that's under 14 screen pixels wide: a press within 2 screen pixels of the middle can't tell the banks apart, so its first pull widens, whether up or down. So does a finger's first pull anywhere on such a channel.
+
 - The line that you try gets exactly what you ask, even below its committed part.
 - A wider channel drains its fork's lagoon first. Then the other branches give way in proportion to their uncommitted parts, and never go below their committed parts. The same goes at each fork downstream. What's still missing is a shortfall at the fork that can't pay.
 - Extra money isn't spent for you. It covers a shortfall where it arrives, and then pools there, unless `the rest` takes it on.
@@ -115,7 +117,7 @@ The proofs start from the flows that were read, and stop at the figures that the
 
 **A preview is fair.**
 - Proved: when a channel is dragged or given an arrow key, rounding to a round sum never moves it the other way.
-- Tested: a click changes no amount, and a drag starts from the amount that its preview shows once the button is down. Which way it pulled, and the slider, are only tested too.
+- Tested: a click changes no amount, and a drag starts from the amount that its preview shows once the button is down. Which bank a press takes, which way it pulled, and the slider are only tested too.
 - Proved: the resized line gets just the amount that was asked for. No other line with a sum grows or goes below its committed part, no other fixed line changes, and nothing changes but amounts and the tried line's words.
 - Proved: a place first uses up its lagoon and the uncommitted part of `the rest`. Then it trims its other branches by exactly what it still can't pay, as far as their uncommitted parts go. An `as needed` line is trimmed like the others, once it has followed the tried line.
 - Proved: nothing is trimmed to pay off a shortfall that was already there. The exception is a fork that's fed `as needed`, if that line ends below a billion.

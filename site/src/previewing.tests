@@ -204,11 +204,11 @@ test "on a phone, a tap chooses a channel, and a drag that's interrupted is undo
   expect tab.value("Amount") == "1,000"
 }
 
-test "a thin channel widens whichever way it's first pulled" {
+test "a thin channel that's pressed near its middle widens whichever way it's first pulled" {
   pixels_down = each(-20.0, 20.0)
   tab = open_with("Pay -> Rent 1000\nTips -> Jar 10\nJar -> Gum 10")
   (frame, weir) = (tab.bounding_box(css(".map")), tab.bounding_box(site("Jar", ".weir")))
-  (x, y) = (weir.x - frame.x - 5.0, weir.y + weir.height / 2.0 - frame.y + 2.0)
+  (x, y) = (weir.x - frame.x - 5.0, weir.y + weir.height / 2.0 - frame.y + 1.0)
   tab.point_at(css(".map"), x, y)
   tab.pointer_down()
   expect tab.value("Amount") == "10" and tab.is_disabled("Keep this")

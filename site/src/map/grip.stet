@@ -10,14 +10,17 @@ import ../state/figures
 import ../state/preview
 import ./tips
 
-// In screen pixels. A press that moves less than the first is a click, and in a channel that's
-// thinner than the second, nobody can aim for one bank.
+// In screen pixels. A press that moves less than the first is a click. In a channel that's thinner
+// than the second, a finger can't aim for one bank, and nor can a mouse within the third of its
+// middle.
 const least_pull = 3.0
 const thin_channel = 14.0
+const near_middle = 2.0
 
-// `outward` is 1 if pulling down widens the channel, and -1 if pulling up does. On a thin channel
-// it's none until the first pull, which is taken to be outward. `cents_per_pixel` is measured at
-// that pull too, since a press that ends another channel's preview can resize the map.
+// `outward` is 1 if pulling down widens the channel, and -1 if pulling up does. If the press
+// took neither bank, it's none until the first pull, which is taken to be outward.
+// `cents_per_pixel` is measured at that pull too, since a press that ends another channel's preview
+// can resize the map.
 data Drag {
   line: Size,
   pointer: Int,
@@ -77,13 +80,12 @@ pub view Grips(children: view()) {
     preview.choose(line)
     trial = preview.trial else return
     zoom = pixels_per_unit() else return
-    side = if at.offset < 0.0 { -1.0 } else { 1.0 }
     @drag = Drag {
       line,
       pointer: press.id,
       start_y: press.client_y,
       start_cents: trial.cents,
-      outward: if at.width * zoom < thin_channel { none } else { side },
+      outward: bank_taken(at, zoom, is_finger: press.touch),
     }
   }
 
@@ -118,6 +120,13 @@ pub view Grips(children: view()) {
   >
     children()
   </g>
+}
+
+// It's 1 for the lower bank, and -1 for the upper.
+fn bank_taken(at: Aim, zoom: F64, is_finger: Bool) -> F64? {
+  is_thin = at.width * zoom < thin_channel
+  if is_thin and (is_finger or at.offset.abs() * zoom <= near_middle) { return none }
+  if at.offset < 0.0 { -1.0 } else { 1.0 }
 }
 
 pub view Grip(stream: Stream, line: Size) {
