@@ -143,7 +143,7 @@ One thing is checked on every call and not proved: that a sum which is divided, 
 - Tested: the labels, tables, tips and warning show those figures. The switch moves no channel, and leaves the text, the dyes, a preview and what Keep this writes as they were.
 
 **Pointing at a channel's water chooses that channel.**
-- Proved: of the channels whose water is found to be under the pointer, the one that's drawn last is picked. Measuring where the pointer is, and picking from the land, are only tested.
+- Proved: of the channels whose water is found to be under the pointer, the last in the chart's order is picked. Finding them, that the last is drawn on top, and picking from the land are only tested.
 - Tested: tips, clicks and taps at random spots go to the channel that the picture shows there.
 
 **Undoing and redoing only give a text that the budget has had, and lose no step until you edit.** This is only tested, on shuffled mixes of keys, buttons and edits. A test can't reach the browser's own menus, so their commands were tried by hand.

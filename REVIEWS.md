@@ -1,5 +1,7 @@
 # Reviews
 
+The four bugs below have since been fixed, and so has pushing a thin channel's bank inward. The other points for the owner are still open.
+
 ## 2027-01-08, at 1d5ef92
 
 One bug was found.
