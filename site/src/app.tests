@@ -69,6 +69,28 @@ test "a line with an unknown period is told which there are" {
   expect tab.count(css(".stream")) == 1
 }
 
+test "a period or a number before the colon is part of the name, and isn't marked" {
+  (line, name, amount) = each(
+    ("Pay -> Rent monthly: 900", "Rent monthly", "$900"),
+    ("Pay -> Rent each month 900", "Rent each month", "$900"),
+    ("Pay -> Rent 900, Food: 200", "Rent 900, Food", "$200"),
+  )
+  tab = open_with(line)
+  expect tab.texts(site(name, ".amount")) == [amount] and tab.count(css(".problems li")) == 0
+}
+
+test "a line that starts with a # is a note, even if a place's name does too" {
+  tab = open_with("Pay -> #2 card: 500\n#2 card -> Fees: 40")
+  expect tab.texts(css("[data-site] .name")) == ["Pay", "#2 card"]
+  expect tab.count(css(".problems li")) == 0
+}
+
+test "a numbered list's numbers become part of its names, and aren't marked" {
+  tab = open_with("1. Pay -> Bank: 1,000\n2. Bank -> Rent: 500")
+  expect tab.texts(css(".income .name")) == ["1. Pay", "2. Bank"]
+  expect tab.texts(css(".totals b"))[0] == "$1,500" and tab.count(css(".problems li")) == 0
+}
+
 test "an empty budget says how to begin, and stays empty after a reload" {
   tab = open_with("")
   tab.reload()

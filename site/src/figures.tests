@@ -1,6 +1,6 @@
 import test_tabs { BrowserTab, css, role, wait }
 
-import ./pages { cells, open_with, site, small_budget }
+import ./pages { cells, open_with, site, small_budget, sort_by, three_forks }
 
 with test_tabs
 
@@ -12,6 +12,23 @@ test "the forks' table and the year's totals add up" {
   expect tab.bounding_box(css(".forks table")).width <= tab.bounding_box(css(".sidebar")).width
   expect tab.texts(css(".totals span"))
     == ["$1,150 earned", "= $1,100 spent or saved", "+ $100 unexplained", "− $50 short"]
+}
+
+test "a heading sorts the forks' table, in the same order by the year and by the month" {
+  (span, bank, card, jar) = each(
+    ("Year", "$1,200 | $960 | $240", "$600 | $720 | $120", "$360 | $360"),
+    ("Month", "$100 | $80 | $20", "$50 | $60 | $10", "$30 | $30"),
+  )
+  (over, short, even) = ("Bank | {bank} unexplained", "Card | {card} short", "Jar | {jar} | even")
+  tab = open_with(three_forks)
+  for step in [span, "Forks"] { tab.click(step) }
+  expect cells(tab, ".forks") == "{over} | {short} | {even}"
+  sort_by(tab, "Left")
+  expect cells(tab, ".forks") == "{short} | {even} | {over}"
+  sort_by(tab, "Left")
+  expect cells(tab, ".forks") == "{over} | {even} | {short}"
+  sort_by(tab, "In")
+  expect cells(tab, ".forks") == "{even} | {short} | {over}"
 }
 
 test "the dye's table lists all that an income pays for, largest first" {

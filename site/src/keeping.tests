@@ -68,6 +68,20 @@ test "a budget is opened and downloaded as text, and a picture is refused" {
   expect tab.downloads().map(file => file.text()) == ["Pay -> Rent 5\nPay -> Food 2"]
 }
 
+test "a file of 200,000 bytes is opened, even with only carriage returns, and a larger one isn't" {
+  set_time_limit(120s)
+  largest = "Pay -> Rent: 5\rPay -> Food: 2\r# ".pad_end(200_000, fill: 'x')
+  tab = open_page()
+  tab.add_file("larger.txt", "text/plain", "{largest}x".bytes)
+  tab.type(css("input[type=file]"), "larger.txt")
+  expect tab.is_visible("That isn't a budget. Choose a small text file.")
+  expect tab.texts(css(".totals b"))[0] == "$112,800"
+
+  tab.add_file("largest.txt", "text/plain", largest.bytes)
+  tab.type(css("input[type=file]"), "largest.txt")
+  expect tab.value("Budget lines").lines().size == 3 and tab.texts(css(".totals b"))[0] == "$7"
+}
+
 test "the map still follows the text when the browser can't save it" {
   tab = open_page()
   tab.set_storage_full(true)

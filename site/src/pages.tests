@@ -15,6 +15,15 @@ pub const small_budget = """
 
 pub const rent_and_food = "Pay -> Bank: 1,000\nBank -> Rent: 500\nBank -> Food: 500"
 
+// Bank leaves $240 unexplained, Card is $120 short, and Jar is even.
+pub const three_forks = """
+  Pay -> Bank: 1,200
+  Bank -> Card: 600
+  Bank -> Jar: 360
+  Card -> Shoes: 720
+  Jar -> Gum: 360
+  """
+
 // Its 39 lines have 25 kinds of spending. Four of its forks have lagoons, and four are short.
 pub fn tall_budget() -> Text {
   var lines: List<Text> = []
@@ -72,3 +81,5 @@ pub fn measure(tab: BrowserTab, target: Str) -> F64 {
 pub fn cells(tab: BrowserTab, table: Str) -> Text {
   tab.texts(css("{table} td")).filter(text => text != "").join(" | ")
 }
+
+pub fn sort_by(tab: BrowserTab, heading: Str) { tab.click(css("th button", text: heading)) }

@@ -2,7 +2,9 @@ import random
 import test_tabs { BoundingBox, BrowserTab, css, role, wait }
 
 import ./layout/course { Point }
-import ./pages { cells, channel, open_page, open_with, rent_and_food, site, stroke_width, try_at }
+import ./pages {
+  cells, channel, open_page, open_with, rent_and_food, site, stroke_width, three_forks, try_at,
+}
 import ./rules/money
 import ./state/examples
 
@@ -145,6 +147,17 @@ test "each of three thin lines between the same places has its own tip and click
   tab.click("Keep this")
   expect tab.value("Budget lines") == three_bills.replace("60", "70")
   expect tab.texts(site("Bank lagoon", ".amount")) == ["$21,480"]
+}
+
+test "a click on a lagoon's channel neither opens a preview nor ends one" {
+  tab = at_desk(open_with(three_forks))
+  to_lagoon = water_of(tab, "Bank → Bank lagoon").across(0.0)
+  click_at(tab, to_lagoon)
+  expect not tab.is_visible("Amount")
+  click_at(tab, water_of(tab, "Bank → Card").across(0.0))
+  expect tab.is_visible("Amount") and tab.value("Amount") == "600"
+  click_at(tab, to_lagoon)
+  expect tab.value("Amount") == "600"
 }
 
 // How far a spot is outside the water, which is less than 0 if it's in it.

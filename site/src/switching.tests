@@ -1,7 +1,9 @@
 // Showing the figures by the month.
 import test_tabs { BrowserTab, css, role }
 
-import ./pages { cells, channel, measure, open_page, open_with, site, tall_budget, try_at }
+import ./pages {
+  cells, channel, measure, open_page, open_with, site, sort_by, tall_budget, three_forks, try_at,
+}
 import ./state/examples
 
 with test_tabs
@@ -207,6 +209,16 @@ test "a preview stays open through the switch, and keeps the same lines" {
     """
   tab.click("Undo")
   expect tab.value("Budget lines") == budget_c and chosen(tab) == before
+}
+
+test "a preview's changes are for a month, and a heading sorts them" {
+  tab = by_the_month(three_forks)
+  try_at(tab, "Bank → Card", "1,020")
+  (gum, drained) = ("Gum | $15 | −$15", "Bank lagoon | $0 | −$20")
+  (filled, covered) = ("Card lagoon | $25 | +$25", "Card shortfall | $0 | −$10")
+  expect cells(tab, ".changes") == "{gum} | {drained} | {filled} | {covered}"
+  sort_by(tab, "Change")
+  expect cells(tab, ".changes") == "{drained} | {gum} | {covered} | {filled}"
 }
 
 test "a preview's controls keep the line's period, and its warning is for a month" {

@@ -82,22 +82,34 @@ test "Ctrl+Z brings back a budget that was replaced, but leaves another tab's wo
   }
 }
 
+const rent_kept_at_600 = "Pay -> Bank: 1,000\nBank -> Rent: 600 a year\nBank -> Food: 400 a year"
+
 test "the undo keys take back a preview that was kept, and change nothing during one" {
-  kept = "Pay -> Bank: 1,000\nBank -> Rent: 600 a year\nBank -> Food: 400 a year"
   tab = open_with(rent_and_food)
   try_at(tab, "Bank → Rent", "600")
   tab.click("Keep this")
   tab.press("ctrl+z")
   expect budget_text(tab) == rent_and_food
   tab.press("ctrl+y")
-  expect budget_text(tab) == kept
+  expect budget_text(tab) == rent_kept_at_600
 
   try_at(tab, "Bank → Rent", "700")
   for _ in 0..3 { tab.press_in("Amount", "ctrl+z") }
   tab.click("Put it back")
-  expect budget_text(tab) == kept
+  expect budget_text(tab) == rent_kept_at_600
   tab.click("Undo")
   expect budget_text(tab) == rent_and_food
+}
+
+test "the Undo button ends a preview, and takes back the edit before it" {
+  tab = open_saved(rent_and_food)
+  try_at(tab, "Bank → Rent", "600")
+  tab.click("Keep this")
+  try_at(tab, "Bank → Rent", "700")
+  tab.click("Undo")
+  expect budget_text(tab) == rent_and_food and not tab.is_visible("Keep this")
+  tab.click("Redo")
+  expect budget_text(tab) == rent_kept_at_600 and not tab.is_visible("Keep this")
 }
 
 const undo_keys = ["ctrl+z", "meta+z"]

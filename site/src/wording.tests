@@ -122,6 +122,16 @@ test "an income that has to pay for a line in words, or beside one, is warned of
   expect tab.texts(role(:alert)) == ["This needs {raise} than it brings in now."]
 }
 
+test "spending less lowers an income that pays as needed, with no lagoon and no warning" {
+  bills = "Pay -> Card: as needed\nCard -> Rent: 1,000, fixed"
+  tab = open_with("{bills}\nCard -> Fun: 500")
+  try_at(tab, "Card → Fun", "300")
+  expect cells(tab, ".changes") == "Pay | $1,300 | −$200 | Fun | $300 | −$200"
+  expect tab.count(css(".lagoon")) == 0 and tab.count(role(:alert)) == 0
+  tab.click("Keep this")
+  expect tab.value("Budget lines") == "{bills}\nCard -> Fun: 300 a year"
+}
+
 test "in the opening budget, a higher rent is paid from the joint account's lagoon" {
   tab = open_page()
   expect tab.texts(css(".totals b")) == ["$112,800", "$108,480", "$6,720", "$2,400"]
