@@ -84,6 +84,14 @@ By the month, each figure is a twelfth of the year's, and the key measures a rou
 
 The budget is saved in the browser, where it outlasts a crash, and is sent nowhere. **Download** and **Open** move it as a text file.
 
+## Limits
+
+- A numbered list's numbers become part of its names, and `Rent each month 900` is $900 a year.
+- The Undo button during a preview also takes back the edit before it.
+- Only Undo has a budget that was replaced, so a reload loses it.
+- A preview can cut a tax that isn't `fixed`, or lower a paycheck that feeds an `as needed` line. It lists the change, but gives no warning.
+- A pinch with one finger on the chosen channel resizes it.
+
 ## The rules that it keeps
 
 The proofs start from the flows that were read, and stop at the figures that the page is given to draw. For every rule below, these are only tested:
