@@ -1,2 +1,1 @@
-.grip { stroke: transparent; outline: none; }
-.grip, .held { cursor: ns-resize; }
+.grip { stroke: transparent; outline: none; cursor: ns-resize; }

@@ -1,12 +1,13 @@
-// The springs, forks, pools and mouths, with their labels.
+// The springs, forks, pools and mouths, with their labels. Channels end under the pools and the
+// weirs, and `data-covers-channels` tells pointer.stet not to aim through those.
 import ../layout/chart { Chart, Landmark, pool_radius }
 import ../layout/course { Point }
 import ../rules/money { percent }
 import ../state/dyes
 import ../state/figures
 import ../state/preview
-import ./grip
 import ./lettering { shortened }
+import ./pointer
 import ./streams { arrival }
 import ./tips
 import ./shapes { blob, coast_x }
@@ -44,8 +45,7 @@ pub view Landmarks(chart: Chart) {
   }
 }
 
-// The dye bar has a button that does the same as a click here, for those who use a keyboard. A
-// tap that the browser has moved here from a channel is that channel's.
+// The dye bar has a button that does the same as a click here, for those who use a keyboard.
 view Spring(landmark: Landmark) {
   live name = landmark.site.name
   live radius = 22.0 + landmark.width * 0.5
@@ -58,9 +58,9 @@ view Spring(landmark: Landmark) {
     class="spring dye-{tint.color}"
     class.dyed={tint.is_dropped}
     class.spreading={tint.is_spreading}
-    on.click={if not event.touch or grip.aimed_line is none { dyes.toggle(@name) }}
+    on.click={pointer.click_spring(event, @name)}
   >
-    <path class="pool" d={@shore}/>
+    <path class="pool" data-covers-channels d={@shore}/>
     if tint.is_dropped { <path class="stain" d={@shore}/> }
     <path class="drop" d="M0-13C4-7 9-2 9 4A9 9 0 0 1-9 4C-9-2-4-7 0-13Z"/>
   </g>
@@ -73,7 +73,7 @@ view Fork(landmark: Landmark) {
   live amount = @balance.money_in.dollars()
     + (if @balance.shortfall.yearly > 0 { " of {@balance.money_out.dollars()}" } else { "" })
 
-  <rect class="weir" x="-5" y={-@half} width="10" height={2.0 * @half} rx="5"/>
+  <rect class="weir" data-covers-channels x="-5" y={-@half} width="10" height={2.0 * @half} rx="5"/>
   <Signpost name={landmark.site.name} amount={@amount} height={@half}/>
 }
 
@@ -115,7 +115,11 @@ view Mouth(landmark: Landmark, dye_arrives: F64) {
 view Pool(landmark: Landmark, caption: Str) {
   live radius = pool_radius(landmark.width)
 
-  <path class="pool" d={blob(origin, 60.0 + landmark.width * 0.1, @radius, landmark.site.name)}/>
+  <path
+    class="pool"
+    data-covers-channels
+    d={blob(origin, 60.0 + landmark.width * 0.1, @radius, landmark.site.name)}
+  />
   <text class="name" y={-@radius * 1.08 - 4.0}>{shortened(landmark.site.name)}</text>
   <text class="amount" y="-1">{figures.at(landmark.site).dollars()}</text>
   <text class="caption" y="16">{caption}</text>

@@ -13,9 +13,10 @@ import ../state/figures
 import ../state/frame
 import ../state/preview
 import ./focus { bring_into_view }
-import ./grip { Grips, Ruler }
 import ./landmarks { Landmarks }
 import ./lettering { amount_width, max_name_width, name_width, share_width, shortened }
+import ./pointer { DragArea, TapArea }
+import ./ruler { Ruler }
 import ./scenery { Land, Sea }
 import ./streams { Banks, Plumes, Water }
 
@@ -65,30 +66,26 @@ view Drawing(chart: Chart) {
   <svg
     id="delta"
     class.trying={preview.trial is not none}
-    class.on-water={grip.is_on_water}
+    class.on-water={pointer.is_on_water}
     viewBox="{-left_margin} {chart.top - 10.0} {@width} {@height}"
     role="group"
     aria-label="Map"
-    on.pointerover={grip.hover(event)}
-    on.pointermove={grip.hover(event)}
+    on.pointerover={pointer.hover(event)}
+    on.pointermove={pointer.hover(event)}
   >
     <Ruler/>
-    <g
-      role="presentation"
-      on.pointerdown={grip.take_aim(event)}
-      on.click={if event.touch { grip.tap() }}
-    >
+    <TapArea>
       <Land chart={chart}/>
-      <Grips>
+      <DragArea>
         <Banks streams={chart.streams}/>
         for stream in chart.streams {
           <Water stream={stream} scale={chart.scale} length={chart.length}/>
         }
-      </Grips>
+      </DragArea>
       <Sea chart={chart}/>
       if not preview.has_changes { <Plumes chart={chart}/> }
       <Landmarks chart={chart}/>
-    </g>
+    </TapArea>
     <ScaleKey chart={chart}/>
   </svg>
 }

@@ -30,9 +30,10 @@ pub view Land(chart: Chart) {
   </g>
 }
 
+// Channels end under the sea, and `data-covers-channels` tells pointer.stet not to aim through it.
 pub view Sea(chart: Chart) {
   <g aria-hidden="true">
-    <path class="sea" d={sea(chart, 0.0)}/>
+    <path class="sea" data-covers-channels d={sea(chart, 0.0)}/>
     for offshore in [16, 90, 190] { <path class="deeper" d={sea(chart, F64(offshore))}/> }
   </g>
 }
