@@ -1,5 +1,6 @@
 import test_tabs { BrowserTab, css, open_tab }
 
+import ./drawn { points_along }
 import ./pages { channel, measure, open_with, site, small_budget, stroke_width }
 
 with test_tabs
@@ -40,10 +41,9 @@ test "two dyes run side by side, and a second press rinses one out" {
   expect tab.bounding_box(bob).y < beside_ann
 }
 
-// The top and the bottom of a stroke where it starts, from a path such as "M10 20L…".
+// The top and the bottom of a stroke where it starts, in the chart's units.
 fn edges(tab: BrowserTab, target: Str) -> (F64, F64) {
-  path = tab.attribute(target, "d") else panic("that isn't a path")
-  middle = path.cut('L').0.cut(' ').1?.to_float() else panic("the path has no start")
+  middle = points_along(tab, target)[0].y
   (middle - stroke_width(tab, target) / 2.0, middle + stroke_width(tab, target) / 2.0)
 }
 

@@ -56,6 +56,17 @@ pub fn open_with(text: Str) -> BrowserTab {
   tab
 }
 
+// Typing would scroll a phone's page, so the budget comes from another tab.
+pub fn open_on_phone(text: Str) -> BrowserTab {
+  open_with(text).close()
+  open_page(is_phone: true)
+}
+
+pub fn at_desk(tab: BrowserTab) -> BrowserTab {
+  tab.resize(1440, 900)
+  tab
+}
+
 pub fn try_at(tab: BrowserTab, title: Str, amount: Str) {
   tab.press_in(title, "enter")
   tab.type("Amount", amount)

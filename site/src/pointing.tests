@@ -1,59 +1,21 @@
 import random
 import test_tabs { BoundingBox, BrowserTab, css, role, wait }
 
+import ./drawn { Drawn, water_of }
+import ./gestures { click_at, move_mouse, press_at, pull, slide_finger, tap_at }
 import ./layout/course { Point }
 import ./pages {
-  cells, channel, open_page, open_with, rent_and_food, site, stroke_width, three_forks, try_at,
+  at_desk, cells, open_on_phone, open_page, open_with, rent_and_food, site, three_forks, try_at,
 }
 import ./rules/money
 import ./state/examples
 
 with test_tabs
 
-fn at_desk(tab: BrowserTab) -> BrowserTab {
-  tab.resize(1440, 900)
-  tab
-}
-
-// A channel's water as it's drawn, in the pixels of the map's frame.
-data Drawn { middle: List<Point>, width: F64 }
-
-fn drawn(tab: BrowserTab, water: Str) -> Drawn {
-  (frame, ruler) = (tab.bounding_box(css(".map")), tab.bounding_box(css("#ruler")))
-  zoom = ruler.width / 100.0
-  path = tab.attribute(water, "d") else panic("it has no course")
-  middle = path[1..].split('L').list().map(point => {
-    at = point.words().list().filter_map(it => it.to_float())
-    Point { x: ruler.x - frame.x + at[0] * zoom, y: ruler.y - frame.y + at[1] * zoom }
-  })
-
-  Drawn { middle, width: stroke_width(tab, water) * zoom }
-}
-
-fn water_of(tab: BrowserTab, title: Str) -> Drawn { drawn(tab, channel(title, ".water")) }
-
-// So many pixels from the middle toward the lower bank, halfway along the first bend.
-fn Drawn.across(self, pixels: F64) -> Point {
-  (before, at, after) = (@middle[9], @middle[10], @middle[11])
-  (run, drop) = (after.x - before.x, after.y - before.y)
-  length = (run * run + drop * drop).sqrt()
-  Point { x: at.x - drop / length * pixels, y: at.y + run / length * pixels }
-}
-
-// `side` is 1 for the lower bank, and -1 for the upper.
-fn Drawn.bank(self, side: F64) -> Point { @across(side * @width / 2.0) }
-
-fn pull(tab: BrowserTab, from: Point, pixels_down: F64) {
-  tab.point_at(css(".map"), from.x, from.y)
-  tab.pointer_down()
-  tab.point_at(css(".map"), from.x, from.y + pixels_down)
-  tab.pointer_up()
-}
-
 test "a second channel is pulled from its typed amount, and not from what a preview left it" {
   tab = at_desk(open_with(rent_and_food))
   if each(false, true) { try_at(tab, "Bank → Rent", "700") }
-  pull(tab, water_of(tab, "Bank → Food").bank(1.0), 8.0)
+  pull(tab, water_of(tab, "Bank → Food").lower_bank(), 8.0)
   expect tab.value("Amount") == "550"
   expect cells(tab, ".changes") == "Rent | $450 | −$50 | Food | $550 | +$50"
 }
@@ -77,12 +39,11 @@ const chained = """
 
 // The Amount once the button is down, after a slip of two pixels, and after a long pull outward.
 fn amounts_in_drag(tab: BrowserTab, title: Str) -> List<Text> {
-  from = water_of(tab, title).bank(1.0)
-  tab.point_at(css(".map"), from.x, from.y)
-  tab.pointer_down()
+  from = water_of(tab, title).lower_bank()
+  press_at(tab, from)
   var amounts: List<Text> = [tab.value("Amount")]
   for pixels in [2.0, 150.0] {
-    tab.point_at(css(".map"), from.x, from.y + pixels)
+    move_mouse(tab, from, pixels_down: pixels)
     amounts.push(tab.value("Amount"))
   }
 
@@ -124,18 +85,16 @@ fn nth_channel(number: Int, part: Str) -> Text {
 }
 
 fn tips_at(tab: BrowserTab, spot: Point) -> List<Text> {
-  tab.point_at(css(".map"), spot.x, spot.y)
+  move_mouse(tab, spot)
   wait(400ms)
   tab.texts(role(:tooltip))
 }
-
-fn click_at(tab: BrowserTab, spot: Point) { pull(tab, spot, 0.0) }
 
 test "each of three thin lines between the same places has its own tip and click" {
   set_time_limit(120s)
   tab = at_desk(open_with(three_bills))
   for _ in 0..each(0, 2) { tab.click("Zoom in") }
-  bills = [2, 3, 4].map(n => drawn(tab, nth_channel(n, ".water")).across(0.0)).sorted_by(it => it.y)
+  bills = [2, 3, 4].map(n => Drawn(tab, nth_channel(n, ".water")).across(0.0)).sorted_by(it => it.y)
   for i, (month, year) in [("60", "720"), ("90", "1,080"), ("50", "600")] {
     expect tips_at(tab, bills[i]) == ["Bank → Bills: ${year} a year (${month} a month)"]
     click_at(tab, bills[i])
@@ -160,27 +119,12 @@ test "a click on a lagoon's channel neither opens a preview nor ends one" {
   expect tab.value("Amount") == "600"
 }
 
-// How far a spot is outside the water, which is less than 0 if it's in it.
-fn Drawn.gap_to(self, spot: Point) -> F64 {
-  var least = 1e9
-  if not (@middle[0].x <= spot.x <= @middle[@middle.size - 1].x) { return least }
-  for i in 1..@middle.size {
-    (from, to) = (@middle[i - 1], @middle[i])
-    (run, drop, x, y) = (to.x - from.x, to.y - from.y, spot.x - from.x, spot.y - from.y)
-    part = ((x * run + y * drop) / (run * run + drop * drop)).clamp(0.0, 1.0)
-    (across, down) = (x - part * run, y - part * drop)
-    least = min(least, (across * across + down * down).sqrt())
-  }
-
-  least - @width / 2.0
-}
-
 // `channel` is the one that's meant, as `nth_channel` counts them.
 data Target { spot: Point, channel: Int }
 
 // Spots in the water of each typed channel and on the land beside it, going by the picture alone.
 fn draw_targets(tab: BrowserTab, count: Int) -> List<Target> {
-  waters = List.filled_by(tab.count(css(".stream")), n => drawn(tab, nth_channel(n, ".water")))
+  waters = List.filled_by(tab.count(css(".stream")), n => Drawn(tab, nth_channel(n, ".water")))
   is_typed = List.filled_by(waters.size, n => tab.count(nth_channel(n, ".grip")) == 1)
   frame = tab.bounding_box(css(".map"))
   (places, labels) =
@@ -243,14 +187,6 @@ test "a tip and a click go to the water on top, or from the land to the nearest 
   }
 }
 
-fn tap_at(tab: BrowserTab, spot: Point) {
-  tab.finger_down(css(".map"), spot.x, spot.y)
-  tab.finger_up()
-
-  // Two quick taps would zoom in.
-  wait(1s)
-}
-
 test "a tap goes to the water on top, or from the land to the nearest bank" {
   set_time_limit(240s)
   tab = open_page(is_phone: true)
@@ -276,8 +212,7 @@ test "water is picked through a label, which has its own tip over the land" {
 }
 
 test "a tap beside a fork or a spring goes to the water, and one on them or on the sea doesn't" {
-  open_with(three_bills).close()
-  tab = open_page(is_phone: true)
+  tab = open_on_phone(three_bills)
   tab.click("Show all")
   frame = tab.bounding_box(css(".map"))
   (spring, weir) = (tab.bounding_box(site("Pay", ".pool")), tab.bounding_box(site("Bank", ".weir")))
@@ -306,7 +241,7 @@ test "a channel of $0 is pulled open from the land on either side" {
 
 test "a tip that lies over another channel doesn't keep the pointer from it" {
   tab = at_desk(open_with(three_bills))
-  power = drawn(tab, nth_channel(3, ".water")).across(0.0)
+  power = Drawn(tab, nth_channel(3, ".water")).across(0.0)
   _ = tips_at(tab, water_of(tab, "Bank → Rent").across(0.0))
   (frame, tip) = (tab.bounding_box(css(".map")), tab.bounding_box(role(:tooltip)))
   expect tip.overlaps(BoundingBox {
@@ -326,10 +261,10 @@ test "pushing a thin channel's bank inward narrows it, and pulling it outward wi
     each(("Everyday → Groceries", "620", "1,180"), ("Fun money → Eating out", "170", "730"))
   tab = at_desk(open_page())
   water = water_of(tab, title)
-  for side in [-1.0, 1.0] {
-    expect amount_after(tab, water.bank(side), -4.0 * side) == narrower
-    expect amount_after(tab, water.bank(side), 4.0 * side) == wider
-    expect amount_after(tab, water.across(0.0), 4.0 * side) == wider
+  for (bank, outward) in [(water.upper_bank(), -4.0), (water.lower_bank(), 4.0)] {
+    expect amount_after(tab, bank, -outward) == narrower
+    expect amount_after(tab, bank, outward) == wider
+    expect amount_after(tab, water.across(0.0), outward) == wider
   }
 }
 
@@ -372,11 +307,9 @@ test "a mouse takes the bank on its side of the middle, at any width and any zoo
 }
 
 test "a finger's first pull widens a thin channel, even from its bank" {
-  open_with(many_widths).close()
-  tab = open_page(is_phone: true)
-  from = water_of(tab, "Bank → Slim").bank(1.0)
+  tab = open_on_phone(many_widths)
+  from = water_of(tab, "Bank → Slim").lower_bank()
   tap_at(tab, from)
-  tab.finger_down(css(".map"), from.x, from.y)
-  tab.finger_move(css(".map"), from.x, from.y + each(-20.0, 20.0))
+  slide_finger(tab, from, each(-20.0, 20.0))
   expect sum_in(tab.value("Amount")) > 16_000
 }

@@ -1,6 +1,11 @@
 import test_tabs { BrowserTab, css, role }
 
-import ./pages { cells, channel, measure, open_page, open_with, site, small_budget, try_at }
+import ./drawn { water_of }
+import ./gestures { move_mouse, press_at, pull, slide_finger, tap_at }
+import ./layout/course { Point }
+import ./pages {
+  cells, channel, measure, open_on_phone, open_page, open_with, site, small_budget, try_at,
+}
 import ./rules/budget
 import ./rules/helpers { rent_behind_a_fork, rent_from_three_incomes }
 import ./rules/money
@@ -137,53 +142,44 @@ test "what's still missing is drawn at the fork that can't pay, and nowhere else
 // The channel from Pay to Bank is level, and is as wide as all the money.
 const level_budget = "Pay -> Bank 1000\nBank -> Rent 1000"
 
-// A spot on that channel, in the pixels of the map's frame.
-data Spot { x: F64, y: F64, pixels_per_dollar: F64 }
-
-fn spot_on_river(tab: BrowserTab, dollars_below_middle: F64) -> Spot {
-  (frame, weir) = (tab.bounding_box(css(".map")), tab.bounding_box(site("Bank", ".weir")))
-  pixels_per_dollar = tab.bounding_box(css("#ruler")).width / 100.0 * 0.23
-  y = weir.y + weir.height / 2.0 - frame.y + dollars_below_middle * pixels_per_dollar
-  Spot { x: weir.x - frame.x - 30.0, y, pixels_per_dollar }
+// How wide so many dollars are on the screen, going by that channel and the map's key.
+fn pixels_for(tab: BrowserTab, dollars: F64) -> F64 {
+  water_of(tab, "Pay → Bank").width * dollars / measure(tab, channel("Pay → Bank", ".water"))
 }
 
-fn grab_and_pull(tab: BrowserTab, from: F64, dollars_down: F64) {
-  spot = spot_on_river(tab, from)
-  tab.point_at(css(".map"), spot.x, spot.y)
-  tab.pointer_down()
-  tab.point_at(css(".map"), spot.x, spot.y + dollars_down * spot.pixels_per_dollar)
+fn below_middle(tab: BrowserTab, dollars: F64) -> Point {
+  water_of(tab, "Pay → Bank").across(pixels_for(tab, dollars))
 }
 
 test "pulling either bank outward widens a channel by as much as it's pulled" {
   tab = open_with(level_budget)
-  grab_and_pull(tab, from: 400.0, dollars_down: 200.0)
-  tab.pointer_up()
+  pull(tab, below_middle(tab, 400.0), pixels_for(tab, 200.0))
   expect tab.value("Amount") == "1,200"
-  tab.point_at(css(".map"), 300.0, 300.0)
+  move_mouse(tab, Point { x: 300.0, y: 300.0 })
   expect tab.value("Amount") == "1,200"
 
-  grab_and_pull(tab, from: -400.0, dollars_down: -50.0)
-  tab.pointer_up()
+  pull(tab, below_middle(tab, -400.0), pixels_for(tab, -50.0))
   expect tab.value("Amount") == "1,250"
 }
 
 test "a short pull outward doesn't narrow a channel to a round sum" {
   tab = open_with("Pay -> Bank 101\nBank -> Rent 101")
-  spot = spot_on_river(tab, 400.0)
-  tab.point_at(css(".map"), spot.x, spot.y)
-  tab.pointer_down()
+  from = below_middle(tab, 40.0)
+  press_at(tab, from)
   for (pixels, amount) in [(4.0, "101"), (12.0, "110")] {
-    tab.point_at(css(".map"), spot.x, spot.y + pixels)
+    move_mouse(tab, from, pixels_down: pixels)
     expect tab.value("Amount") == amount
   }
 }
 
 test "pushing a bank inward narrows a channel, and Escape ends the drag" {
   tab = open_with(level_budget)
-  grab_and_pull(tab, from: -400.0, dollars_down: 300.0)
+  (from, inward) = (below_middle(tab, -400.0), pixels_for(tab, 300.0))
+  press_at(tab, from)
+  move_mouse(tab, from, pixels_down: inward)
   expect cells(tab, ".changes") == "Pay | $700 | −$300 | Rent | $700 | −$300"
   tab.press("escape")
-  tab.point_at(css(".map"), 300.0, 100.0)
+  move_mouse(tab, Point { x: 300.0, y: 100.0 })
   tab.pointer_up()
   expect tab.texts(site("Rent", ".amount")) == ["$1,000"] and not tab.is_visible("Keep this")
 }
@@ -191,13 +187,11 @@ test "pushing a bank inward narrows a channel, and Escape ends the drag" {
 test "on a phone, a tap chooses a channel, and a drag that's interrupted is undone" {
   tab = open_page(is_phone: true)
   tab.type("Budget lines", level_budget)
-  spot = spot_on_river(tab, 300.0)
-  tab.finger_down(css(".map"), spot.x, spot.y)
-  tab.finger_up()
+  (from, outward) = (below_middle(tab, 300.0), pixels_for(tab, 500.0))
+  tap_at(tab, from)
   expect tab.value("Amount") == "1,000"
 
-  tab.finger_down(css(".map"), spot.x, spot.y)
-  tab.finger_move(css(".map"), spot.x, spot.y + 500.0 * spot.pixels_per_dollar)
+  slide_finger(tab, from, outward)
   expect tab.value("Amount") == "1,500"
   expect not tab.overflows_horizontally(css("html"))
   tab.cancel_touch()
@@ -205,14 +199,11 @@ test "on a phone, a tap chooses a channel, and a drag that's interrupted is undo
 }
 
 test "a thin channel that's pressed near its middle widens whichever way it's first pulled" {
-  pixels_down = each(-20.0, 20.0)
   tab = open_with("Pay -> Rent 1000\nTips -> Jar 10\nJar -> Gum 10")
-  (frame, weir) = (tab.bounding_box(css(".map")), tab.bounding_box(site("Jar", ".weir")))
-  (x, y) = (weir.x - frame.x - 5.0, weir.y + weir.height / 2.0 - frame.y + 1.0)
-  tab.point_at(css(".map"), x, y)
-  tab.pointer_down()
+  from = water_of(tab, "Tips → Jar").across(1.0)
+  press_at(tab, from)
   expect tab.value("Amount") == "10" and tab.is_disabled("Keep this")
-  tab.point_at(css(".map"), x, y + pixels_down)
+  move_mouse(tab, from, pixels_down: each(-20.0, 20.0))
   expect measure(tab, channel("Tips → Jar", ".water")) > 100.0
 }
 
@@ -235,19 +226,17 @@ test "a preview warns above Keep this, for just as long as it raises an income" 
 
 test "the warning follows a drag" {
   tab = open_with(level_budget)
-  grab_and_pull(tab, from: 400.0, dollars_down: 200.0)
+  (from, outward) = (below_middle(tab, 400.0), pixels_for(tab, 200.0))
+  press_at(tab, from)
+  move_mouse(tab, from, pixels_down: outward)
   expect tab.texts(role(:alert)) == ["This needs $200 a year more from Pay than it brings in now."]
 }
 
 test "on a phone, the warning is in sight during a drag" {
-  // Typing scrolls a phone's page, so the budget comes from another tab.
-  open_with(level_budget).close()
-  tab = open_page(is_phone: true)
-  spot = spot_on_river(tab, 300.0)
-  tab.finger_down(css(".map"), spot.x, spot.y)
-  tab.finger_up()
-  tab.finger_down(css(".map"), spot.x, spot.y)
-  tab.finger_move(css(".map"), spot.x, spot.y + 500.0 * spot.pixels_per_dollar)
+  tab = open_on_phone(level_budget)
+  (from, outward) = (below_middle(tab, 300.0), pixels_for(tab, 500.0))
+  tap_at(tab, from)
+  slide_finger(tab, from, outward)
   warning = tab.bounding_box(role(:alert))
   expect tab.bounding_box(css("h1")).y >= 0.0 and warning.y + warning.height <= 800.0
 }

@@ -1,5 +1,6 @@
 import test_tabs { BoundingBox, BrowserTab, css }
 
+import ./drawn { Drawn, pixels_per_unit }
 import ./pages { open_page, site }
 
 with test_tabs
@@ -17,20 +18,15 @@ test "the map moves to show a place that the keyboard reaches" {
   expect tab.bounding_box(site("Rent", ".name")).overlaps(tab.bounding_box(css(".map")))
 }
 
-fn pixels_per_unit(tab: BrowserTab) -> F64 { tab.bounding_box(css("#ruler")).width / 100.0 }
-
 // The box round a bending channel is mostly land, so this gives points along the channel itself.
 fn focused_parts(tab: BrowserTab) -> List<BoundingBox> {
   if tab.count(css(".grip:focus")) == 0 {
     return tab.bounding_boxes(css(":focus :is(.name, .amount)"))
   }
 
-  path = tab.attribute(css(".stream:has(:focus) .water"), "d") else panic("it has no course")
-  ruler = tab.bounding_box(css("#ruler"))
-  path[1..].split('L').list().map(point => {
-    at = point.words().list().filter_map(it => it.to_float()).map(it => it * ruler.width / 100.0)
-    BoundingBox { x: ruler.x + at[0], y: ruler.y + at[1], width: 1.0, height: 1.0 }
-  })
+  frame = tab.bounding_box(css(".map"))
+  Drawn(tab, css(".stream:has(:focus) .water")).middle
+    .map(at => BoundingBox { x: frame.x + at.x, y: frame.y + at.y, width: 1.0, height: 1.0 })
 }
 
 test "Tab shows every channel and place, either way and at the same zoom" {
