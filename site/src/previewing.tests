@@ -1,11 +1,7 @@
+// What a preview shows, warns of and keeps. Drags are in dragging.tests.
 import test_tabs { BrowserTab, css, role }
 
-import ./drawn { water_of }
-import ./gestures { move_mouse, press_at, pull, slide_finger, tap_at }
-import ./layout/course { Point }
-import ./pages {
-  cells, channel, measure, open_on_phone, open_page, open_with, site, small_budget, try_at,
-}
+import ./pages { cells, channel, measure, open_with, site, small_budget, try_at }
 import ./rules/budget
 import ./rules/helpers { rent_behind_a_fork, rent_from_three_incomes }
 import ./rules/money
@@ -139,74 +135,6 @@ test "what's still missing is drawn at the fork that can't pay, and nowhere else
   expect tab.texts(css(".lagoon .amount")).join(" ") == lagoons
 }
 
-// The channel from Pay to Bank is level, and is as wide as all the money.
-const level_budget = "Pay -> Bank 1000\nBank -> Rent 1000"
-
-// How wide so many dollars are on the screen, going by that channel and the map's key.
-fn pixels_for(tab: BrowserTab, dollars: F64) -> F64 {
-  water_of(tab, "Pay → Bank").width * dollars / measure(tab, channel("Pay → Bank", ".water"))
-}
-
-fn below_middle(tab: BrowserTab, dollars: F64) -> Point {
-  water_of(tab, "Pay → Bank").across(pixels_for(tab, dollars))
-}
-
-test "pulling either bank outward widens a channel by as much as it's pulled" {
-  tab = open_with(level_budget)
-  pull(tab, below_middle(tab, 400.0), pixels_for(tab, 200.0))
-  expect tab.value("Amount") == "1,200"
-  move_mouse(tab, Point { x: 300.0, y: 300.0 })
-  expect tab.value("Amount") == "1,200"
-
-  pull(tab, below_middle(tab, -400.0), pixels_for(tab, -50.0))
-  expect tab.value("Amount") == "1,250"
-}
-
-test "a short pull outward doesn't narrow a channel to a round sum" {
-  tab = open_with("Pay -> Bank 101\nBank -> Rent 101")
-  from = below_middle(tab, 40.0)
-  press_at(tab, from)
-  for (pixels, amount) in [(4.0, "101"), (12.0, "110")] {
-    move_mouse(tab, from, pixels_down: pixels)
-    expect tab.value("Amount") == amount
-  }
-}
-
-test "pushing a bank inward narrows a channel, and Escape ends the drag" {
-  tab = open_with(level_budget)
-  (from, inward) = (below_middle(tab, -400.0), pixels_for(tab, 300.0))
-  press_at(tab, from)
-  move_mouse(tab, from, pixels_down: inward)
-  expect cells(tab, ".changes") == "Pay | $700 | −$300 | Rent | $700 | −$300"
-  tab.press("escape")
-  move_mouse(tab, Point { x: 300.0, y: 100.0 })
-  tab.pointer_up()
-  expect tab.texts(site("Rent", ".amount")) == ["$1,000"] and not tab.is_visible("Keep this")
-}
-
-test "on a phone, a tap chooses a channel, and a drag that's interrupted is undone" {
-  tab = open_page(is_phone: true)
-  tab.type("Budget lines", level_budget)
-  (from, outward) = (below_middle(tab, 300.0), pixels_for(tab, 500.0))
-  tap_at(tab, from)
-  expect tab.value("Amount") == "1,000"
-
-  slide_finger(tab, from, outward)
-  expect tab.value("Amount") == "1,500"
-  expect not tab.overflows_horizontally(css("html"))
-  tab.cancel_touch()
-  expect tab.value("Amount") == "1,000"
-}
-
-test "a thin channel that's pressed near its middle widens whichever way it's first pulled" {
-  tab = open_with("Pay -> Rent 1000\nTips -> Jar 10\nJar -> Gum 10")
-  from = water_of(tab, "Tips → Jar").across(1.0)
-  press_at(tab, from)
-  expect tab.value("Amount") == "10" and tab.is_disabled("Keep this")
-  move_mouse(tab, from, pixels_down: each(-20.0, 20.0))
-  expect measure(tab, channel("Tips → Jar", ".water")) > 100.0
-}
-
 const spent_pay = "Pay -> Rent: 1,000, fixed\nPay -> Fun: 200\nPay -> Food: 300"
 
 test "a preview warns above Keep this, for just as long as it raises an income" {
@@ -222,23 +150,6 @@ test "a preview warns above Keep this, for just as long as it raises an income" 
 
   tab.type("Amount", "500")
   expect tab.count(role(:alert)) == 0
-}
-
-test "the warning follows a drag" {
-  tab = open_with(level_budget)
-  (from, outward) = (below_middle(tab, 400.0), pixels_for(tab, 200.0))
-  press_at(tab, from)
-  move_mouse(tab, from, pixels_down: outward)
-  expect tab.texts(role(:alert)) == ["This needs $200 a year more from Pay than it brings in now."]
-}
-
-test "on a phone, the warning is in sight during a drag" {
-  tab = open_on_phone(level_budget)
-  (from, outward) = (below_middle(tab, 300.0), pixels_for(tab, 500.0))
-  tap_at(tab, from)
-  slide_finger(tab, from, outward)
-  warning = tab.bounding_box(role(:alert))
-  expect tab.bounding_box(css("h1")).y >= 0.0 and warning.y + warning.height <= 800.0
 }
 
 fn label_cents(tab: BrowserTab, title: Str) -> Int {
