@@ -1,3 +1,4 @@
+// Dye on the map.
 import test_tabs { BrowserTab, css, open_tab }
 
 import ./drawn { points_along }

@@ -1,3 +1,4 @@
+// The tables, the totals and the tips.
 import test_tabs { BrowserTab, css, role, wait }
 
 import ./pages { cells, open_with, site, small_budget, sort_by, three_forks }

@@ -1,3 +1,4 @@
+// The largest budgets, and random use.
 import random
 import test_tabs { css }
 

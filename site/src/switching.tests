@@ -8,7 +8,8 @@ import ./state/examples
 
 with test_tabs
 
-const budget_c = """
+// Every line comes to whole dollars a month. Bank has a lagoon, and Trips is short.
+const mixed_periods = """
   Pay -> Bank: 900 every two weeks
   Tutoring -> Bank: 150 a week
   Bank -> Rent: 1,400 a month, fixed
@@ -64,7 +65,7 @@ test "the switch works by keyboard, and by touch on a phone" {
 
 test "the map and its totals give a month of every period" {
   set_time_limit(120s)
-  tab = by_the_month(budget_c)
+  tab = by_the_month(mixed_periods)
   expect tab.texts(css(".totals b")) == ["$2,600", "$2,150", "$500", "$50"]
   expect labels(tab, ["Pay", "Tutoring", "Rent", "Food", "Water", "Portugal"])
     == "$1,950 | $650 | $1,400 | $520 | $80 | $150"
@@ -79,8 +80,8 @@ test "the map and its totals give a month of every period" {
 
 test "a line with no period is still for the year, and the download is the same" {
   set_time_limit(120s)
-  text = "{budget_c}\nBank -> Gifts: 600"
-  tab = by_the_month(budget_c)
+  text = "{mixed_periods}\nBank -> Gifts: 600"
+  tab = by_the_month(mixed_periods)
   tab.type("Budget lines", text)
   expect labels(tab, ["Gifts", "Bank lagoon"]) == "$50 | $450"
   for step in ["Download", "Year", "Download"] { tab.click(step) }
@@ -120,7 +121,7 @@ fn tip(tab: BrowserTab, target: Str) -> Text {
 
 test "tips give the month and then the year, and a screen reader is told the month" {
   set_time_limit(120s)
-  tab = by_the_month(budget_c)
+  tab = by_the_month(mixed_periods)
   tab.click("Dye Pay")
   expect tip(tab, "Bank → Card") == "Bank → Card: as needed, $600 a month ($7,200 a year)"
   expect tip(tab, site("Rent"))
@@ -144,7 +145,7 @@ test "tips give the same rounded figures as the map" {
 }
 
 test "the forks' table is for a month, and says so" {
-  tab = by_the_month(budget_c)
+  tab = by_the_month(mixed_periods)
   tab.click("Forks")
   expect cells(tab, ".forks")
     == "Bank | $2,600 | $2,100 | $500 unexplained | Card | $600 | $600 | even | "
@@ -163,7 +164,7 @@ test "each row of the forks' table balances to the cent, and only an even fork i
 }
 
 test "the dye's table is for a month, with the same percentages" {
-  tab = open_with(budget_c)
+  tab = open_with(mixed_periods)
   for step in ["Dye Pay", "Month", "Where the dye goes"] { tab.click(step) }
   expect tab.texts(css(".destinations h2")) == ["Pay, $1,950 a month"]
   expect tab.has_text(css(".destinations thead"), "A month")
@@ -182,7 +183,7 @@ test "two dyes add up to the place that they share, and each to its own income" 
 
 test "a preview stays open through the switch, and keeps the same lines" {
   set_time_limit(120s)
-  tab = by_the_month(budget_c)
+  tab = by_the_month(mixed_periods)
   try_at(tab, "Bank → Rent", "1,962")
   expect cells(tab, ".changes")
     == "Rent | $1,962 | +$562 | Food | $468 | −$52 | Portugal | $140 | −$10 | "
@@ -208,7 +209,7 @@ test "a preview stays open through the switch, and keeps the same lines" {
     Trips -> Portugal: 1,680 a year
     """
   tab.click("Undo")
-  expect tab.value("Budget lines") == budget_c and chosen(tab) == before
+  expect tab.value("Budget lines") == mixed_periods and chosen(tab) == before
 }
 
 test "a preview's changes are for a month, and a heading sorts them" {
@@ -222,7 +223,7 @@ test "a preview's changes are for a month, and a heading sorts them" {
 }
 
 test "a preview's controls keep the line's period, and its warning is for a month" {
-  tab = by_the_month(budget_c)
+  tab = by_the_month(mixed_periods)
   tab.press_in("Tutoring → Bank", "enter")
   expect tab.value("Amount") == "150" and tab.texts(css(".period")) == ["a week"]
   expect tab.attribute("Width", "aria-valuetext") == "$150 a week"
@@ -256,7 +257,7 @@ test "on a phone, the switch is beside a preview's Amount field" {
 
 test "a dye by the month outlasts its places, a circle and an empty budget" {
   set_time_limit(120s)
-  tab = by_the_month(budget_c)
+  tab = by_the_month(mixed_periods)
   tab.click("Dye Pay")
   for text in ["Pay -> Hat 24", "Pay -> Hat 1\nHat -> Pay 1", "", "Tips -> Gum 1\nPay -> Gum 36"] {
     tab.type("Budget lines", "")

@@ -1,7 +1,8 @@
+// Undo and Redo, by their buttons and by their keys.
 import random
 import test_tabs { BrowserTab, css, wait }
 
-import ./pages { open_with, rent_and_food, try_at }
+import ./pages { open_with, rent_and_food, small_budget, try_at }
 import ./state/examples
 
 with test_tabs
@@ -27,6 +28,68 @@ fn add_line(tab: BrowserTab, line: Str) {
 fn start_from(tab: BrowserTab, title: Str) {
   tab.click("Start from")
   tab.click(title)
+}
+
+test "Undo takes back a kept preview, and Redo keeps it again" {
+  tab = open_with("Pay -> Rent 500")
+  tab.press_in("Pay → Rent", "up")
+  tab.click("Keep this")
+  tab.click("Undo")
+  expect tab.value("Budget lines") == "Pay -> Rent 500"
+  tab.click("Redo")
+  tab.reload()
+  expect tab.value("Budget lines") == "Pay -> Rent: 510 a year"
+}
+
+test "a burst of typing is one step" {
+  tab = open_with("Pay -> Rent 5")
+  wait(3s)
+  for key in ["0", "9", "backspace", "0", "home", "M", "y", "space"] { tab.press(key) }
+  expect tab.value("Budget lines") == "My Pay -> Rent 500"
+  tab.click("Undo")
+  expect tab.value("Budget lines") == "Pay -> Rent 5"
+}
+
+test "Undo can't erase another tab's work" {
+  tab = open_with("Pay -> Rent 5")
+  _ = open_with("Pay -> Rent 6")
+  expect tab.is_disabled("Undo")
+}
+
+test "typing straight after Undo is a step of its own" {
+  tab = open_with("Pay -> Rent 5")
+  tab.click("Undo")
+  tab.type("Budget lines", "A -> B 1")
+  expect tab.is_disabled("Redo")
+  tab.click("Undo")
+  expect tab.value("Budget lines") == examples.maya_and_theo
+}
+
+test "Undo brings back a line that was typed and then wiped by a slip" {
+  tab = open_with("Pay -> Rent 5")
+  wait(3s)
+  for key in ["enter", "a", "-", ">", "b", ":", "7", "ctrl+a", "x"] { tab.press(key) }
+  tab.click("Undo")
+  expect tab.value("Budget lines") == "Pay -> Rent 5\na->b:7"
+}
+
+test "one Undo brings back all that a slip wiped, whatever came just before it" {
+  set_time_limit(120s)
+  before = each("typing", "Undo", "another tab")
+  slip = each("x", "backspace", "a paste")
+  tab = open_with("Pay -> Rent 5")
+  match before {
+    "typing" => tab.press("0")
+    "Undo" => tab.click("Undo")
+    else => _ = open_with("Pay -> Rent 6")
+  }
+
+  work = tab.value("Budget lines")
+  tab.press_in("Budget lines", "ctrl+a")
+  if slip == "a paste" { tab.paste("Budget lines", small_budget) } else { tab.press(slip) }
+  expect tab.value("Budget lines") != work and tab.is_enabled("Undo")
+  tab.click("Undo")
+  expect tab.value("Budget lines") == work
 }
 
 test "the undo keys go on from the buttons, and add no line that nobody typed" {

@@ -1,3 +1,4 @@
+// What stays in sight on a map that has been zoomed in.
 import test_tabs { BoundingBox, BrowserTab, css }
 
 import ./drawn { Drawn, pixels_per_unit }

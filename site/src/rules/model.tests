@@ -1,5 +1,5 @@
-// A preview as the ticket and README.md word it, with no rounding and no limit. It's slow, and
-// shares no code with the real one.
+// A preview as README.md words it, with no rounding and no limit. It's slow, and shares no code
+// with the real one.
 import ./helpers { river_from, worded_lines }
 import ./line { Flow }
 import ./what_if

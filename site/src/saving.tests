@@ -1,35 +1,10 @@
-import test_tabs { css, wait }
+// Saving the budget, and replacing it with an example or a file.
+import test_tabs { css, open_tab }
 
 import ./pages { open_page, open_with, site, small_budget }
 import ./state/examples
 
 with test_tabs
-
-test "Undo takes back a kept preview, and Redo keeps it again" {
-  tab = open_with("Pay -> Rent 500")
-  tab.press_in("Pay → Rent", "up")
-  tab.click("Keep this")
-  tab.click("Undo")
-  expect tab.value("Budget lines") == "Pay -> Rent 500"
-  tab.click("Redo")
-  tab.reload()
-  expect tab.value("Budget lines") == "Pay -> Rent: 510 a year"
-}
-
-test "a burst of typing is one step" {
-  tab = open_with("Pay -> Rent 5")
-  wait(3s)
-  for key in ["0", "9", "backspace", "0", "home", "M", "y", "space"] { tab.press(key) }
-  expect tab.value("Budget lines") == "My Pay -> Rent 500"
-  tab.click("Undo")
-  expect tab.value("Budget lines") == "Pay -> Rent 5"
-}
-
-test "Undo can't erase another tab's work" {
-  tab = open_with("Pay -> Rent 5")
-  _ = open_with("Pay -> Rent 6")
-  expect tab.is_disabled("Undo")
-}
 
 test "each example draws with no mistakes, and with dye in it" {
   tab = open_page()
@@ -89,42 +64,6 @@ test "the map still follows the text when the browser can't save it" {
   expect tab.texts(site("Rent", ".amount")) == ["$5"]
 }
 
-test "typing straight after Undo is a step of its own" {
-  tab = open_with("Pay -> Rent 5")
-  tab.click("Undo")
-  tab.type("Budget lines", "A -> B 1")
-  expect tab.is_disabled("Redo")
-  tab.click("Undo")
-  expect tab.value("Budget lines") == examples.maya_and_theo
-}
-
-test "Undo brings back a line that was typed and then wiped by a slip" {
-  tab = open_with("Pay -> Rent 5")
-  wait(3s)
-  for key in ["enter", "a", "-", ">", "b", ":", "7", "ctrl+a", "x"] { tab.press(key) }
-  tab.click("Undo")
-  expect tab.value("Budget lines") == "Pay -> Rent 5\na->b:7"
-}
-
-test "one Undo brings back all that a slip wiped, whatever came just before it" {
-  set_time_limit(120s)
-  before = each("typing", "Undo", "another tab")
-  slip = each("x", "backspace", "a paste")
-  tab = open_with("Pay -> Rent 5")
-  match before {
-    "typing" => tab.press("0")
-    "Undo" => tab.click("Undo")
-    else => _ = open_with("Pay -> Rent 6")
-  }
-
-  work = tab.value("Budget lines")
-  tab.press_in("Budget lines", "ctrl+a")
-  if slip == "a paste" { tab.paste("Budget lines", small_budget) } else { tab.press(slip) }
-  expect tab.value("Budget lines") != work and tab.is_enabled("Undo")
-  tab.click("Undo")
-  expect tab.value("Budget lines") == work
-}
-
 // A test can't kill the browser. Of its areas for text, only :unsent outlasts that.
 test "what's typed is kept where a crash can't take it" {
   expect open_with("Pay -> Rent 5").stored(:unsent, "budget") == `"Pay -> Rent 5"`
@@ -140,4 +79,16 @@ test "a budget that an earlier version saved is opened, and so are the changes t
     tab.reload()
     expect tab.value("Budget lines") == text
   }
+}
+
+test "an empty budget says how to begin, and stays empty after a reload" {
+  tab = open_with("")
+  tab.reload()
+  expect tab.is_visible("No water yet")
+}
+
+test "a second tab follows the first" {
+  (first, second) = (open_tab("/"), open_tab("/"))
+  first.type("Budget lines", "Pay -> Rent 5")
+  expect second.value("Budget lines") == "Pay -> Rent 5"
 }
