@@ -181,6 +181,13 @@ test "two dyes add up to the place that they share, and each to its own income" 
   expect cells(tab, ".destinations") == "Rent | $4.16 | 50% | Rent | $4.17 | 50%"
 }
 
+test "the dye's table sorts by the year's sums, even where the month's are equal" {
+  tab = by_the_month("Pay -> Hat 120.01\nPay -> Gum 120")
+  for step in ["Dye Pay", "Where the dye goes"] { tab.click(step) }
+  sort_by(tab, "A month")
+  expect cells(tab, ".destinations") == "Gum | $10 | 100% | Hat | $10 | 100%"
+}
+
 test "a preview stays open through the switch, and keeps the same lines" {
   set_time_limit(120s)
   tab = by_the_month(mixed_periods)
@@ -220,6 +227,8 @@ test "a preview's changes are for a month, and a heading sorts them" {
   expect cells(tab, ".changes") == "{gum} | {drained} | {filled} | {covered}"
   sort_by(tab, "Change")
   expect cells(tab, ".changes") == "{drained} | {gum} | {covered} | {filled}"
+  sort_by(tab, "Would be")
+  expect cells(tab, ".changes") == "{drained} | {covered} | {gum} | {filled}"
 }
 
 test "a preview's controls keep the line's period, and its warning is for a month" {

@@ -9,7 +9,7 @@ import ./pointer
 import ./tips
 
 pub view Grip(stream: Stream, line: Size) {
-  live figure = figures.on_channel(stream.number)
+  live figure = figures.on_channel(stream.number, figures.span)
 
   // If every handle reached past its banks, they'd cover each other's water.
   live overhang = if pointer.aimed_line == line { reach } else { 0.0 }
@@ -37,7 +37,7 @@ pub view Grip(stream: Stream, line: Size) {
     data-tip={
       if drag.held_line == line { none } else { tips.about_channel(stream.channel, @figure) }
     }
-    aria-valuenow={@figure.cents / 100}
+    aria-valuenow={@figure.shown / 100}
     aria-valuetext="{@figure.dollars()} {figures.period}"
     on.keydown={press_key(event)}
   >

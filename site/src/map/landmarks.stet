@@ -45,6 +45,8 @@ pub view Landmarks(chart: Chart) {
   }
 }
 
+fn amount_at(landmark: Landmark) -> Text { figures.at(landmark.site, figures.span).dollars() }
+
 // The dye bar has a button that does the same as a click here, for those who use a keyboard.
 view Spring(landmark: Landmark) {
   live name = landmark.site.name
@@ -64,7 +66,7 @@ view Spring(landmark: Landmark) {
     if tint.is_dropped { <path class="stain" d={@shore}/> }
     <path class="drop" d="M0-13C4-7 9-2 9 4A9 9 0 0 1-9 4C-9-2-4-7 0-13Z"/>
   </g>
-  <Signpost name={@name} amount={figures.at(landmark.site).dollars()} height={@radius * 1.06}/>
+  <Signpost name={@name} amount={amount_at(landmark)} height={@radius * 1.06}/>
 }
 
 view Fork(landmark: Landmark) {
@@ -83,7 +85,7 @@ view Signpost(name: Str, amount: Str, height: F64) {
 }
 
 view Mouth(landmark: Landmark, dye_arrives: F64) {
-  live change = figures.change_at(landmark.site)
+  live change = figures.change_at(landmark.site, figures.span)
 
   // During a preview, the second line is for what has changed.
   live tints =
@@ -91,14 +93,14 @@ view Mouth(landmark: Landmark, dye_arrives: F64) {
 
   <text x="38" y={if @tints.is_empty() and @change.yearly == 0 { 6 } else { -2 }}>
     <tspan class="name">{shortened(landmark.site.name)}</tspan>
-    <tspan class="amount" dx="8">{figures.at(landmark.site).dollars()}</tspan>
+    <tspan class="amount" dx="8">{amount_at(landmark)}</tspan>
   </text>
   if @change.yearly != 0 {
     <text class="change" class.less={@change.yearly < 0} x="38" y="18">{@change.signed()}</text>
   }
   <text x="30" y="17">
     for tint in @tints {
-      dye = figures.dye_at(landmark.site, tint)
+      dye = figures.dye_at(landmark.site, tint, figures.span)
       share = percent(dye.yearly, landmark.cents)
       <tspan
         class="share dye-{tint.color}"
@@ -121,6 +123,6 @@ view Pool(landmark: Landmark, caption: Str) {
     d={blob(origin, 60.0 + landmark.width * 0.1, @radius, landmark.site.name)}
   />
   <text class="name" y={-@radius * 1.08 - 4.0}>{shortened(landmark.site.name)}</text>
-  <text class="amount" y="-1">{figures.at(landmark.site).dollars()}</text>
+  <text class="amount" y="-1">{amount_at(landmark)}</text>
   <text class="caption" y="16">{caption}</text>
 }

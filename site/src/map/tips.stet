@@ -13,10 +13,10 @@ pub fn about_channel(channel: Channel, figure: Figure) -> Text {
 
 pub fn about_site(site: Site) -> Text {
   if site.kind == :fork { return "{site.name}: {about_fork(site.name)}" }
-  var tip = "{site.title()}: {by_both_spans(figures.at(site))}"
+  var tip = "{site.title()}: {by_both_spans(figures.at(site, figures.span))}"
   if site.kind is :income | :shortfall { return tip }
   for tint in dyes.dropped {
-    dye = figures.dye_at(site, tint)
+    dye = figures.dye_at(site, tint, figures.span)
     if dye.yearly == 0 { continue }
     sum = if figures.span == :year { dye.dollars() } else { by_both_spans(dye) }
     tip.add(" · {sum} from {tint.income}")
@@ -29,8 +29,8 @@ fn by_both_spans(figure: Figure) -> Text {
   year = "{dollars(figure.yearly)} a year"
   roughly = if figure.yearly % 12 == 0 { "" } else { "about " }
   match figures.span {
-    :year => "{year} ({roughly}{dollars(Span.month.figure(figure.yearly).cents)} a month)"
-    :month => "{if figure.cents == 0 { "" } else { roughly }}{figure.dollars()} a month ({year})"
+    :year => "{year} ({roughly}{dollars(Span.month.figure(figure.yearly).shown)} a month)"
+    :month => "{if figure.shown == 0 { "" } else { roughly }}{figure.dollars()} a month ({year})"
   }
 }
 

@@ -2,29 +2,20 @@
 import fields
 import extra/data_table
 
-import ../rules/delta { Balance }
 import ../rules/money { percent }
-import ../rules/span { Figure }
+import ../rules/span { Figure, sum_of }
 import ../state/document
 import ../state/dyes { Tint }
 import ../state/figures
 
-data ForkRow { name: Text, money_in: Int, money_out: Int, left: Int }
-ForkRow is fields.Fields
-
-fn fork_row(balance: Balance) -> ForkRow {
-  Balance { name, money_in, money_out, surplus, shortfall } = balance
-  ForkRow { name, money_in, money_out, left: surplus - shortfall }
-}
-
 pub view Forks() {
   live columns = [
     data_table.column("name", "Fork", cell_class: "wrap"),
-    data_table.column("money_in", "In"),
-    data_table.column("money_out", "Out"),
+    data_table.column("money_in.yearly", "In"),
+    data_table.column("money_out.yearly", "Out"),
     data_table.column("left", "Left"),
   ]
-  live rows = document.typed_delta.forks.map(name => fork_row(document.typed_delta.balance(name)))
+  live rows = document.typed_delta.forks.map(name => figures.balance(name, figures.span))
   live table = data_table.table(@rows, row => row.name, @columns, is_paged: false)
 
   <p class="muted">
@@ -38,15 +29,14 @@ pub view Forks() {
     empty="There are no forks on the map."
   >
     view cell(row, field) {
-      shown = figures.balance(row.name, figures.span)
       match field {
-        "money_in" => "{shown.money_in.dollars()}"
-        "money_out" => "{shown.money_out.dollars()}"
+        "money_in.yearly" => "{row.money_in.dollars()}"
+        "money_out.yearly" => "{row.money_out.dollars()}"
         "left" if row.left > 0 => <b class="surplus">
-          "{shown.surplus.dollars()} " <small>"unexplained"</small>
+          "{row.surplus.dollars()} " <small>"unexplained"</small>
         </b>
         "left" if row.left < 0 => <b class="short">
-          "{shown.shortfall.dollars()} " <small>"short"</small>
+          "{row.shortfall.dollars()} " <small>"short"</small>
         </b>
         "left" => <span class="muted">"even"</span>
         else => "{row.name}"
@@ -62,9 +52,8 @@ pub view DyeReport() {
   for tint in dyes.dropped { <Destinations tint={tint}/> }
 }
 
-// `cents` and `whole` are the year's, so that the order and the percentages are the same by the
-// month.
-data Destination { id: Text, title: Text, cents: Int, whole: Int, shown: Int }
+// `whole` is all that the place gets in a year, so that the percentages are the same by the month.
+data Destination { id: Text, title: Text, dye: Figure, whole: Int }
 Destination is fields.Fields
 
 fn destinations(tint: Tint) -> List<Destination> {
@@ -73,22 +62,21 @@ fn destinations(tint: Tint) -> List<Destination> {
   rows = reached.map(site => Destination {
     id: site.id(),
     title: site.title(),
-    cents: tint.dye.at(site),
+    dye: figures.dye_at(site, tint, figures.span),
     whole: delta.volume(site),
-    shown: figures.dye_at(site, tint).cents,
   })
 
-  rows.sorted_by(row => -row.cents)
+  rows.sorted_by(row => -row.dye.yearly)
 }
 
 view Destinations(tint: Tint) {
   live columns = [
     data_table.column("title", "Ends up in", cell_class: "wrap"),
-    data_table.column("cents", "A {figures.span.name}"),
+    data_table.column("dye.yearly", "A {figures.span.name}"),
     data_table.column("covers", "Covers", numeric: true, has_data: false),
   ]
   live rows = destinations(tint)
-  live total = Figure { cents: @rows.sum(row => row.shown), yearly: @rows.sum(row => row.cents) }
+  live total = sum_of(@rows.map(row => row.dye))
   live table = data_table.table(@rows, row => row.id, @columns, is_paged: false)
 
   <section class="destinations dye-{tint.color}">
@@ -101,10 +89,12 @@ view Destinations(tint: Tint) {
     >
       view cell(row, field) {
         match field {
-          "cents" => "{Figure { cents: row.shown, yearly: row.cents }.dollars()}"
+          "dye.yearly" => "{row.dye.dollars()}"
           "covers" => {
-            "{percent(row.cents, row.whole)}"
-            <span class="gauge"><span style.width="{row.cents * 100 / row.whole}%"></span></span>
+            "{percent(row.dye.yearly, row.whole)}"
+            <span class="gauge">
+              <span style.width="{row.dye.yearly * 100 / row.whole}%"></span>
+            </span>
           }
           else => "{row.title}"
         }

@@ -114,8 +114,7 @@ fn read_yearly(typed: Str, times: Int) -> Cents? {
   Cents.of(try (try money.parse(typed.trim())).checked_mul(times))
 }
 
-// `left` and `change` are the year's, and `shown` stands for `left`.
-data Change { id: Text, title: Text, left: Int, shown: Int, change: Int }
+data Change { id: Text, title: Text, left: Figure, change: Figure }
 Change is fields.Fields
 
 // A fork isn't listed, since what passes it is counted where it ends up.
@@ -124,16 +123,9 @@ fn list_changes() -> List<Change> {
   for kind in Kind.all {
     if kind == :fork { continue }
     for site in preview.shown_delta.sites(kind) {
-      (left, change) = (figures.at(site), preview.change_at(site))
-      if change != 0 {
-        changes.push(Change {
-          id: site.id(),
-          title: site.title(),
-          left: left.yearly,
-          shown: left.cents,
-          change,
-        })
-      }
+      (left, change) = (figures.at(site, figures.span), figures.change_at(site, figures.span))
+      if change.yearly == 0 { continue }
+      changes.push(Change { id: site.id(), title: site.title(), left, change })
     }
   }
 
@@ -143,16 +135,16 @@ fn list_changes() -> List<Change> {
 view Changes() {
   live columns = [
     data_table.column("title", "Over {figures.stretch}", cell_class: "wrap"),
-    data_table.column("left", "Would be"),
-    data_table.column("change", "Change"),
+    data_table.column("left.yearly", "Would be"),
+    data_table.column("change.yearly", "Change"),
   ]
   live table = data_table.table(list_changes(), row => row.id, @columns, is_paged: false)
 
   <data_table.Table table={@table} label="Changes" class="changes" cards={false}>
     view cell(row, field) {
       match field {
-        "left" => "{Figure { cents: row.shown, yearly: row.left }.dollars()}"
-        "change" => <b>{figures.span.figure(row.change).signed()}</b>
+        "left.yearly" => "{row.left.dollars()}"
+        "change.yearly" => <b>{row.change.signed()}</b>
         else => "{row.title}"
       }
     }

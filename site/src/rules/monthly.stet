@@ -82,6 +82,9 @@ pub fn dye_at_ends(dyes: [Dye], year: Delta, month: Delta) -> Map<Site, List<Int
   var unspent = dyes.map(dye => month.volume(income(dye.income)))
   for k, dye in dyes { supplies[:outlet(income(dye.income))] = unspent[k] }
   supplies[:total(:shortfall)] = month.total(:shortfall)
+
+  // Each end gets a leg from each dye in turn, and then one for the money that has no dye.
+  legs_per_end = dyes.size + 1
   for end in ends {
     supplies[:inlet(end)] = -month.volume(end)
     shares = dyes.map(dye => dye.at(end))
@@ -97,7 +100,8 @@ pub fn dye_at_ends(dyes: [Dye], year: Delta, month: Delta) -> Map<Site, List<Int
   cents = twelfths.balanced(legs, supplies, max_leeway: max_cents)
   var found = Map<Site, List<Int>>()
   for i, end in ends {
-    found[end] = fitted(cents[i * (dyes.size + 1)..], month.volume(end), edit unspent)
+    shares = cents[i * legs_per_end..][..dyes.size]
+    found[end] = fitted(shares, month.volume(end), edit unspent)
   }
 
   found

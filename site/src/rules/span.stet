@@ -1,4 +1,5 @@
 // The stretch of time that the page shows its figures for, and how a figure is written.
+import fields
 import json { Json }
 
 import ./money
@@ -11,21 +12,27 @@ pub table Span | label: Str | times_a_year: Int {
 
 Span is Json
 
-// `cents` is what's shown, and `yearly` is the year's sum that it stands for.
-pub data Figure { cents: Int, yearly: Int }
+// Both are in cents. `shown` is for the span that was asked for, and `yearly` is the year's sum
+// that it stands for. Tables sort by `yearly`, so that their order is the same by the month.
+pub data Figure { shown: Int, yearly: Int }
+pub Figure is fields.Fields
+
+pub fn sum_of(figures: [Figure]) -> Figure {
+  Figure { shown: figures.sum(it => it.shown), yearly: figures.sum(it => it.yearly) }
+}
 
 // Money that rounds to nothing is still money, so it isn't written as $0.
 pub fn Figure.dollars(self) -> Text {
-  if @cents == 0 and @yearly != 0 { "<$0.01" } else { money.dollars(@cents) }
+  if @shown == 0 and @yearly != 0 { "<$0.01" } else { money.dollars(@shown) }
 }
 
 // As in "+$40" or "−$40".
 pub fn Figure.signed(self) -> Text {
-  if @cents != 0 or @yearly == 0 { return money.signed(@cents) }
+  if @shown != 0 or @yearly == 0 { return money.signed(@shown) }
   "{if @yearly > 0 { "+" } else { "−" }}{@dollars()}"
 }
 
 // For a sum that doesn't have to add up with any other.
 pub fn Span.figure(self, yearly: Int) -> Figure {
-  Figure { cents: if self == :year { yearly } else { twelfths.nearest(yearly) }, yearly }
+  Figure { shown: if self == :year { yearly } else { twelfths.nearest(yearly) }, yearly }
 }

@@ -70,10 +70,15 @@ fn even_out(
 
     if route.is_empty() {
       if leeway == max_leeway { return }
-      leeway = min(leeway + leeway / 12 + 1, max_leeway)
+      leeway = min(next_leeway(leeway), max_leeway)
     }
   }
 }
+
+// Under a cent, it takes the smallest step, so that the leg that moves is the one that's put out
+// least. From there it also grows by a twelfth of itself, so that a search with no answer gives up
+// in a few hundred rounds, even if it's allowed billions.
+fn next_leeway(leeway: Int) -> Int { leeway + leeway / 12 + 1 }
 
 // A shortest way to pass one cent from a junction that has too many to one that has too few, with
 // the cents that each leg would then have. It's empty if there's no way.

@@ -1,6 +1,8 @@
 // The figures that the page shows, by the year or by the month. Nothing else follows that choice.
+import fields
 import storage
 
+import ../rules/delta { Delta }
 import ../rules/monthly
 import ../rules/parts { Kind, Site }
 import ../rules/span { Figure, Span }
@@ -22,42 +24,55 @@ live monthly_delta = monthly.delta_of(preview.river)
 live monthly_dye =
   monthly.dye_at_ends(dyes.all.map(tint => tint.dye), preview.shown_delta, @monthly_delta)
 
-pub fn total(kind: Kind, over: Span) -> Figure {
-  yearly = preview.shown_delta.total(kind)
-  Figure { cents: if over == :year { yearly } else { @monthly_delta.total(kind) }, yearly }
+// Each figure below is given its span, since the tips and the totals need both. Only this chooses
+// between a year's sum and a month's, which it doesn't work out unless it's wanted.
+fn for_span<T: Owned>(over: Span, take yearly: T, monthly: fn() -> T) -> T {
+  if over == :year { yearly } else { monthly() }
 }
 
-pub fn at(site: Site) -> Figure {
-  yearly = preview.shown_delta.volume(site)
-  Figure { cents: if @span == :year { yearly } else { @monthly_delta.volume(site) }, yearly }
+fn figure(over: Span, sum_in: fn(Delta) -> Int) -> Figure {
+  yearly = sum_in(preview.shown_delta)
+  Figure { shown: for_span(over, yearly, () => sum_in(@monthly_delta)), yearly }
 }
+
+pub fn total(kind: Kind, over: Span) -> Figure { figure(over, delta => delta.total(kind)) }
+pub fn at(site: Site, over: Span) -> Figure { figure(over, delta => delta.volume(site)) }
 
 // `number` is the channel's place in its delta.
-pub fn on_channel(number: Size) -> Figure {
-  yearly = preview.shown_delta.channels[number].cents
-  Figure {
-    cents: if @span == :year { yearly } else { @monthly_delta.channels[number].cents },
-    yearly,
-  }
-}
-
-pub data Sides { money_in: Figure, money_out: Figure, surplus: Figure, shortfall: Figure }
-
-pub fn balance(fork: Str, over: Span) -> Sides {
-  year = preview.shown_delta.balance(fork)
-  shown = if over == :year { year } else { @monthly_delta.balance(fork) }
-  Sides {
-    money_in: Figure { cents: shown.money_in, yearly: year.money_in },
-    money_out: Figure { cents: shown.money_out, yearly: year.money_out },
-    surplus: Figure { cents: shown.surplus, yearly: year.surplus },
-    shortfall: Figure { cents: shown.shortfall, yearly: year.shortfall },
-  }
+pub fn on_channel(number: Size, over: Span) -> Figure {
+  figure(over, delta => delta.channels[number].cents)
 }
 
 // `end` is spending or a lagoon.
-pub fn dye_at(end: Site, tint: dyes.Tint) -> Figure {
+pub fn dye_at(end: Site, tint: dyes.Tint, over: Span) -> Figure {
   yearly = tint.dye.at(end)
-  Figure { cents: if @span == :year { yearly } else { @monthly_dye[end][tint.number] }, yearly }
+  Figure { shown: for_span(over, yearly, () => @monthly_dye[end][tint.number]), yearly }
 }
 
-pub fn change_at(site: Site) -> Figure { @span.figure(preview.change_at(site)) }
+pub fn change_at(site: Site, over: Span) -> Figure { over.figure(preview.change_at(site)) }
+
+// A fork's balance as its label, its tip and its row in the table show it. `left` is the year's
+// surplus, or is below zero for a shortfall.
+pub data ShownBalance {
+  name: Text,
+  money_in: Figure,
+  money_out: Figure,
+  surplus: Figure,
+  shortfall: Figure,
+  left: Int,
+}
+
+pub ShownBalance is fields.Fields
+
+pub fn balance(fork: Str, over: Span) -> ShownBalance {
+  year = preview.shown_delta.balance(fork)
+  shown = for_span(over, year, () => @monthly_delta.balance(fork))
+  ShownBalance {
+    name: fork,
+    money_in: Figure { shown: shown.money_in, yearly: year.money_in },
+    money_out: Figure { shown: shown.money_out, yearly: year.money_out },
+    surplus: Figure { shown: shown.surplus, yearly: year.surplus },
+    shortfall: Figure { shown: shown.shortfall, yearly: year.shortfall },
+    left: year.surplus - year.shortfall,
+  }
+}
