@@ -1,6 +1,7 @@
 // Turns a delta into the positions and sizes that the map draws.
 import ../rules/delta { Delta }
-import ../rules/parts { Channel, Site, passing }
+import ../rules/parts { Channel, Site }
+import ../rules/sums { passing }
 import ./course { Course, Point }
 import ./layers { Layers, Stop, is_visible, links_all }
 import ./ordering { Order }

@@ -1,7 +1,8 @@
 // Sets a delta out in columns, from its incomes to the coast. A channel gets a stop in each column
 // that it passes, so that it can be ordered and given room there like anything else.
 import ../rules/delta { Delta }
-import ../rules/parts { Channel, Site, fork, passing }
+import ../rules/parts { Channel, Site, fork }
+import ../rules/sums { passing }
 
 // A stop with no site is just a bend in a channel.
 pub data Stop { site: Site?, column: Size, cents: Int }

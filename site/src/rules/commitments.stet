@@ -1,9 +1,9 @@
 // The part of each line that's on its way to a fixed bill, which a preview doesn't trim.
-import ./delta { typed_in }
 import ./line { Flow }
 import ./money { Cents }
 import ./network { Network }
 import ./shares { is_shared_out, share_out }
+import ./sums { amounts_in, amounts_out, flows_in }
 
 part proofs/commitments
 
@@ -56,7 +56,7 @@ fn provide_for(edit parts: [Cents], flows: [Flow], place: Str) {
     if flow.to == place and flow.is_fixed { need -= flow.cents }
   }
 
-  prove need == paid(flows, parts, place) - fixed_in(flows, place)
+  prove need == amounts_out(flows, parts, place) - fixed_in(flows, place)
   feeders: List<Int> =
     flows.map(flow => if flow.to == place and not flow.is_fixed { flow.cents } else { 0 })
   shares = share_out(min(max(need, 0), feeders.sum()), feeders, flows)
@@ -64,14 +64,15 @@ fn provide_for(edit parts: [Cents], flows: [Flow], place: Str) {
 
   prove feeders == feeding(flows, flows.map(flow => flow.cents), place)
   prove shares == feeding(flows, parts, place)
-  prove paid(flows, parts, place) == paid(flows, old parts, place)
+  prove amounts_out(flows, parts, place) == amounts_out(flows, old parts, place)
 }
 
 // No bill is a cent short. As much is committed into a place as out of it, unless that's more than
 // all that enters it.
 pub proof fn covers_its_bills(flows: [Flow], parts: [Cents], place: Str) {
   require are_parts_of(flows, parts) and is_provided_for(flows, parts, place)
-  claim received(flows, parts, place) >= min(paid(flows, parts, place), typed_in(flows, place))
+  claim amounts_in(flows, parts, place)
+    >= min(amounts_out(flows, parts, place), flows_in(flows, place))
 
   fixed_and_feeding(flows, flows.map(flow => flow.cents), place)
 }
@@ -91,7 +92,7 @@ pub spec fn is_provided_for(flows: [Flow], parts: [Cents], place: Str) -> Bool {
   opaque
 
   if parts.size != flows.size { return false }
-  need = max(paid(flows, parts, place) - fixed_in(flows, place), 0)
+  need = max(amounts_out(flows, parts, place) - fixed_in(flows, place), 0)
   whole = feeding(flows, flows.map(flow => flow.cents), place)
   is_shared_out(min(need, whole.sum()), feeding(flows, parts, place), whole, flows)
 }
@@ -106,16 +107,4 @@ spec fn feeding(flows: [Flow], amounts: [Cents], place: Str) -> [Int] {
 
   range_list(0, flows.size)
     .map(i => if flows[i].to == place and not flows[i].is_fixed { amounts[i] } else { 0 })
-}
-
-pub spec fn paid(flows: [Flow], amounts: [Cents], place: Str) -> Int {
-  require amounts.size == flows.size
-
-  range_list(0, flows.size).sum(i => if flows[i].from == place { amounts[i] } else { 0 })
-}
-
-pub spec fn received(flows: [Flow], amounts: [Cents], place: Str) -> Int {
-  require amounts.size == flows.size
-
-  range_list(0, flows.size).sum(i => if flows[i].to == place { amounts[i] } else { 0 })
 }

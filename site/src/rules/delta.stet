@@ -1,16 +1,14 @@
 // A budget as a delta. Each flow is a channel, and each fork gets two more: one to its lagoon, for
 // money that no line explains, and one from its shortfall, for spending that nothing pays for.
-import ./parts {
-  Channel, Kind, Site, arriving, feeds, fork, income, inflow, lagoon, leaving, outflow, shortfall,
-  spending, volume,
-}
+import ./parts { Channel, Kind, Site, feeds, fork, income, lagoon, shortfall, spending }
 import ./line { Flow }
 import ./network { Network, runs_downhill }
+import ./sums { channels_in, channels_out, flows_in, flows_out, inflow, outflow, volume }
 
 pub type Delta { pub readonly channels: List<Channel>, pub readonly forks: List<Text> }
   // At every fork, the channels that arrive carry just what those that leave do.
   claim every name in @forks {
-    arriving(@channels, fork(name)) == leaving(@channels, fork(name))
+    channels_in(@channels, fork(name)) == channels_out(@channels, fork(name))
   }
   claim is_upstream_first(@forks, @channels)
   claim every channel in @channels { has_sound_ends(channel, @forks) }
@@ -19,7 +17,7 @@ pub fn Delta.new(network: Network) -> Delta {
   spec flows = network.flows
   claim every i in 0..flows.size { carries(result.channels[i], flows[i]) }
   claim has_every_fork(result.forks, flows) and has_only_forks(result.forks, flows)
-  claim every i in 0..flows.size { has_typed_ends(result.channels[i], result.forks) }
+  claim every i in 0..flows.size { has_ends_of_right_kind(result.channels[i], result.forks) }
   claim every name in result.forks { is_settled(result.channels, flows, name) }
 
   // The only other channels are those of each fork's own lagoon and shortfall.
@@ -31,11 +29,11 @@ pub fn Delta.new(network: Network) -> Delta {
   for at, name in forks {
     invariant channels.size >= flows.size
     invariant every i in 0..flows.size { carries(channels[i], flows[i]) }
-    invariant every i in 0..flows.size { has_typed_ends(channels[i], forks) }
+    invariant every i in 0..flows.size { has_ends_of_right_kind(channels[i], forks) }
     invariant every i in flows.size..channels.size { settles_a_fork(channels[i]) }
     invariant every channel in channels { has_sound_ends(channel, forks) }
     invariant every i in 0..at { is_settled(channels, flows, forks[i]) }
-    invariant every i in at..forks.size { is_as_typed(channels, flows, forks[i]) }
+    invariant every i in at..forks.size { carries_only_flows(channels, flows, forks[i]) }
 
     gap = inflow(channels, fork(name)) - outflow(channels, fork(name))
     channels.push(Channel { from: fork(name), to: lagoon(name), cents: max(gap, 0) })
@@ -67,12 +65,12 @@ fn find_forks(flows: [Flow]) -> List<Text> {
 
 fn channels_for(flows: [Flow], forks: [Text]) -> List<Channel> {
   claim result.size == flows.size and every i in 0..flows.size { carries(result[i], flows[i]) }
-  claim every channel in result { has_typed_ends(channel, forks) }
-  claim every name in forks { is_as_typed(result, flows, name) }
+  claim every channel in result { has_ends_of_right_kind(channel, forks) }
+  claim every name in forks { carries_only_flows(result, flows, name) }
 
   var channels = List<Channel>()
   for at, flow in flows {
-    invariant every name in forks { is_as_typed(channels, flows[..at], name) }
+    invariant every name in forks { carries_only_flows(channels, flows[..at], name) }
 
     from = if forks.has(flow.from) { fork(flow.from) } else { income(flow.from) }
     to = if forks.has(flow.to) { fork(flow.to) } else { spending(flow.to) }
@@ -108,9 +106,9 @@ pub fn Delta.total(self, kind: Kind) -> Int { @sites(kind).sum(site => @volume(s
 pub data Balance { name: Text, money_in: Int, money_out: Int, surplus: Int, shortfall: Int }
 
 pub fn Delta.balance(self, name: Str) -> Balance {
-  claim result.surplus == arriving(@channels, lagoon(name))
-  claim result.shortfall == leaving(@channels, shortfall(name))
-  claim result.money_in == arriving(@channels, fork(name)) - result.shortfall
+  claim result.surplus == channels_in(@channels, lagoon(name))
+  claim result.shortfall == channels_out(@channels, shortfall(name))
+  claim result.money_in == channels_in(@channels, fork(name)) - result.shortfall
   claim if @forks.has(name) {
     result.money_in == result.money_out + result.surplus - result.shortfall
   }
@@ -164,7 +162,7 @@ spec fn has_sound_ends(channel: Channel, forks: [Text]) -> Bool {
 }
 
 // A place that isn't a fork is an income where a line starts, and spending where one ends.
-spec fn has_typed_ends(channel: Channel, forks: [Text]) -> Bool {
+spec fn has_ends_of_right_kind(channel: Channel, forks: [Text]) -> Bool {
   channel.from.kind == (if forks.has(channel.from.name) { Kind.fork } else { Kind.income })
     and channel.to.kind == (if forks.has(channel.to.name) { Kind.fork } else { Kind.spending })
 }
@@ -196,24 +194,16 @@ spec fn has_only_forks(forks: [Text], flows: [Flow]) -> Bool {
 
 // A fork's lagoon holds what its lines leave over, and its shortfall is what they overspend.
 spec fn is_settled(channels: [Channel], flows: [Flow], name: Str) -> Bool {
-  (money_in, money_out) = (typed_in(flows, name), typed_out(flows, name))
-  arriving(channels, lagoon(name)) == max(money_in - money_out, 0)
-    and leaving(channels, shortfall(name)) == max(money_out - money_in, 0)
-    and arriving(channels, fork(name)) == max(money_in, money_out)
-    and leaving(channels, fork(name)) == max(money_in, money_out)
+  (money_in, money_out) = (flows_in(flows, name), flows_out(flows, name))
+  channels_in(channels, lagoon(name)) == max(money_in - money_out, 0)
+    and channels_out(channels, shortfall(name)) == max(money_out - money_in, 0)
+    and channels_in(channels, fork(name)) == max(money_in, money_out)
+    and channels_out(channels, fork(name)) == max(money_in, money_out)
 }
 
-spec fn is_as_typed(channels: [Channel], flows: [Flow], name: Str) -> Bool {
-  arriving(channels, lagoon(name)) == 0
-    and leaving(channels, shortfall(name)) == 0
-    and arriving(channels, fork(name)) == typed_in(flows, name)
-    and leaving(channels, fork(name)) == typed_out(flows, name)
-}
-
-pub spec fn typed_in(flows: [Flow], place: Str) -> Int {
-  flows.sum(flow => if flow.to == place { flow.cents } else { 0 })
-}
-
-pub spec fn typed_out(flows: [Flow], place: Str) -> Int {
-  flows.sum(flow => if flow.from == place { flow.cents } else { 0 })
+spec fn carries_only_flows(channels: [Channel], flows: [Flow], name: Str) -> Bool {
+  channels_in(channels, lagoon(name)) == 0
+    and channels_out(channels, shortfall(name)) == 0
+    and channels_in(channels, fork(name)) == flows_in(flows, name)
+    and channels_out(channels, fork(name)) == flows_out(flows, name)
 }

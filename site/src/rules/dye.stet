@@ -1,8 +1,9 @@
 // Follows each income through the delta. Money mixes completely at a fork, so every channel that
 // leaves one takes the same proportion of dye. A shortfall brings no dye, and so dilutes it.
 import ./delta { Delta, are_distinct, is_upstream_first, touches }
-import ./parts { Channel, Site, arriving, feeds, fork, income, inflow, leaving, volume }
+import ./parts { Channel, Site, feeds, fork, income }
 import ./shares { is_within, split }
+import ./sums { channels_in, channels_out, inflow, volume }
 
 part proofs/dye
 
@@ -79,7 +80,7 @@ fn follow(source: Site, water: [Channel], forks: [Text]) -> List<Channel> {
   for at, name in forks {
     // A fork that has been poured stays balanced, since no later one feeds it.
     invariant every i in 0..at {
-      arriving(dyed, fork(forks[i])) == leaving(dyed, fork(forks[i]))
+      channels_in(dyed, fork(forks[i])) == channels_out(dyed, fork(forks[i]))
     }
 
     invariant every j in 0..at {
@@ -98,29 +99,35 @@ fn follow(source: Site, water: [Channel], forks: [Text]) -> List<Channel> {
 fn pour(dyed: [Channel], water: [Channel], site: Site) -> List<Channel> {
   proved require fits(dyed, water)
   claim fits(result, water)
-  claim leaving(result, site) == arriving(dyed, site)
+  claim channels_out(result, site) == channels_in(dyed, site)
   claim every i in 0..water.size { water[i].from == site or result[i] == dyed[i] }
   claim every i in 0..water.size {
     if water[i].from == site {
-      is_about(result[i].cents, arriving(dyed, site), water[i].cents, leaving(water, site), 1)
+      is_about(
+        result[i].cents,
+        channels_in(dyed, site),
+        water[i].cents,
+        channels_out(water, site),
+        1,
+      )
     }
   }
 
   claim every other: Site {
-    other == site or leaving(result, other) == leaving(dyed, other)
+    other == site or channels_out(result, other) == channels_out(dyed, other)
   }
 
   claim every other: Site {
-    feeds(water, site, other) or arriving(result, other) == arriving(dyed, other)
+    feeds(water, site, other) or channels_in(result, other) == channels_in(dyed, other)
   }
 
   shares = split(inflow(dyed, site), water.map(it => if it.from == site { it.cents } else { 0 }))
   var poured = List<Channel>()
   for at, channel in dyed {
-    invariant leaving(poured, site) == shares[..at].sum()
+    invariant channels_out(poured, site) == shares[..at].sum()
 
     invariant every other: Site {
-      feeds(water, site, other) or arriving(poured, other) == arriving(dyed[..at], other)
+      feeds(water, site, other) or channels_in(poured, other) == channels_in(dyed[..at], other)
     }
 
     poured.push(Channel {
@@ -160,7 +167,13 @@ spec fn is_in_proportion(part: [Channel], whole: [Channel], cents: Int) -> Bool 
 spec fn takes_its_share(part: [Channel], whole: [Channel], i: Int, cents: Int) -> Bool {
   if not (0 <= i < whole.size and part.size == whole.size) { return false }
   from = whole[i].from
-  is_about(part[i].cents, leaving(part, from), whole[i].cents, leaving(whole, from), cents)
+  is_about(
+    part[i].cents,
+    channels_out(part, from),
+    whole[i].cents,
+    channels_out(whole, from),
+    cents,
+  )
 }
 
 // The share is at most this many cents away from amount × width / total.
@@ -175,7 +188,9 @@ spec fn dye_in(dyes: [Dye], channel: Int) -> Int {
 }
 
 spec fn is_conserved(dyed: [Channel], forks: [Text]) -> Bool {
-  every name in forks { arriving(dyed, fork(name)) == leaving(dyed, fork(name)) }
+  every name in forks {
+    channels_in(dyed, fork(name)) == channels_out(dyed, fork(name))
+  }
 }
 
 spec fn fits(part: [Channel], whole: [Channel]) -> Bool {

@@ -3,7 +3,8 @@ import ./delta { Delta }
 import ./dye { Dye }
 import ./money { Cents, max_cents }
 import ./network { Network }
-import ./parts { Kind, Site, fork, income, passing }
+import ./parts { Kind, Site, fork, income }
+import ./sums { passing }
 import ./twelfths { Leg, is_within }
 
 // A fork's lines arrive at its inlet and leave from its outlet, and its pools join in the middle.

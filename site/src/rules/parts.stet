@@ -1,4 +1,4 @@
-// The parts that a delta is made of, and the sums over them.
+// The parts that a delta is made of.
 
 pub type Kind = income | fork | spending | lagoon | shortfall
 
@@ -26,38 +26,6 @@ pub fn Site.title(self) -> Text {
 
 pub spec fn feeds(channels: [Channel], from: Site, to: Site) -> Bool {
   any i in 0..channels.size { channels[i].from == from and channels[i].to == to }
-}
-
-// Claims use these in place of `inflow`, `outflow` and `volume`, since they can't overflow.
-pub spec fn arriving(channels: [Channel], site: Site) -> Int {
-  channels.sum(channel => if channel.to == site { channel.cents } else { 0 })
-}
-
-pub spec fn leaving(channels: [Channel], site: Site) -> Int {
-  channels.sum(channel => if channel.from == site { channel.cents } else { 0 })
-}
-
-pub spec fn passing(channels: [Channel], site: Site) -> Int {
-  max(arriving(channels, site), leaving(channels, site))
-}
-
-pub fn inflow(channels: [Channel], site: Site) -> Int {
-  claim result == arriving(channels, site)
-
-  channels.sum(channel => if channel.to == site { channel.cents } else { 0 })
-}
-
-pub fn outflow(channels: [Channel], site: Site) -> Int {
-  claim result == leaving(channels, site)
-
-  channels.sum(channel => if channel.from == site { channel.cents } else { 0 })
-}
-
-// All that starts at a site, passes it or ends there.
-pub fn volume(channels: [Channel], site: Site) -> Int {
-  claim result == passing(channels, site)
-
-  max(inflow(channels, site), outflow(channels, site))
 }
 
 pub fn Channel.title(self) -> Text { "{@from.title()} → {@to.title()}" }

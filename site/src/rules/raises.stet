@@ -1,6 +1,7 @@
 // The money that a preview takes from an income, beyond what that brings in now.
 import ./delta { Delta }
-import ./parts { income, passing }
+import ./parts { income }
+import ./sums { passing }
 
 pub data Raise { key income: Text, cents: Int }
 

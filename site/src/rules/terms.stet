@@ -1,9 +1,10 @@
 // What each line asks for in a preview, and how little it can be left with.
 import ./clashes { fit_together }
-import ./commitments { are_parts_of, committed_parts, is_provided_for, paid, received }
+import ./commitments { are_parts_of, committed_parts, is_provided_for }
 import ./line { Flow, Period }
 import ./money { Cents }
 import ./network { Network, runs_downhill }
+import ./sums { amounts_in, amounts_out }
 import ./worded { meet_needs, meets_need }
 
 part proofs/terms

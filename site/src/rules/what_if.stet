@@ -6,16 +6,16 @@
 // Whatever is still missing is a shortfall. Extra money pools where it arrives, unless "the rest"
 // takes it on.
 import ./clashes { fit_together }
-import ./commitments { covers_its_bills, paid, received }
-import ./delta { typed_in, typed_out }
+import ./commitments { covers_its_bills }
 import ./line { Flow }
 import ./money { Cents, max_cents }
 import ./network { Network }
 import ./shares { is_shared_out, share_out }
-import ./terms { Terms, has_fixed_feeders, needs_nothing, others_bring_less, with_sum_on }
+import ./sums { amounts_in, amounts_out, flows_in, flows_out }
+import ./terms { Terms, needs_nothing, others_bring_less, with_sum_on }
 import ./worded {
-  are_written_in, as_typed, follows_its_words, is_worked_out, meets_need, obeys_words, overspend,
-  same_sums, take_rest, takes_rest,
+  amounts_obey_words, are_written_in, flows_obey_words, meets_need, overspend, same_sums, take_rest,
+  takes_rest, writing_in_keeps_sums, writing_in_keeps_words,
 }
 
 part proofs/what_if
@@ -27,7 +27,7 @@ pub fn resize(network: Network, line: Size, cents: Cents) -> Network {
     result.flows[i] == Flow { ..typed[i], cents: result.flows[i].cents }
   }
 
-  claim is_worked_out(result.flows)
+  claim flows_obey_words(result.flows)
 
   spec terms = Terms(network, line, cents)
   claim every i in 0..typed.size {
@@ -41,7 +41,7 @@ pub fn resize(network: Network, line: Size, cents: Cents) -> Network {
   }
 
   // Widening a channel makes or deepens no shortfall, except where its cost is borne.
-  claim if is_worked_out(network.flows) and widens(network.flows, line, cents) {
+  claim if flows_obey_words(network.flows) and widens(network.flows, line, cents) {
     every flow in network.flows {
       bears_cost(terms.flows, flow.from, line, typed.size)
         or draws_a_billion(result.flows, flow.from)
@@ -110,8 +110,8 @@ fn settle(edit amounts: [Cents], terms: Terms, typed: [Cents], place: Str) {
   }
 
   missing = overspend(flows, amounts, place) - allowed
-  proof as_typed(flows, typed, flows, place)
-  prove paid(flows, amounts, place) == paid(flows, terms.asked, place)
+  proof writing_in_keeps_sums(flows, typed, flows, place)
+  prove amounts_out(flows, amounts, place) == amounts_out(flows, terms.asked, place)
   trim(edit amounts, terms, place, max(missing, 0))
   proof has_same_means(flows, old amounts, amounts, place)
 
@@ -207,7 +207,7 @@ spec fn draws_a_billion(flows: [Flow], place: Str) -> Bool {
 
 // This is a fork's shortfall, or an income's own money.
 spec fn unfed(flows: [Flow], place: Str) -> Int {
-  max(typed_out(flows, place) - typed_in(flows, place), 0)
+  max(flows_out(flows, place) - flows_in(flows, place), 0)
 }
 
 // A place trims just what it can't pay, as far as the uncommitted parts of its other branches go,
@@ -217,9 +217,9 @@ spec fn gives_way(terms: Terms, amounts: [Cents], place: Str) -> Bool {
 
   flows = terms.flows
   if amounts.size != flows.size { return false }
-  means = received(flows, amounts, place) + allowance(flows, amounts, place)
+  means = amounts_in(flows, amounts, place) + allowance(flows, amounts, place)
   uncommitted = trimmed(terms, terms.least, place)
-  cut = min(max(paid(flows, terms.asked, place) - means, 0), uncommitted.sum())
+  cut = min(max(amounts_out(flows, terms.asked, place) - means, 0), uncommitted.sum())
   is_shared_out(cut, trimmed(terms, amounts, place), uncommitted, flows)
 }
 

@@ -3,16 +3,15 @@
 // An "as needed" line depends only on lines further downstream, and "the rest" on those and on
 // lines further upstream. So one pass up the river and one back down settle them all.
 import ./clashes { fit_together }
-import ./commitments { paid, received }
-import ./delta { typed_in, typed_out }
 import ./line { Flow }
 import ./money { Cents, max_cents }
 import ./network { Network, runs_downhill }
+import ./sums { amounts_in, amounts_out, flows_in, flows_out }
 
 part proofs/worded
 
 pub fn work_out(network: Network) -> Network {
-  claim is_worked_out(result.flows)
+  claim flows_obey_words(result.flows)
   claim result.flows.size == network.flows.size and every i, flow in network.flows {
     result.flows[i] == Flow { ..flow, cents: result.flows[i].cents }
       and (if flow.words is none { result.flows[i].cents == flow.cents })
@@ -51,7 +50,7 @@ pub fn work_out(network: Network) -> Network {
   }
 
   worked_out = network.with_amounts(amounts)
-  proof follows_its_words(flows, amounts, worked_out.flows)
+  proof writing_in_keeps_words(flows, amounts, worked_out.flows)
   worked_out
 }
 
@@ -103,7 +102,7 @@ fn carried(cents: Int) -> Cents { cents.clamp(0, max_cents) }
 
 pub fn overspend(flows: [Flow], amounts: [Cents], place: Str) -> Int {
   proved require amounts.size == flows.size
-  claim result == paid(flows, amounts, place) - received(flows, amounts, place)
+  claim result == amounts_out(flows, amounts, place) - amounts_in(flows, amounts, place)
 
   var total = 0
   for i, flow in flows {
@@ -117,7 +116,7 @@ pub fn overspend(flows: [Flow], amounts: [Cents], place: Str) -> Int {
 // The sums decide what the lines in words carry. So a preview that's worked out is kept whole by
 // writing just its sums.
 pub proof fn sums_decide(shown: Network, kept: Network) {
-  require is_worked_out(shown.flows) and is_worked_out(kept.flows)
+  require flows_obey_words(shown.flows) and flows_obey_words(kept.flows)
   require kept.flows.size == shown.flows.size and every i, flow in shown.flows {
     (kept.flows[i].from, kept.flows[i].to, kept.flows[i].words) == (flow.from, flow.to, flow.words)
       and (if flow.words is none { kept.flows[i].cents == flow.cents })
@@ -127,25 +126,34 @@ pub proof fn sums_decide(shown: Network, kept: Network) {
 
   spec first = shown.flows.map(flow => flow.cents)
   spec second = kept.flows.map(flow => flow.cents)
-  follows_its_words(shown.flows, first, shown.flows)
-  follows_its_words(shown.flows, second, kept.flows)
+  writing_in_keeps_words(shown.flows, first, shown.flows)
+  writing_in_keeps_words(shown.flows, second, kept.flows)
   needs_agree(shown.flows, first, second, 0)
   rests_agree(shown.flows, first, second, first.size)
 }
 
 // What the claims above say.
 
-pub spec fn is_worked_out(flows: [Flow]) -> Bool {
+// Each line in words carries what its rule gives. Like the sums, this has one shape for flows and
+// one for amounts beside them, and `writing_in_keeps_words` proves that the two agree.
+pub spec fn flows_obey_words(flows: [Flow]) -> Bool {
   every flow in flows {
     (if flow.words == :as_needed {
-      is_carried(flow.cents, typed_out(flows, flow.to) - (typed_in(flows, flow.to) - flow.cents))
+      is_carried(flow.cents, flows_out(flows, flow.to) - (flows_in(flows, flow.to) - flow.cents))
     })
       and (if flow.words == :the_rest {
         is_carried(
           flow.cents,
-          typed_in(flows, flow.from) - (typed_out(flows, flow.from) - flow.cents),
+          flows_in(flows, flow.from) - (flows_out(flows, flow.from) - flow.cents),
         )
       })
+  }
+}
+
+pub spec fn amounts_obey_words(flows: [Flow], amounts: [Cents]) -> Bool {
+  amounts.size == flows.size and every i in 0..flows.size {
+    (if flows[i].words == :as_needed { meets_need(flows, amounts, i) })
+      and (if flows[i].words == :the_rest { takes_rest(flows, amounts, i) })
   }
 }
 
@@ -159,7 +167,7 @@ pub spec fn meets_need(flows: [Flow], amounts: [Cents], index: Int) -> Bool {
   fork = flows[index].to
   is_carried(
     amounts[index],
-    paid(flows, amounts, fork) - (received(flows, amounts, fork) - amounts[index]),
+    amounts_out(flows, amounts, fork) - (amounts_in(flows, amounts, fork) - amounts[index]),
   )
 }
 
@@ -169,6 +177,6 @@ pub spec fn takes_rest(flows: [Flow], amounts: [Cents], index: Int) -> Bool {
   fork = flows[index].from
   is_carried(
     amounts[index],
-    received(flows, amounts, fork) - (paid(flows, amounts, fork) - amounts[index]),
+    amounts_in(flows, amounts, fork) - (amounts_out(flows, amounts, fork) - amounts[index]),
   )
 }

@@ -10,11 +10,12 @@ proof fn stays_provided_for(flows: [Flow], before: [Cents], after: [Cents], plac
 
   claim is_provided_for(flows, after, place)
 
-  prove paid(flows, after, place) == paid(flows, before, place)
+  prove amounts_out(flows, after, place) == amounts_out(flows, before, place)
   prove feeding(flows, after, place) == feeding(flows, before, place)
 }
 
 proof fn fixed_and_feeding(flows: [Flow], parts: [Cents], place: Str) {
   require are_parts_of(flows, parts)
-  claim received(flows, parts, place) == fixed_in(flows, place) + feeding(flows, parts, place).sum()
+  claim amounts_in(flows, parts, place)
+    == fixed_in(flows, place) + feeding(flows, parts, place).sum()
 }

@@ -23,11 +23,11 @@ proof fn rounding_adds_a_cent(
     leaving_adds_up(clear, dyed, left, from)
     one_branch(
       whole[i].cents,
-      leaving(whole, from),
+      channels_out(whole, from),
       clear[i].cents,
-      leaving(clear, from),
+      channels_out(clear, from),
       dyed[i].cents,
-      leaving(dyed, from),
+      channels_out(dyed, from),
       cents,
     )
   }
@@ -36,7 +36,7 @@ proof fn rounding_adds_a_cent(
 proof fn leaving_adds_up(clear: [Channel], dyed: [Channel], left: [Channel], site: Site) {
   require fits(dyed, clear) and fits(left, clear)
   require every i in 0..clear.size { left[i].cents == clear[i].cents - dyed[i].cents }
-  claim leaving(left, site) == leaving(clear, site) - leaving(dyed, site)
+  claim channels_out(left, site) == channels_out(clear, site) - channels_out(dyed, site)
 }
 
 // A branch has `width` of its fork's `total`, `clear` of its `all_clear`, and `dye` of its

@@ -1,17 +1,5 @@
 part of terms
 
-// The only other lines into a fork that's fed as needed have sums, and count as fixed.
-pub proof fn has_fixed_feeders(flows: [Flow], index: Int) {
-  require fit_together(flows) and counts_as_fixed(flows)
-  require 0 <= index < flows.size and flows[index].words == :as_needed
-  claim every i in 0..flows.size {
-    if i != index and flows[i].to == flows[index].to {
-      flows[i].words is none
-        and (if flows.any(flow => flow.from == flows[index].to) { flows[i].is_fixed })
-    }
-  }
-}
-
 // What enters a place by its other lines is no more, if each of them is no more.
 pub proof fn others_bring_less(flows: [Flow], low: [Cents], high: [Cents], index: Int) {
   require low.size == flows.size and high.size == flows.size and 0 <= index < flows.size
@@ -22,7 +10,7 @@ pub proof fn others_bring_less(flows: [Flow], low: [Cents], high: [Cents], index
     if i != index and flows[i].to == place { low[i] <= high[i] }
   }
 
-  claim received(flows, low, place) - low[index] <= received(flows, high, place) - high[index]
+  claim amounts_in(flows, low, place) - low[index] <= amounts_in(flows, high, place) - high[index]
 
   spec evened = low.with_item_at(index, high[index])
   worded.changes_one(flows, low, evened, index, place)
@@ -49,7 +37,7 @@ proof fn asks_at_least(flows: [Flow], least: [Cents], asked: [Cents], index: Int
   spec fork = flows[index].to
   if flows.any(flow => flow.from == fork) {
     others_bring_less(flows, asked, least, index)
-    prove paid(flows, least, fork) <= paid(flows, asked, fork)
+    prove amounts_out(flows, least, fork) <= amounts_out(flows, asked, fork)
   }
 }
 
@@ -58,5 +46,5 @@ pub proof fn needs_nothing(flows: [Flow], amounts: [Cents], index: Int) {
   require not flows.any(flow => flow.from == flows[index].to)
   claim meets_need(flows, amounts, index) == (amounts[index] == 0)
 
-  prove received(flows, amounts, flows[index].to) >= amounts[index]
+  prove amounts_in(flows, amounts, flows[index].to) >= amounts[index]
 }

@@ -27,7 +27,7 @@ proof fn has_same_means(flows: [Flow], before: [Cents], after: [Cents], place: S
     if flows[i].to == place { after[i] == before[i] }
   }
 
-  claim received(flows, after, place) == received(flows, before, place)
+  claim amounts_in(flows, after, place) == amounts_in(flows, before, place)
   claim allowance(flows, after, place) == allowance(flows, before, place)
 }
 
@@ -92,19 +92,22 @@ proof fn pays_what_it_can(terms: Terms, amounts: [Cents], place: Str) {
 
   require amounts.size == flows.size and gives_way(terms, amounts, place)
 
-  spec means = received(flows, amounts, place) + allowance(flows, amounts, place)
-  claim paid(flows, amounts, place)
+  spec means = amounts_in(flows, amounts, place) + allowance(flows, amounts, place)
+  claim amounts_out(flows, amounts, place)
       - rest_from(flows, amounts, place)
       + rest_from(flows, terms.asked, place)
-    == max(paid(flows, terms.least, place), min(paid(flows, terms.asked, place), means))
-  claim paid(flows, terms.least, place) <= paid(flows, terms.asked, place)
+    == max(
+      amounts_out(flows, terms.least, place),
+      min(amounts_out(flows, terms.asked, place), means),
+    )
+  claim amounts_out(flows, terms.least, place) <= amounts_out(flows, terms.asked, place)
 
   prove trimmed(terms, terms.least, place).sum()
-    == paid(flows, terms.asked, place) - paid(flows, terms.least, place)
+    == amounts_out(flows, terms.asked, place) - amounts_out(flows, terms.least, place)
   prove trimmed(terms, amounts, place).sum()
-    == paid(flows, terms.asked, place)
+    == amounts_out(flows, terms.asked, place)
       - rest_from(flows, terms.asked, place)
-      - paid(flows, amounts, place)
+      - amounts_out(flows, amounts, place)
       + rest_from(flows, amounts, place)
 }
 
@@ -134,7 +137,7 @@ proof fn all_obey(terms: Terms, amounts: [Cents], resized: [Flow]) {
 
   require are_settled(terms, amounts) and are_written_in(flows, amounts, resized)
 
-  claim is_worked_out(resized)
+  claim flows_obey_words(resized)
 
   prove every i in 0..flows.size {
     if flows[i].words == :as_needed { meets_need(flows, amounts, i) }
@@ -142,12 +145,12 @@ proof fn all_obey(terms: Terms, amounts: [Cents], resized: [Flow]) {
     still_meets_need(terms, amounts, i)
   }
 
-  follows_its_words(flows, amounts, resized)
+  writing_in_keeps_words(flows, amounts, resized)
 }
 
 spec fn widens_sound_budget(terms: Terms, typed: [Cents]) -> Bool {
   are_written_in(terms.flows, typed, terms.flows)
-    and obeys_words(terms.flows, typed)
+    and amounts_obey_words(terms.flows, typed)
     and widens(terms.flows, terms.line, terms.cents)
 }
 
@@ -192,10 +195,10 @@ proof fn need_is_committed(terms: Terms, typed: [Cents], index: Int) {
   others_bring_less(flows, terms.committed, typed, index)
   others_bring_less(flows, typed, terms.least, index)
   covers_its_bills(flows, terms.committed, fork)
-  as_typed(flows, typed, flows, fork)
-  prove paid(flows, terms.least, fork)
-    <= paid(flows, terms.committed, fork)
-    <= paid(flows, typed, fork)
+  writing_in_keeps_sums(flows, typed, flows, fork)
+  prove amounts_out(flows, terms.least, fork)
+    <= amounts_out(flows, terms.committed, fork)
+    <= amounts_out(flows, typed, fork)
   prove meets_need(flows, typed, index) and meets_need(flows, terms.least, index)
 }
 
@@ -214,7 +217,8 @@ proof fn has_enough(terms: Terms, typed: [Cents], amounts: [Cents], place: Str) 
     if flows[i].from == place { terms.least[i] <= terms.committed[i] }
   }
 
-  claim paid(flows, amounts, place) - received(flows, amounts, place) <= unfed(flows, place)
+  claim amounts_out(flows, amounts, place) - amounts_in(flows, amounts, place)
+    <= unfed(flows, place)
   claim every i in 0..flows.size {
     if flows[i].words == :the_rest and flows[i].from == place { amounts[i] >= terms.committed[i] }
   }
@@ -222,14 +226,14 @@ proof fn has_enough(terms: Terms, typed: [Cents], amounts: [Cents], place: Str) 
   if flows.any(flow => flow.to == place) {
     covers_its_bills(flows, terms.committed, place)
   } else {
-    prove typed_in(flows, place) == 0 and received(flows, terms.committed, place) >= 0
+    prove flows_in(flows, place) == 0 and amounts_in(flows, terms.committed, place) >= 0
   }
 
-  as_typed(flows, typed, flows, place)
-  prove received(flows, amounts, place) >= received(flows, terms.committed, place)
-  prove paid(flows, terms.least, place)
-    <= paid(flows, terms.committed, place)
-    <= paid(flows, typed, place)
+  writing_in_keeps_sums(flows, typed, flows, place)
+  prove amounts_in(flows, amounts, place) >= amounts_in(flows, terms.committed, place)
+  prove amounts_out(flows, terms.least, place)
+    <= amounts_out(flows, terms.committed, place)
+    <= amounts_out(flows, typed, place)
   prove allowance(flows, amounts, place) == unfed(flows, place)
   pays_what_it_can(terms, amounts, place)
   if flows.find_where(flow => flow.words == :the_rest and flow.from == place) is some(rest) {
@@ -253,7 +257,8 @@ proof fn is_spared(terms: Terms, typed: [Cents], amounts: [Cents], place: Str, c
 
   require not bears_cost(flows, place, terms.line, count)
 
-  claim paid(flows, amounts, place) - received(flows, amounts, place) <= unfed(flows, place)
+  claim amounts_out(flows, amounts, place) - amounts_in(flows, amounts, place)
+    <= unfed(flows, place)
   claim every i in 0..flows.size {
     if flows[i].words == :the_rest and flows[i].from == place { amounts[i] >= terms.committed[i] }
   }
@@ -286,7 +291,7 @@ proof fn is_no_shorter_at(
 
   claim unfed(resized, place) <= unfed(flows, place)
 
-  as_typed(flows, amounts, resized, place)
+  writing_in_keeps_sums(flows, amounts, resized, place)
   if flows.find_where(flow => flow.words == :as_needed and flow.to == place) is some(need) {
     still_meets_need(terms, amounts, need)
   } else {
@@ -309,7 +314,7 @@ proof fn is_no_shorter(terms: Terms, amounts: [Cents], read: [Flow], resized: [F
   require are_settled(terms, amounts) and are_written_in(flows, amounts, resized)
   require have_same_sums(read, flows)
 
-  claim if is_worked_out(read) and widens(read, terms.line, terms.cents) {
+  claim if flows_obey_words(read) and widens(read, terms.line, terms.cents) {
     every flow in read {
       bears_cost(flows, flow.from, terms.line, flows.size)
         or draws_a_billion(resized, flow.from)
@@ -317,19 +322,19 @@ proof fn is_no_shorter(terms: Terms, amounts: [Cents], read: [Flow], resized: [F
     }
   }
 
-  if not is_worked_out(read) or not widens(read, terms.line, terms.cents) { return }
+  if not flows_obey_words(read) or not widens(read, terms.line, terms.cents) { return }
   spec typed = flows.map(flow => flow.cents)
   prove every flow in flows {
-    typed_out(read, flow.to) == typed_out(flows, flow.to)
-      and typed_in(read, flow.to) == typed_in(flows, flow.to)
+    flows_out(read, flow.to) == flows_out(flows, flow.to)
+      and flows_in(read, flow.to) == flows_in(flows, flow.to)
   }
 
   prove every flow in flows {
-    typed_out(read, flow.from) == typed_out(flows, flow.from)
-      and typed_in(read, flow.from) == typed_in(flows, flow.from)
+    flows_out(read, flow.from) == flows_out(flows, flow.from)
+      and flows_in(read, flow.from) == flows_in(flows, flow.from)
   }
 
-  follows_its_words(flows, typed, flows)
+  writing_in_keeps_words(flows, typed, flows)
   prove widens_sound_budget(terms, typed)
   prove every flow in flows {
     if not bears_cost(flows, flow.from, terms.line, flows.size)

@@ -6,8 +6,8 @@ pub proof fn same_sums(flows: [Flow], before: [Cents], after: [Cents], place: St
     if flows[i].from == place or flows[i].to == place { after[i] == before[i] }
   }
 
-  claim paid(flows, after, place) == paid(flows, before, place)
-  claim received(flows, after, place) == received(flows, before, place)
+  claim amounts_out(flows, after, place) == amounts_out(flows, before, place)
+  claim amounts_in(flows, after, place) == amounts_in(flows, before, place)
 }
 
 pub proof fn changes_one(flows: [Flow], before: [Cents], after: [Cents], index: Int, place: Str) {
@@ -15,9 +15,9 @@ pub proof fn changes_one(flows: [Flow], before: [Cents], after: [Cents], index: 
   require every i in 0..flows.size { i == index or after[i] == before[i] }
 
   spec change = after[index] - before[index]
-  claim paid(flows, after, place) - paid(flows, before, place)
+  claim amounts_out(flows, after, place) - amounts_out(flows, before, place)
     == if flows[index].from == place { change } else { 0 }
-  claim received(flows, after, place) - received(flows, before, place)
+  claim amounts_in(flows, after, place) - amounts_in(flows, before, place)
     == if flows[index].to == place { change } else { 0 }
 }
 
@@ -31,39 +31,32 @@ pub spec fn are_written_in(flows: [Flow], amounts: [Cents], carrying: [Flow]) ->
   }
 }
 
-pub proof fn as_typed(flows: [Flow], amounts: [Cents], carrying: [Flow], place: Str) {
+pub proof fn writing_in_keeps_sums(flows: [Flow], amounts: [Cents], carrying: [Flow], place: Str) {
   require are_written_in(flows, amounts, carrying)
-  claim typed_out(carrying, place) == paid(flows, amounts, place)
-  claim typed_in(carrying, place) == received(flows, amounts, place)
+  claim flows_out(carrying, place) == amounts_out(flows, amounts, place)
+  claim flows_in(carrying, place) == amounts_in(flows, amounts, place)
 }
 
-pub proof fn follows_its_words(flows: [Flow], amounts: [Cents], carrying: [Flow]) {
+pub proof fn writing_in_keeps_words(flows: [Flow], amounts: [Cents], carrying: [Flow]) {
   require are_written_in(flows, amounts, carrying)
-  claim is_worked_out(carrying) == obeys_words(flows, amounts)
+  claim flows_obey_words(carrying) == amounts_obey_words(flows, amounts)
 
   prove every i in 0..flows.size {
-    typed_out(carrying, flows[i].to) == paid(flows, amounts, flows[i].to)
-      and typed_in(carrying, flows[i].to) == received(flows, amounts, flows[i].to)
+    flows_out(carrying, flows[i].to) == amounts_out(flows, amounts, flows[i].to)
+      and flows_in(carrying, flows[i].to) == amounts_in(flows, amounts, flows[i].to)
   }
 
   prove every i in 0..flows.size {
-    typed_out(carrying, flows[i].from) == paid(flows, amounts, flows[i].from)
-      and typed_in(carrying, flows[i].from) == received(flows, amounts, flows[i].from)
-  }
-}
-
-pub spec fn obeys_words(flows: [Flow], amounts: [Cents]) -> Bool {
-  amounts.size == flows.size and every i in 0..flows.size {
-    (if flows[i].words == :as_needed { meets_need(flows, amounts, i) })
-      and (if flows[i].words == :the_rest { takes_rest(flows, amounts, i) })
+    flows_out(carrying, flows[i].from) == amounts_out(flows, amounts, flows[i].from)
+      and flows_in(carrying, flows[i].from) == amounts_in(flows, amounts, flows[i].from)
   }
 }
 
 spec fn are_both_answers(flows: [Flow], first: [Cents], second: [Cents]) -> Bool {
   runs_downhill(flows)
     and fit_together(flows)
-    and obeys_words(flows, first)
-    and obeys_words(flows, second)
+    and amounts_obey_words(flows, first)
+    and amounts_obey_words(flows, second)
     and every i in 0..flows.size {
       if flows[i].words is none { first[i] == second[i] }
     }
@@ -77,9 +70,9 @@ proof fn others_agree(flows: [Flow], first: [Cents], second: [Cents], index: Int
   }
 
   spec change = second[index] - first[index]
-  claim paid(flows, second, place) - paid(flows, first, place)
+  claim amounts_out(flows, second, place) - amounts_out(flows, first, place)
     == if flows[index].from == place { change } else { 0 }
-  claim received(flows, second, place) - received(flows, first, place)
+  claim amounts_in(flows, second, place) - amounts_in(flows, first, place)
     == if flows[index].to == place { change } else { 0 }
 
   spec between = first.with_item_at(index, second[index])
