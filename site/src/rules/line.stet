@@ -1,8 +1,7 @@
 // One line of a budget, such as "Joint account -> Rent: 1,800 a month, fixed  # until June".
-import unicode
-
+import ./amount { cut_amount, starts_with_amount, words_in, yearly_cents }
 import ./money { Cents }
-import ./names
+import ./names { single_spaced }
 
 // The first spelling is the one that the page writes. They're tried from the top, so "twice a
 // month" has to come before "a month".
@@ -78,17 +77,19 @@ pub fn read(text: Str, line: Size = 1) -> Flow? {
   unfixed = without_ending(rest.trim(), "fixed")
   (unperiodic, period) = cut_period(unfixed else rest.trim())
   (destination, amount) = cut_amount(unperiodic)
-  words = words_in(amount.cut(',').0)
-  if words is not none and period is not none { fail Mistake.worded_period }
-  if words is not none and unfixed is not none { fail Mistake.worded_fixed }
-  cents = if words_in(amount) is none { yearly_cents(amount, period else :year) } else { 0 }
+
+  // The words may have more after a comma, since "as needed, fixed monthly" has lost only its
+  // period by now. That's no amount, but the advice about words is the one that helps.
+  if words_in(amount.cut(',').0) is not none {
+    if period is not none { fail Mistake.worded_period }
+    if unfixed is not none { fail Mistake.worded_fixed }
+  }
+
+  words = words_in(amount)
+  cents = if words is none { yearly_cents(amount, period else :year) } else { 0 }
   (from, to) = (names.bare(origin), names.bare(destination))
   if names.is_blank(from) or names.is_blank(to) { fail Mistake.no_name }
   Flow { from, to, cents, period: period else :year, is_fixed: unfixed is not none, words, line }
-}
-
-fn words_in(amount: Str) -> Words? {
-  Words.all.first_where(words => single_spaced(amount).equals_no_case_ascii(words.text))
 }
 
 // What comes before a closing phrase, if the text ends with it as words of their own.
@@ -108,80 +109,6 @@ fn cut_period(text: Str) -> (Text, Period?) {
 
   (text, none)
 }
-
-// The amount is all that follows a colon, or else the last word. A line is refused if an earlier
-// number could be what was meant, as in "Rent 900 until 2028" or "Rent: 900, Food: 200".
-fn cut_amount(text: Str) -> (Str, Str) {
-  if text.cut_last(':') is (name, some(amount)) {
-    has_earlier_amount = name.split(':').list()[1..].any(is_earlier_amount)
-    may_be_in_note = name.cut_last('#') is (before, some(_)) and has_later_number(before)
-    if has_earlier_amount or may_be_in_note { fail Mistake.unclear_amount }
-    return (name, amount.trim())
-  }
-
-  if Words.all.any(words => text.lower_ascii().ends_with(" {words.text}")) { fail Mistake.no_colon }
-  (name, some(amount)) = text.cut_last(' ') else return (text[..0], text)
-  has_amount = is_number(amount) or has_later_number(name)
-  if has_amount and needs_colon(name) { fail Mistake.no_colon }
-  (name.strip_suffix(" $") else name, amount)
-}
-
-// Words that run right up to the next colon are part of a name, as in "Food: the rest: 50".
-fn is_earlier_amount(text: Str) -> Bool {
-  starts_with_number(text)
-    or (text.replace(";", ",").cut(',') is (first, some(_)) and words_in(first) is not none)
-}
-
-// Part of such a name could be meant for its amount, as in "Rent 4k until" or "Rent monthly".
-fn needs_colon(name: Str) -> Bool {
-  words = spaced_out(name)
-  name.chars.any(unicode.is_digit) or period_words.any(period => words.contains(period))
-}
-
-const period_words = Period.all.flat_map(period => period.spellings.map(it => spaced_out(it)))
-
-// Puts a space round each word and each mark, as in " rent / mo ", so that only whole ones match.
-fn spaced_out(text: Str) -> Text {
-  var spaced = ""
-  for char in names.key(text).chars {
-    if unicode.is_letter(char) { spaced.push_char(char) } else { spaced.add(" {char} ") }
-  }
-
-  " {single_spaced(spaced)} "
-}
-
-// The first word can only be a name, as in "529 plan".
-fn has_later_number(name: Str) -> Bool { unicode.split_where(name, ends_word)[1..].any(is_number) }
-
-fn starts_with_amount(text: Str) -> Bool {
-  starts_with_number(text) or words_in(text.cut('#').0) is not none
-}
-
-fn starts_with_number(text: Str) -> Bool {
-  is_number(unicode.split_prefix_where(unicode.trim(text), char => not ends_word(char)).0)
-}
-
-fn ends_word(char: Char) -> Bool { char.is_space() or char is ',' | ';' | ':' | '/' }
-
-// "$900" and "(850)" are numbers, but "401k" and "#2" aren't.
-fn is_number(word: Str) -> Bool {
-  start = word.cut('#').0
-  start.bytes.any(byte => byte.is_digit()) and not start.chars.any(unicode.is_letter)
-}
-
-fn yearly_cents(amount: Str, period: Period) -> Cents {
-  if ["-", "−", "$-"].any(sign => amount.starts_with(sign)) { fail Mistake.negative }
-  if starts_with_number(amount) and amount.chars.any(unicode.is_letter) {
-    fail Mistake.unknown_period
-  }
-
-  typed = money.parse(amount) else fail Mistake.no_amount
-  yearly = typed.checked_mul(period.times_a_year) else fail Mistake.too_large
-  Cents.of(yearly) else fail Mistake.too_large
-}
-
-// Pasted text can have tabs and no-break spaces, which look just like spaces.
-fn single_spaced(text: Str) -> Text { unicode.words(text).join(" ") }
 
 // An amount keeps the period that it was typed in, unless that would take a fraction of a cent.
 pub fn Flow.exact_period(self) -> Period {

@@ -15,8 +15,11 @@ pub fn key(name: Str) -> Text {
     if not is_unseen(char) { seen.push_char(as_on_keyboard(char)) }
   }
 
-  unicode.name_key(unicode.words(bare(seen)).join(" "))
+  unicode.name_key(single_spaced(bare(seen)))
 }
+
+// Pasted text can have tabs and no-break spaces, which look just like spaces.
+pub fn single_spaced(text: Str) -> Text { unicode.words(text).join(" ") }
 
 fn is_separator(char: Char) -> Bool {
   char.is_space() or as_on_keyboard(char) is ',' | ';' | ':' | '=' | '-' | '>' | '|' | '*' | '•'
