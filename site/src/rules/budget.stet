@@ -101,31 +101,6 @@ pub fn Budget.rivals_of(self, flow: Flow) -> List<Size> {
   @clashing.filter(other => clashes.clash(flow, other)).map(other => other.line)
 }
 
-// The sums that a preview has changed. A line that's still in words will follow them by itself.
-pub fn changed_sums(typed: [Flow], previewed: [Flow]) -> List<Flow> {
-  previewed.filter(flow => flow.words is none and not typed.has(flow))
-}
-
-// Turns these lines into notes.
-pub fn set_aside(text: Str, numbers: [Size]) -> Text {
-  var lines = List<Text>()
-  for content in text.split('\n') { lines.push(content) }
-  for number in numbers { lines[number - 1] = "# {lines[number - 1]}" }
-  lines.join("\n")
-}
-
-// Writes these flows over the lines that they came from. Indents, comments and other lines stay.
-pub fn rewrite(text: Str, flows: [Flow]) -> Text {
-  var lines = List<Text>()
-  for content in text.split('\n') { lines.push(content) }
-  for flow in flows {
-    (content, comment) = line.cut_comment(lines[flow.line - 1])
-    lines[flow.line - 1] = content.replace(content.trim(), line.write(flow)) + comment
-  }
-
-  lines.join("\n")
-}
-
 spec fn are_in_order(flows: [Flow]) -> Bool {
   every later in 0..flows.size {
     every earlier in 0..later { flows[earlier].line < flows[later].line }

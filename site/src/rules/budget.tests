@@ -1,9 +1,7 @@
 import unicode
 
-import ./helpers { Sketch, card_and_savings, figures, river_from, worded_lines, write }
+import ./helpers { Sketch, card_and_savings, write }
 import ./line { Mistake, Period }
-import ./money { Cents }
-import ./what_if
 
 test "a line with a mistake is reported, and the others are kept" {
   budget = read("# Ours\nPay -> Bank 10\n\nBank -> Rent\nBank -> Food 4")
@@ -66,20 +64,6 @@ test "the first line past the limit says that the rest are left out" {
 
 expect read("") == Budget {}
 
-test "a rewritten line keeps its indent, its comment and, if it can, its period" {
-  text = "# Ours\n  pay→rent 5/mo fixed  # due on the 1st\npay→food 1/wk\npay→hat 3\n"
-  flows = read(text).flows
-  expect rewrite(text, [Flow { ..flows[0], cents: 7212 }, Flow { ..flows[1], cents: 5000 }])
-    == "# Ours\n  pay -> rent: 6.01 a month, fixed  # due on the 1st\npay -> food: 50 a year\npay→hat 3\n"
-}
-
-test "rewritten lines read back with just the new amounts" (sketches: [Sketch; 6], cents: Cents) {
-  text = write(sketches)
-  changed = read(text).flows.map(flow => Flow { ..flow, cents })
-  expected = changed.map(flow => Flow { ..flow, period: flow.exact_period() })
-  expect read(rewrite(text, changed)) == Budget { flows: expected }
-}
-
 table payments(period: Period) -> Int {
   :week       => 52
   :two_weeks  => 26
@@ -97,41 +81,6 @@ test "each line is read as the flow that it was written from" (sketches: [Sketch
   })
 
   expect read(write(sketches)) == Budget { flows: expected }
-}
-
-// Things that mean something in a line, and the spaces and marks that come with a paste.
-const odd_pieces: List<Text> = [
-  "",
-  "a",
-  "5",
-  " ",
-  "\t",
-  "\r",
-  "\u{a0}",
-  "\u{feff}",
-  "\u{200b}",
-  "#",
-  "#2",
-  "-",
-  ">",
-  ":",
-  ",",
-  "fixed",
-  "/mo",
-]
-
-test "rewriting a line changes only its amount, however oddly it was typed" {
-  form =
-    each("%Pay -> Rent: 5", "Pay%-> Rent: 5", "Pay ->%Rent: 5", "Pay→Rent% 5", "Pay -> Rent: 5%")
-  for first in odd_pieces {
-    for second in odd_pieces {
-      text = "pay -> rent 1\r\n\n{form.replace("%", first + second)}\nRent -> Roof 1"
-      var expected = read(text)
-      at = expected.flows.find_where(flow => flow.line == 3) else continue
-      expected.flows[at].cents = 1200
-      expect (text, read(rewrite(text, [expected.flows[at]]))) == (text, expected)
-    }
-  }
 }
 
 test "a line in words that can't stand is left out, and the others stay as they were" {
@@ -181,17 +130,4 @@ test "a line past the limit neither feeds nor clashes with one before it" {
   filler = "A -> B 1\n".repeat(200)
   expect mistakes(["X -> Y: the rest", "{filler}A -> X: 5"]) == "1 rest_of_nothing, 201 too_many"
   expect mistakes(["B -> Y: the rest", "{filler}A -> Y: as needed"]) == "201 too_many"
-}
-
-test "a preview that's kept reads back with just the figures that it showed" (seed: u32) {
-  text = worded_lines(seed, 10_001, period: :month)
-  river = river_from(text)
-  for tried in river.flows {
-    shown = what_if.resize(river, tried.line, 500_000)
-    rewritten = rewrite(text, changed_sums(river.flows, shown.flows))
-    kept = river_from(set_aside(rewritten, read(text).rivals_of(tried)))
-    expect figures(kept) == figures(shown)
-    expect kept.flows.map(it => (it.line, it.words, it.is_fixed))
-      == river.flows.map(it => (it.line, if it == tried { none } else { it.words }, it.is_fixed))
-  }
 }

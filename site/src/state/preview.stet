@@ -2,13 +2,13 @@
 import widgets/toasts
 
 import ../layout/chart { Chart }
-import ../rules/budget
 import ../rules/delta { Delta }
 import ../rules/dial { Dial }
 import ../rules/line { Flow, Words }
 import ../rules/money { Cents }
 import ../rules/parts { Site }
 import ../rules/raises
+import ../rules/rewriting
 import ../rules/what_if
 import ./document
 import ./frame
@@ -75,8 +75,8 @@ pub fn discard() { @latest = none }
 
 pub fn keep() {
   if not @has_changes { return }
-  changed = budget.changed_sums(document.river.flows, @river.flows)
+  changed = rewriting.changed_sums(document.river.flows, @river.flows)
   count = changed.size + @rivals.size
-  document.replace_text(budget.set_aside(budget.rewrite(document.text, changed), @rivals))
+  document.replace_text(rewriting.rewrite(document.text, changed, set_aside: @rivals))
   toasts.show("Rewrote {count.with_noun("line", "lines")} of the budget.", kind: :success)
 }
