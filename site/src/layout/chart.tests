@@ -1,5 +1,5 @@
 import ../rules/helpers { Amount, Sketch, branching_rivers, network_of, write_downhill }
-import ../rules/what_if
+import ../rules/resizing
 
 fn chart_of(text: Str) -> Chart {
   delta = Delta(network_of(text))
@@ -96,7 +96,7 @@ test "a preview is laid out as soundly on the plan of the typed budget" (
 ) {
   network = network_of(write_downhill(sketches))
   line = network.flows.get(pick % max(network.flows.size, 1))?.line else return
-  (typed, tried) = (Delta(network), Delta(what_if.resize(network, line, cents)))
+  (typed, tried) = (Delta(network), Delta(resizing.resize(network, line, cents)))
 
   // The map finds a channel's former width by its number, and the plan finds a stop in the same
   // way.

@@ -37,23 +37,23 @@ pub live held_line = @drag?.line
 
 // Takes hold of the channel that's being previewed, at the amount that its preview shows.
 pub fn start(press: PointerEvent, at: Aim) {
-  trial = preview.trial else return
+  current = preview.current else return
   zoom = ruler.pixels_per_unit() else return
   is_thin = at.width * zoom < thin_channel
   is_too_close = is_thin and (press.touch or at.offset.abs() * zoom <= near_middle)
   @drag = Drag {
-    line: trial.flow.line,
+    line: current.flow.line,
     pointer: press.id,
     start_y: press.client_y,
-    start_cents: trial.cents,
+    start_cents: current.cents,
     bank: if is_too_close { none } else { bank_toward(at.offset) },
   }
 }
 
 pub fn pull(move: PointerEvent) {
   held = @drag else return
-  trial = preview.trial else return
-  if held.pointer != move.id or trial.flow.line != held.line { return }
+  current = preview.current else return
+  if held.pointer != move.id or current.flow.line != held.line { return }
   move.stop_propagation()
   pixels_down = move.client_y - held.start_y
   if pixels_down.abs() < least_pull { return preview.set_cents(held.start_cents) }
@@ -63,7 +63,7 @@ pub fn pull(move: PointerEvent) {
   bank = held.bank else bank_toward(pixels_down)
   pixels_out = if bank == :lower { pixels_down } else { -pixels_down }
   change = (pixels_out * cents_per_pixel).to_int_clamped(-max_cents, max_cents)
-  preview.set_cents(trial.dial.pulled(held.start_cents, change))
+  preview.set_cents(current.dial.pulled(held.start_cents, change))
   @drag = Drag { ..held, bank, cents_per_pixel }
 }
 

@@ -41,7 +41,7 @@ text { fill: var(--ink); text-anchor: middle; }
 .drop { fill: var(--dye); stroke: white; stroke-width: 1.5; transition: scale 0.15s; }
 .dyed .drop { fill: white; }
 .stain { fill: var(--dye); stroke: var(--dye); stroke-width: 2; }
-:global(.trying:has(.unaffected)) .stain { opacity: 0.4; }
+:global(.previewing:has(.unaffected)) .stain { opacity: 0.4; }
 .share { fill: var(--dye-text); font: 600 16px var(--font-sans); }
 
 @media (prefers-reduced-motion: no-preference) {

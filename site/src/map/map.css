@@ -8,7 +8,7 @@
 }
 
 #delta { overflow: visible; user-select: none; }
-#delta.trying { touch-action: none; }
+#delta.previewing { touch-action: none; }
 
 .key path { stroke: var(--water); }
 

@@ -65,7 +65,7 @@ view Drawing(chart: Chart) {
 
   <svg
     id="delta"
-    class.trying={preview.trial is not none}
+    class.previewing={preview.current is not none}
     class.on-water={pointer.is_on_water}
     viewBox="{-left_margin} {chart.top - 10.0} {@width} {@height}"
     role="group"

@@ -4,7 +4,7 @@ import widgets/tabs
 import ../state/preview
 import ./editor { Editor }
 import ./ledger { DyeReport, Forks }
-import ./trial { TrialPanel }
+import ./preview_panel { PreviewPanel }
 
 pub table Section | label: Str {
   budget          | "Budget"
@@ -18,8 +18,8 @@ pub fn show(chosen: Section) { @section = chosen }
 
 pub view Sidebar() {
   <div class="sidebar" tabindex="-1">
-    if preview.trial is some(trial) {
-      <TrialPanel key={trial.flow.line} trial={trial}/>
+    if preview.current is some(current) {
+      <PreviewPanel key={current.flow.line} current={current}/>
     } else {
       <tabs.Tabs
         id="sections"

@@ -7,7 +7,7 @@ import ../state/preview
 
 // A shortcuts.Listener won't do, since it leaves these keys to a text field.
 pub fn press(key: KeyEvent) {
-  if preview.trial is not none or page.exists("dialog[open]") { return }
+  if preview.current is not none or page.exists("dialog[open]") { return }
   keys = shortcuts.keys_of(key) else return
   match keys {
     "mod+z" => document.step_back()

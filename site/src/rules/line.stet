@@ -52,9 +52,9 @@ pub table Mistake | advice: Str {
   too_many        | "The delta is full, so this line and those after it are left out."
 }
 
-// Separates a line from its comment. A # starts one, unless it's part of a name such as "Card #2".
+// Separates a line from its note. A # starts one, unless it's part of a name such as "Card #2".
 // The names are over once a colon has led to an amount.
-pub fn cut_comment(line: Str) -> (Str, Str) {
+pub fn cut_note(line: Str) -> (Str, Str) {
   arrow = line.find_bytes("->") else line.find_bytes("→") else line.size
   var is_past_names = false
   for at, byte in line.bytes {
@@ -67,9 +67,9 @@ pub fn cut_comment(line: Str) -> (Str, Str) {
   (line, line[line.size..])
 }
 
-// Gives none for a line that's blank, or only a comment.
+// Gives none for a line that's blank, or only a note.
 pub fn read(text: Str, line: Size = 1) -> Flow? {
-  content = single_spaced(cut_comment(text).0).replace("→", "->").replace("-->", "->")
+  content = single_spaced(cut_note(text).0).replace("→", "->").replace("-->", "->")
   if content.is_empty() { return none }
   (origin, some(rest)) = content.cut_text("->") else fail Mistake.no_arrow
   if rest.contains("->") or origin.ends_with("<") { fail Mistake.many_arrows }

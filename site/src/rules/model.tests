@@ -2,7 +2,7 @@
 // with the real one.
 import ./helpers { river_from, worded_lines }
 import ./line { Flow }
-import ./what_if
+import ./resizing
 
 // `flows` are as typed, but the tried line has lost its words.
 data Model { flows: List<Flow>, line: Size, cents: F64 }
@@ -67,7 +67,7 @@ test "a preview with lines in words is that of a plain model" (seed: u32) {
     flows = river.flows.map(it => if it == tried { Flow { ..it, words: none } } else { it })
     for cents in [tried.cents / 3, tried.cents + 150_000, 2_000_000] {
       model = Model { flows, line: tried.line, cents: F64(cents) }
-      for i, flow in what_if.resize(river, tried.line, cents).flows {
+      for i, flow in resizing.resize(river, tried.line, cents).flows {
         expect (F64(flow.cents) - model.amount(flows[i])).abs() < F64(flows.size)
       }
     }

@@ -7,13 +7,13 @@ pub fn changed_sums(typed: [Flow], previewed: [Flow]) -> List<Flow> {
 }
 
 // Writes these flows over the lines that they came from, and turns the lines that are `set_aside`
-// into notes. Indents, comments and other lines stay.
+// into notes. Indents, notes and other lines stay.
 pub fn rewrite(text: Str, flows: [Flow], set_aside: [Size] = []) -> Text {
   var lines = List<Text>()
   for content in text.split('\n') { lines.push(content) }
   for flow in flows {
-    (content, comment) = line.cut_comment(lines[flow.line - 1])
-    lines[flow.line - 1] = content.replace(content.trim(), line.write(flow)) + comment
+    (content, note) = line.cut_note(lines[flow.line - 1])
+    lines[flow.line - 1] = content.replace(content.trim(), line.write(flow)) + note
   }
 
   for number in set_aside { lines[number - 1] = "# {lines[number - 1]}" }

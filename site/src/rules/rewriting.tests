@@ -1,9 +1,9 @@
 import ./budget { read }
 import ./helpers { Sketch, figures, river_from, worded_lines, write }
 import ./money { Cents }
-import ./what_if
+import ./resizing
 
-test "a rewritten line keeps its indent, its comment and, if it can, its period" {
+test "a rewritten line keeps its indent, its note and, if it can, its period" {
   text = "# Ours\n  pay→rent 5/mo fixed  # due on the 1st\npay→food 1/wk\npay→hat 3\n"
   flows = read(text).flows
   expect rewrite(text, [Flow { ..flows[0], cents: 7212 }, Flow { ..flows[1], cents: 5000 }])
@@ -59,7 +59,7 @@ test "a preview that's kept reads back with just the figures that it showed" (se
   text = worded_lines(seed, 10_001, period: :month)
   river = river_from(text)
   for tried in river.flows {
-    shown = what_if.resize(river, tried.line, 500_000)
+    shown = resizing.resize(river, tried.line, 500_000)
     changed = changed_sums(river.flows, shown.flows)
     kept = river_from(rewrite(text, changed, set_aside: read(text).rivals_of(tried)))
     expect figures(kept) == figures(shown)

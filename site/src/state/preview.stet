@@ -8,18 +8,18 @@ import ../rules/line { Flow, Words }
 import ../rules/money { Cents }
 import ../rules/parts { Site }
 import ../rules/raises
+import ../rules/resizing
 import ../rules/rewriting
-import ../rules/what_if
 import ./document
 import ./frame
 
 // `flow` is as it was typed in `text`.
-pub data Trial { flow: Flow, cents: Cents, dial: Dial, text: Text }
+pub data Preview { flow: Flow, cents: Cents, dial: Dial, text: Text }
 
-var latest: Trial? = none
+var latest: Preview? = none
 
-// A trial is over as soon as the text changes, since its line may then be another channel's.
-pub live trial: Trial? = if @latest?.text == document.text { @latest } else { none }
+// A preview is over as soon as the text changes, since its line may then be another channel's.
+pub live current: Preview? = if @latest?.text == document.text { @latest } else { none }
 
 task forget_when_text_changes {
   restart on document.text
@@ -27,21 +27,21 @@ task forget_when_text_changes {
   @latest = none
 }
 
-pub live river = match @trial {
-  some(tried) => what_if.resize(document.river, tried.flow.line, tried.cents)
+pub live river = match @current {
+  some(tried) => resizing.resize(document.river, tried.flow.line, tried.cents)
   none => document.river
 }
 
-// These are what the page shows, with or without a trial.
+// These are what the page shows, with or without a preview.
 pub live shown_delta = Delta(@river)
 pub live shown_chart = Chart(@shown_delta, document.plan, frame_shape: frame.shape)
 
-pub live chosen_line = @trial?.flow.line
-pub live has_changes = @trial is some(tried) and tried.cents != tried.flow.cents
+pub live chosen_line = @current?.flow.line
+pub live has_changes = @current is some(tried) and tried.cents != tried.flow.cents
 pub live needed_raises = raises.between(document.typed_delta, @shown_delta)
 
 // Once the tried line had lost its words, these lines would come in and change the figures.
-pub live rivals: List<Size> = if @trial is some(tried) {
+pub live rivals: List<Size> = if @current is some(tried) {
   document.reading.rivals_of(tried.flow)
 } else {
   []
@@ -58,7 +58,7 @@ pub fn choose(line: Size) {
   index = document.river.flows.find_where(it => it.line == line) else return
   (flow, delta) = (document.river.flows[index], document.typed_delta)
   dial = Dial(flow, delta.volume(delta.channels[index].from))
-  @latest = Trial { flow, cents: flow.cents, dial, text: document.text }
+  @latest = Preview { flow, cents: flow.cents, dial, text: document.text }
 }
 
 pub fn set_cents(cents: Cents) {
@@ -67,7 +67,7 @@ pub fn set_cents(cents: Cents) {
 
 pub fn nudge(line: Size, is_wider: Bool) {
   choose(line)
-  tried = @trial else return
+  tried = @current else return
   set_cents(if is_wider { tried.dial.above(tried.cents) } else { tried.dial.below(tried.cents) })
 }
 

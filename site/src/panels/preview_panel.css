@@ -1,5 +1,5 @@
-.trial { display: grid; gap: 0.6rem; padding-block: 0.5rem; }
-.trial p, h2 { margin: 0; }
+.preview { display: grid; gap: 0.6rem; padding-block: 0.5rem; }
+.preview p, h2 { margin: 0; }
 h2 { font-size: 1.35rem; overflow-wrap: anywhere; }
 .period { white-space: nowrap; }
 .warning { font-weight: 600; overflow-wrap: anywhere; }

@@ -18,7 +18,7 @@ import ./worded {
   takes_rest, writing_in_keeps_sums, writing_in_keeps_words,
 }
 
-part proofs/what_if
+part proofs/resizing
 
 pub fn resize(network: Network, line: Size, cents: Cents) -> Network {
   spec typed = with_sum_on(network, line).flows

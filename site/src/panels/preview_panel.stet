@@ -8,27 +8,27 @@ import ../rules/parts { Kind }
 import ../rules/span { Figure }
 import ../state/document
 import ../state/figures
-import ../state/preview { Trial }
+import ../state/preview { Preview }
 
-pub view TrialPanel(trial: Trial) {
-  live flow = trial.flow
+pub view PreviewPanel(current: Preview) {
+  live flow = current.flow
   live times = @flow.period.times_a_year
   live period = @flow.period.spellings[0]
 
-  <form class="trial" aria-label="What if" on.submit={preview.keep()}>
+  <form class="preview" aria-label="What if" on.submit={preview.keep()}>
     <hgroup>
       <p class="muted">"What if this channel changed?"</p>
       <h2>"{@flow.from} → {@flow.to}"</h2>
     </hgroup>
-    <AmountField cents={trial.cents} times={@times} period={@period}>
+    <AmountField cents={current.cents} times={@times} period={@period}>
       <input
         type="range"
         aria-label="Width"
-        aria-valuetext="{dollars(trial.cents / @times)} {@period}"
+        aria-valuetext="{dollars(current.cents / @times)} {@period}"
         min="0"
-        max={trial.dial.ceiling}
-        step={trial.dial.step}
-        value={trial.cents}
+        max={current.dial.ceiling}
+        step={current.dial.step}
+        value={current.cents}
         on.input={preview.set_cents(value)}
       />
       if @flow.words is some(words) {
@@ -79,7 +79,7 @@ view AmountField(cents: Cents, times: Int, period: Str, children: view()) {
   var typed = ""
   live typed_cents = read_yearly(@typed, times)
 
-  task follow_trial {
+  task follow_preview {
     restart on cents
 
     if @typed_cents != cents { @typed = digits(cents / times) }

@@ -1,4 +1,4 @@
-part of what_if
+part of resizing
 
 spec fn are_settled(terms: Terms, amounts: [Cents]) -> Bool {
   are_in_bounds(terms, amounts)
