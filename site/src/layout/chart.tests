@@ -1,8 +1,8 @@
-import ../rules/helpers { Amount, Sketch, branching_rivers, network_of, write_downhill }
+import ../rules/helpers { Amount, Sketch, branching_rivers, strict_river, write_downhill }
 import ../rules/resizing
 
 fn chart_of(text: Str) -> Chart {
-  delta = Delta(network_of(text))
+  delta = Delta(strict_river(text))
   Chart(delta, Plan(delta))
 }
 
@@ -18,7 +18,7 @@ test "widths are in proportion, and an empty lagoon or shortfall isn't drawn" {
 }
 
 test "every cent is in a stream that's drawn" (sketches: List<Sketch>) {
-  delta = Delta(network_of(write_downhill(sketches)))
+  delta = Delta(strict_river(write_downhill(sketches)))
   drawn = Chart(delta, Plan(delta)).streams.map(stream => stream.channel)
   expect drawn == delta.channels.filter(it => it.cents > 0 or it.line is not none)
 }
@@ -94,7 +94,7 @@ test "a preview is laid out as soundly on the plan of the typed budget" (
   pick: u8,
   cents: Amount,
 ) {
-  network = network_of(write_downhill(sketches))
+  network = strict_river(write_downhill(sketches))
   line = network.flows.get(pick % max(network.flows.size, 1))?.line else return
   (typed, tried) = (Delta(network), Delta(resizing.resize(network, line, cents)))
 
@@ -111,13 +111,13 @@ test "a preview is laid out as soundly on the plan of the typed budget" (
 
 test "a preview keeps the scale, until the river is three tenths wider" {
   (dollars, width) = each((50, 115.0), (130, 299.0), (1000, 299.0))
-  plan = Plan(Delta(network_of("Pay -> Rent 100")))
-  expect is_near(Chart(Delta(network_of("Pay -> Rent {dollars}")), plan).streams[0].width, width)
+  plan = Plan(Delta(strict_river("Pay -> Rent 100")))
+  expect is_near(Chart(Delta(strict_river("Pay -> Rent {dollars}")), plan).streams[0].width, width)
 }
 
 test "only a chart that's too tall for its frame is lengthened, and no width changes" {
   (bills, is_tall) = each((2, false), (30, true))
-  delta = Delta(network_of(List.filled_by(bills, i => "Pay -> Bill {i}: 5").join("\n")))
+  delta = Delta(strict_river(List.filled_by(bills, i => "Pay -> Bill {i}: 5").join("\n")))
   (plain, spread) = (Chart(delta, Plan(delta)), Chart(delta, Plan(delta), frame_shape: 1.3))
   expect (spread.length > plain.length) == is_tall
   expect (spread.scale, spread.top, spread.bottom) == (plain.scale, plain.top, plain.bottom)

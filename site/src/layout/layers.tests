@@ -1,7 +1,8 @@
-import ../rules/helpers { network_of }
+import ../rules/helpers { strict_river }
 
 test "all spending reaches the coast, and a channel bends in each column on its way" {
-  layers = Layers(Delta(network_of("Pay -> Tax 1\nPay -> Bank 9\nBank -> Card 5\nCard -> Shoes 5")))
+  layers =
+    Layers(Delta(strict_river("Pay -> Tax 1\nPay -> Bank 9\nBank -> Card 5\nCard -> Shoes 5")))
   names = layers.stops.map(stop => "{stop.site?.title() else "bend"} {stop.column}")
   expect names.join(", ")
     == "Pay 0, Tax 3, bend 1, bend 2, Bank 1, Card 2, Shoes 3, "

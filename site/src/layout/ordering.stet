@@ -22,7 +22,7 @@ data Neighbor { stop: Size, weight: Int }
 // For each stop, the stops that it's linked to on either side.
 data Neighbors { upstream: List<List<Neighbor>>, downstream: List<List<Neighbor>> }
 
-pub fn as_typed(layers: Layers) -> Order {
+pub fn starting_order(layers: Layers) -> Order {
   var columns = List.filled(layers.column_count, List<Size>())
   for number, stop in layers.stops { columns[stop.column].push(number) }
   Order { columns }
@@ -30,11 +30,11 @@ pub fn as_typed(layers: Layers) -> Order {
 
 pub fn untangle(layers: Layers) -> Order {
   neighbors = Neighbors(layers)
-  var best = improved(as_typed(layers), neighbors), rng = random.new(1)
+  var best = improved(starting_order(layers), neighbors), rng = random.new(1)
   for _ in 0..min(max_restarts, links_to_spend_on_restarts / (layers.links.size + 1)) {
     fewest = best.tangle(neighbors) / shown_weight
     if fewest == 0 { break }
-    var start = as_typed(layers)
+    var start = starting_order(layers)
     for edit column in start.columns { rng.shuffle(edit column) }
     attempt = improved(start, neighbors)
     if attempt.tangle(neighbors) / shown_weight < fewest { best = attempt }

@@ -1,5 +1,5 @@
 import ../rules/delta { Delta }
-import ../rules/helpers { Sketch, branching_rivers, network_of, write_downhill }
+import ../rules/helpers { Sketch, branching_rivers, strict_river, write_downhill }
 
 fn count_crossings(layers: Layers, order: Order) -> Int {
   ranks = order.ranks()
@@ -12,8 +12,8 @@ fn count_crossings(layers: Layers, order: Order) -> Int {
 }
 
 fn before_and_after(text: Str) -> (Int, Int) {
-  layers = Layers(Delta(network_of(text)))
-  (count_crossings(layers, as_typed(layers)), count_crossings(layers, untangle(layers)))
+  layers = Layers(Delta(strict_river(text)))
+  (count_crossings(layers, starting_order(layers)), count_crossings(layers, untangle(layers)))
 }
 
 expect before_and_after("") == (0, 0)
@@ -25,8 +25,8 @@ expect before_and_after("A -> X 1\nA -> Y 1\nB -> X 1\nB -> Y 1") == (1, 1)
 test "untangling keeps each stop in its column, and never adds a crossing" (
   sketches: List<Sketch>,
 ) {
-  layers = Layers(Delta(network_of(write_downhill(sketches))))
-  (typed, untangled) = (as_typed(layers), untangle(layers))
+  layers = Layers(Delta(strict_river(write_downhill(sketches))))
+  (typed, untangled) = (starting_order(layers), untangle(layers))
   expect untangled.columns.map(column => column.sorted()) == typed.columns
   expect count_crossings(layers, untangled) <= count_crossings(layers, typed)
 }

@@ -1,8 +1,10 @@
-import ./helpers { Sketch, network_of, rent_behind_a_fork, rent_from_three_incomes, write_downhill }
+import ./helpers {
+  Sketch, rent_behind_a_fork, rent_from_three_incomes, strict_river, write_downhill,
+}
 
 // Each line's committed dollars, in the order that they were typed.
 fn committed(text: Str) -> Text {
-  network = network_of(text)
+  network = strict_river(text)
   parts = committed_parts(network)
   by_line = List.filled_by(parts.size, i => (network.flows[i].line, parts[i])).sorted()
   by_line.map(((_, cents)) => money.digits(cents)).join(" ")
@@ -40,7 +42,7 @@ fn exact_part(flows: [Flow], line: Flow) -> F64 {
 
 // Each yearly line is rounded by under a cent, and that can add up on the way upstream.
 test "the committed parts are those of a plain model" (sketches: [Sketch; 12]) {
-  network = network_of(write_downhill(sketches.map(it => Sketch { ..it, period: :year })))
+  network = strict_river(write_downhill(sketches.map(it => Sketch { ..it, period: :year })))
   for i, part in committed_parts(network) {
     expect (F64(part) - exact_part(network.flows, network.flows[i])).abs() < F64(network.flows.size)
   }

@@ -18,11 +18,11 @@ pub fn Delta.new(network: Network) -> Delta {
   claim every i in 0..flows.size { carries(result.channels[i], flows[i]) }
   claim has_every_fork(result.forks, flows) and has_only_forks(result.forks, flows)
   claim every i in 0..flows.size { has_ends_of_right_kind(result.channels[i], result.forks) }
-  claim every name in result.forks { is_settled(result.channels, flows, name) }
+  claim every name in result.forks { has_right_pools(result.channels, flows, name) }
 
   // The only other channels are those of each fork's own lagoon and shortfall.
   claim result.channels.size == flows.size + 2 * result.forks.size
-  claim every i in flows.size..result.channels.size { settles_a_fork(result.channels[i]) }
+  claim every i in flows.size..result.channels.size { joins_fork_and_pool(result.channels[i]) }
 
   forks = find_forks(network.flows)
   var channels = channels_for(network.flows, forks)
@@ -30,9 +30,9 @@ pub fn Delta.new(network: Network) -> Delta {
     invariant channels.size >= flows.size
     invariant every i in 0..flows.size { carries(channels[i], flows[i]) }
     invariant every i in 0..flows.size { has_ends_of_right_kind(channels[i], forks) }
-    invariant every i in flows.size..channels.size { settles_a_fork(channels[i]) }
+    invariant every i in flows.size..channels.size { joins_fork_and_pool(channels[i]) }
     invariant every channel in channels { has_sound_ends(channel, forks) }
-    invariant every i in 0..at { is_settled(channels, flows, forks[i]) }
+    invariant every i in 0..at { has_right_pools(channels, flows, forks[i]) }
     invariant every i in at..forks.size { carries_only_flows(channels, flows, forks[i]) }
 
     gap = inflow(channels, fork(name)) - outflow(channels, fork(name))
@@ -167,7 +167,7 @@ spec fn has_ends_of_right_kind(channel: Channel, forks: [Text]) -> Bool {
     and channel.to.kind == (if forks.has(channel.to.name) { Kind.fork } else { Kind.spending })
 }
 
-spec fn settles_a_fork(channel: Channel) -> Bool {
+spec fn joins_fork_and_pool(channel: Channel) -> Bool {
   channel.line is none
     and channel.from.name == channel.to.name
     and (channel.from.kind, channel.to.kind) is (:fork, :lagoon) | (:shortfall, :fork)
@@ -193,7 +193,7 @@ spec fn has_only_forks(forks: [Text], flows: [Flow]) -> Bool {
 }
 
 // A fork's lagoon holds what its lines leave over, and its shortfall is what they overspend.
-spec fn is_settled(channels: [Channel], flows: [Flow], name: Str) -> Bool {
+spec fn has_right_pools(channels: [Channel], flows: [Flow], name: Str) -> Bool {
   (money_in, money_out) = (flows_in(flows, name), flows_out(flows, name))
   channels_in(channels, lagoon(name)) == max(money_in - money_out, 0)
     and channels_out(channels, shortfall(name)) == max(money_out - money_in, 0)

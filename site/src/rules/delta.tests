@@ -1,7 +1,7 @@
-import ./helpers { Sketch, network_of, write_downhill }
+import ./helpers { Sketch, strict_river, write_downhill }
 
 test "a cent too many pools in a lagoon, and a cent too few is a shortfall" {
-  delta = Delta(network_of("Pay -> Bank 100\nBank -> Card 99.99\nCard -> Shoes 100"))
+  delta = Delta(strict_river("Pay -> Bank 100\nBank -> Card 99.99\nCard -> Shoes 100"))
   expect delta.forks.map(name => delta.balance(name)) == [
     Balance { name: "Bank", money_in: 10_000, money_out: 9999, surplus: 1, shortfall: 0 },
     Balance { name: "Card", money_in: 9999, money_out: 10_000, surplus: 0, shortfall: 1 },
@@ -11,7 +11,7 @@ test "a cent too many pools in a lagoon, and a cent too few is a shortfall" {
 }
 
 test "each fork's balance is what its lines add up to" (sketches: List<Sketch>) {
-  network = network_of(write_downhill(sketches))
+  network = strict_river(write_downhill(sketches))
   delta = Delta(network)
   for name in delta.forks {
     money_in = network.flows.filter(flow => flow.to == name).sum(flow => flow.cents)
@@ -22,7 +22,7 @@ test "each fork's balance is what its lines add up to" (sketches: List<Sketch>) 
 }
 
 test "the whole delta balances too" (sketches: List<Sketch>) {
-  delta = Delta(network_of(write_downhill(sketches)))
+  delta = Delta(strict_river(write_downhill(sketches)))
   expect delta.total(:income) + delta.total(:shortfall)
     == delta.total(:spending) + delta.total(:lagoon)
 }

@@ -2,7 +2,7 @@
 // leaves one takes the same proportion of dye. A shortfall brings no dye, and so dilutes it.
 import ./delta { Delta, are_distinct, is_upstream_first, touches }
 import ./parts { Channel, Site, feeds, fork, income }
-import ./shares { is_within, split }
+import ./shares { split }
 import ./sums { channels_in, channels_out, inflow, volume }
 
 part proofs/dye

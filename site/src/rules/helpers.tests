@@ -110,13 +110,14 @@ pub fn worded_lines(seed: u32, unit: Int, period: Period = :year) -> Text {
   lines.join("\n")
 }
 
-pub fn network_of(text: Str) -> Network {
+// A mistake fails the test, though lines past the limit may be left out.
+pub fn strict_river(text: Str) -> Network {
   expect budget.read(text).problems.all(problem => problem.mistake == :too_many)
-  river_from(text)
+  river_skipping_mistakes(text)
 }
 
 // Lines with mistakes are left out, as on the page.
-pub fn river_from(text: Str) -> Network {
+pub fn river_skipping_mistakes(text: Str) -> Network {
   :downhill(found) = network.survey(budget.read(text).flows) else panic("the budget has a circle")
   worded.work_out(found)
 }

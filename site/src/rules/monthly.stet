@@ -5,7 +5,7 @@ import ./money { Cents, max_cents }
 import ./network { Network }
 import ./parts { Kind, Site, fork, income }
 import ./sums { passing }
-import ./twelfths { Leg, is_within }
+import ./twelfths { Leg, is_near_twelfth }
 
 // A fork's lines arrive at its inlet and leave from its outlet, and its pools join in the middle.
 type Junction = outside | total(Kind) | inlet(Site) | middle(Site) | outlet(Site)
@@ -15,7 +15,7 @@ pub fn delta_of(river: Network) -> Delta {
   claim every i, flow in river.flows {
     result.channels[i].line == flow.line
       and (result.channels[i].from.name, result.channels[i].to.name) == (flow.from, flow.to)
-      and is_within(result.channels[i].cents, flow.cents, 11)
+      and is_near_twelfth(result.channels[i].cents, flow.cents, 11)
   }
 
   // A line that was typed by the month shows just that sum.

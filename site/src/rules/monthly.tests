@@ -1,5 +1,5 @@
 import ./dye
-import ./helpers { Sketch, network_of, river_from, worded_lines, write_downhill }
+import ./helpers { Sketch, river_skipping_mistakes, strict_river, worded_lines, write_downhill }
 import ./parts { spending }
 
 // Every sum that the page shows, apart from dye, in the same order for a year as for a month.
@@ -14,13 +14,13 @@ fn all_figures(delta: Delta) -> List<Int> {
 }
 
 fn lines_of(text: Str) -> List<Int> {
-  river = network_of(text)
+  river = strict_river(text)
   delta_of(river).channels[..river.flows.size].map(it => it.cents)
 }
 
 test "halves that would both round up still add up to the whole" {
   expect lines_of("Pay -> Bank 100\nBank -> Rent 50\nBank -> Food 50") == [833, 416, 417]
-  balance = delta_of(network_of("Pay -> Bank 100\nBank -> Rent 50")).balance("Bank")
+  balance = delta_of(strict_river("Pay -> Bank 100\nBank -> Rent 50")).balance("Bank")
   expect balance.money_in == 833 and [balance.money_out, balance.surplus].sorted() == [416, 417]
 }
 
@@ -38,22 +38,23 @@ fn expect_twelfths(river: Network) {
 }
 
 test "every figure is less than a cent from its twelfth" (sketches: List<Sketch>) {
-  expect_twelfths(network_of(write_downhill(sketches)))
+  expect_twelfths(strict_river(write_downhill(sketches)))
 }
 
 test "that holds of lines in words, and of sums of a few cents" (seed: u32) {
-  expect_twelfths(river_from(worded_lines(seed, unit: each(1, 5, 10_000))))
+  expect_twelfths(river_skipping_mistakes(worded_lines(seed, unit: each(1, 5, 10_000))))
 }
 
 test "figures are the nearest cents whenever those add up" (seed: u32) {
-  river = river_from(worded_lines(seed, unit: 10_000).lines()[..each(2, 4, 8)].join("\n"))
+  river =
+    river_skipping_mistakes(worded_lines(seed, unit: 10_000).lines()[..each(2, 4, 8)].join("\n"))
   nearest = all_figures(Delta(river)).map(cents => (cents + 6) / 12)
   plain = Delta(river.with_amounts(river.flows.map(flow => (flow.cents + 6) / 12)))
   if all_figures(plain) == nearest { expect all_figures(delta_of(river)) == nearest }
 }
 
 fn dye_of(text: Str) -> Map<Site, List<Int>> {
-  river = network_of(text)
+  river = strict_river(text)
   dye_at_ends(dye.follow_all(Delta(river)), Delta(river), delta_of(river))
 }
 
@@ -87,15 +88,15 @@ fn checked_dye(river: Network) -> Int {
 }
 
 test "all of a month's income ends somewhere, within two cents of each twelfth" (seed: u32) {
-  expect checked_dye(river_from(worded_lines(seed, unit: each(1001, 10_000)))) == 0
+  expect checked_dye(river_skipping_mistakes(worded_lines(seed, unit: each(1001, 10_000)))) == 0
 }
 
 test "no cent of dye is credited twice, however small the lines" (
   sketches: List<Sketch>,
   seed: u32,
 ) {
-  _ = checked_dye(network_of(write_downhill(sketches)))
-  _ = checked_dye(river_from(worded_lines(seed, unit: 1)))
+  _ = checked_dye(strict_river(write_downhill(sketches)))
+  _ = checked_dye(river_skipping_mistakes(worded_lines(seed, unit: 1)))
 }
 
 test "a share that doesn't fit is cut to the place's room, and to what its income has left" {

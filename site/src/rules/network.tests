@@ -1,12 +1,12 @@
 import ./budget
-import ./helpers { Sketch, network_of, write }
+import ./helpers { Sketch, strict_river, write }
 
 fn circle_in(text: Str) -> Text? {
   :circular(circle) = survey(budget.read(text).flows) else return none
   circle.name()
 }
 
-expect network_of("C -> D 1\nB -> C 1\nA -> C 1\nA -> B 1").flows.map(flow => flow.line)
+expect strict_river("C -> D 1\nB -> C 1\nA -> C 1\nA -> B 1").flows.map(flow => flow.line)
   == [3, 4, 2, 1]
 
 expect circle_in("") is none

@@ -1,20 +1,20 @@
 import ./commitments { committed_parts }
 import ./delta { Delta }
 import ./helpers {
-  Amount, Sketch, card_and_savings, figures, network_of, pay_as_needed, pools, pottery,
-  rent_behind_a_fork, rent_from_three_incomes, river_from, worded_lines, write_downhill,
+  Amount, Sketch, card_and_savings, figures, pay_as_needed, pools, pottery, rent_behind_a_fork,
+  rent_from_three_incomes, river_skipping_mistakes, strict_river, worded_lines, write_downhill,
 }
 import ./line { Period }
 import ./worded { work_out }
 
 // Each line's cents, in the order that they were typed.
-fn after(text: Str, line: Size, dollars: Int) -> List<Cents> {
-  resized = resize(network_of(text), line, dollars * 100)
+fn cents_after(text: Str, line: Size, dollars: Int) -> List<Cents> {
+  resized = resize(strict_river(text), line, dollars * 100)
   resized.flows.sorted_by(flow => flow.line).map(flow => flow.cents)
 }
 
 fn dollars_after(text: Str, line: Size, dollars: Int) -> Text {
-  after(text, line, dollars).map(cents => money.digits(cents)).join(" ")
+  cents_after(text, line, dollars).map(cents => money.digits(cents)).join(" ")
 }
 
 // The bank's lagoon holds $10, and that of the fun money holds $2.
@@ -50,11 +50,11 @@ test "a shortfall that was already there isn't charged to the change" {
 
 test "monthly lines are trimmed by whole cents a month" {
   text = "Pay -> A 1/mo\nPay -> B 1/mo\nPay -> C 2/mo"
-  expect after(text, 1, 24) == [200 * 12, 67 * 12, 133 * 12]
+  expect cents_after(text, 1, 24) == [200 * 12, 67 * 12, 133 * 12]
 }
 
 test "a channel that's left as it was changes nothing" (sketches: List<Sketch>, pick: u8) {
-  network = network_of(write_downhill(sketches))
+  network = strict_river(write_downhill(sketches))
   flow = network.flows.get(pick % max(network.flows.size, 1)) else return
   expect resize(network, flow.line, flow.cents) == network
 }
@@ -64,7 +64,7 @@ test "no fork trims while it has a lagoon, or falls short while it could trim" (
   pick: u8,
   cents: Amount,
 ) {
-  network = network_of(write_downhill(sketches))
+  network = strict_river(write_downhill(sketches))
   line = network.flows.get(pick % max(network.flows.size, 1))?.line else return
   resized = resize(network, line, cents)
   (was, now) = (Delta(network), Delta(resized))
@@ -80,30 +80,32 @@ test "no fork trims while it has a lagoon, or falls short while it could trim" (
 
 test "a monthly and a quarterly line both keep their periods" {
   text = "Pay -> A 1/mo\nPay -> B 1/mo\nPay -> C 6/quarter"
-  expect after(text, 1, 24) == [200 * 12, 67 * 12, 399 * 4]
+  expect cents_after(text, 1, 24) == [200 * 12, 67 * 12, 399 * 4]
 }
 
 test "a weekly and a fortnightly line both keep their periods, whichever comes first" {
   (weekly, fortnightly) = ("Pay -> B 1/wk", "Pay -> C 4 biweekly")
-  expect after("Pay -> A 1/wk\n{weekly}\n{fortnightly}", 1, 104) == [200 * 52, 67 * 52, 266 * 26]
-  expect after("Pay -> A 1/wk\n{fortnightly}\n{weekly}", 1, 104) == [200 * 52, 266 * 26, 67 * 52]
+  expect cents_after("Pay -> A 1/wk\n{weekly}\n{fortnightly}", 1, 104)
+    == [200 * 52, 67 * 52, 266 * 26]
+  expect cents_after("Pay -> A 1/wk\n{fortnightly}\n{weekly}", 1, 104)
+    == [200 * 52, 266 * 26, 67 * 52]
 }
 
 // B bears 10,800 / 13,920 of $100 a month, which is $77.59. No whole cents a week make up the rest.
 test "a weekly line takes up the rounding of a monthly one" {
   text = "Pay -> A 100/mo\nPay -> B 900/mo\nPay -> C 60/wk"
-  expect after(text, 1, 2400) == [20_000 * 12, 82_241 * 12, 312_000 - 2241 * 12]
+  expect cents_after(text, 1, 2400) == [20_000 * 12, 82_241 * 12, 312_000 - 2241 * 12]
 }
 
 // B and C bear $12 as 12 to 52.
 test "lines whose sums share no period are trimmed by single cents" {
-  expect after("Pay -> A 1/mo\nPay -> B 1/mo\nPay -> C 1/wk", 1, 24) == [2400, 975, 4225]
+  expect cents_after("Pay -> A 1/mo\nPay -> B 1/mo\nPay -> C 1/wk", 1, 24) == [2400, 975, 4225]
 }
 
 test "the period of a line that gives nothing doesn't coarsen the others' shares" {
   bystander = each("Pay -> D 1/wk fixed", "Pay -> D 0/wk", "Tips -> D 1/wk")
   text = "Pay -> A 1/wk\nPay -> B 52\nPay -> C 104\n{bystander}"
-  expect after(text, 1, 104)[..3] == [10_400, 3467, 6933]
+  expect cents_after(text, 1, 104)[..3] == [10_400, 3467, 6933]
 }
 
 test "a fork with two feeders trims only what they bring less between them" {
@@ -118,7 +120,7 @@ test "a budget that's all in one period stays in it" (
   pick: u8,
   amount: Amount,
 ) {
-  network = network_of(write_downhill(sketches.map(it => Sketch { ..it, period })))
+  network = strict_river(write_downhill(sketches.map(it => Sketch { ..it, period })))
   line = network.flows.get(pick % max(network.flows.size, 1))?.line else return
   resized = resize(network, line, amount * period.times_a_year)
   expect resized.flows.all(flow => flow.exact_period() == period)
@@ -145,7 +147,7 @@ test "widening a channel leaves no other fork shorter than it was" (
   pick: u8,
   extra: Amount,
 ) {
-  network = network_of(write_downhill(sketches))
+  network = strict_river(write_downhill(sketches))
   flow = network.flows.get(pick % max(network.flows.size, 1)) else return
   (was, now) = (Delta(network), Delta(resize(network, flow.line, flow.cents + extra)))
   for fork in was.forks {
@@ -158,16 +160,16 @@ test "widening a channel leaves no other fork shorter than it was" (
 // Home has $200 of its $1,200 to give, so it bears a quarter of the $120.
 test "a yearly bill further down doesn't stop monthly lines from being trimmed by the month" {
   text = "Pay -> Car 10/mo\nPay -> Home 100/mo\nPay -> Fun 50.01/mo\nHome -> Tax 1,000 fixed"
-  expect after(text, 1, 240) == [2000 * 12, 9750 * 12, 4251 * 12, 100_000]
+  expect cents_after(text, 1, 240) == [2000 * 12, 9750 * 12, 4251 * 12, 100_000]
   expect dollars_after(text, 1, 5000) == "5,000 1,000 0 1,000"
 }
 
-fn outcome(text: Str, line: Size, dollars: Int) -> Text {
-  resized = resize(network_of(text), line, dollars * 100)
+fn dollars_and_pools_after(text: Str, line: Size, dollars: Int) -> Text {
+  resized = resize(strict_river(text), line, dollars * 100)
   "{figures(resized)}; {pools(resized)}"
 }
 
-fn food_at(dollars: Int) -> Text { outcome(card_and_savings, 6, dollars) }
+fn food_at(dollars: Int) -> Text { dollars_and_pools_after(card_and_savings, 6, dollars) }
 
 test "the rest gives way first, then the other branches, and then what's committed of the rest" {
   expect food_at(300) == "3,000 1,700 400 900 1,000 300 400 200 300; Savings lagoon 400"
@@ -179,50 +181,57 @@ test "the rest gives way first, then the other branches, and then what's committ
 }
 
 test "a line that's as needed gives way like any other, and its fork passes that on" {
-  expect outcome(card_and_savings, 1, 1900) == "1,900 1,500 200 200 1,000 300 200 200 0; "
+  expect dollars_and_pools_after(card_and_savings, 1, 1900)
+    == "1,900 1,500 200 200 1,000 300 200 200 0; "
 }
 
 test "a line in words is tried as a plain one" {
-  expect outcome(card_and_savings, 2, 1500)
+  expect dollars_and_pools_after(card_and_savings, 2, 1500)
     == "3,000 1,500 400 1,100 1,000 300 200 200 300; Savings lagoon 600"
-  expect outcome(card_and_savings, 4, 100)
+  expect dollars_and_pools_after(card_and_savings, 4, 100)
     == "3,000 2,000 400 100 1,000 600 400 200 0; Bank lagoon 500, Savings shortfall 100"
 }
 
 test "a cost goes up through every fork that's fed as needed" {
-  expect outcome(pottery, 7, 1000) == "1,000 300 700 300 100 1,000 1,000; "
-  expect outcome(pottery, 7, 200)
+  expect dollars_and_pools_after(pottery, 7, 1000) == "1,000 300 700 300 100 1,000 1,000; "
+  expect dollars_and_pools_after(pottery, 7, 200)
     == "1,000 400 0 300 100 200 200; Bank lagoon 600, Hobby lagoon 100"
-  expect outcome(pay_as_needed, 3, 1500) == "1,500 0 1,500; "
+  expect dollars_and_pools_after(pay_as_needed, 3, 1500) == "1,500 0 1,500; "
 }
 
 test "another line into a fork that's fed as needed isn't trimmed, but can be tried" {
-  expect outcome(pottery, 5, 250) == "1,000 400 200 300 250 500 500; Bank lagoon 400"
-  expect outcome(pottery, 4, 100) == "1,000 400 400 100 100 500 500; Bank lagoon 200"
+  expect dollars_and_pools_after(pottery, 5, 250)
+    == "1,000 400 200 300 250 500 500; Bank lagoon 400"
+  expect dollars_and_pools_after(pottery, 4, 100)
+    == "1,000 400 400 100 100 500 500; Bank lagoon 200"
 }
 
 test "spending isn't a fork, so its other lines in can be trimmed" {
-  expect outcome("Aunt -> Gifts: as needed\nPay -> Gifts: 50\nPay -> Fun: 50", 3, 80) == "0 20 80; "
+  expect dollars_and_pools_after(
+    "Aunt -> Gifts: as needed\nPay -> Gifts: 50\nPay -> Fun: 50",
+    3,
+    80,
+  ) == "0 20 80; "
 }
 
 test "extra money covers a shortfall before the rest takes it" {
   short = card_and_savings.replace("Food: 600", "Food: 1,700")
-  expect outcome(short, 1, 3400)
+  expect dollars_and_pools_after(short, 1, 3400)
     == "3,400 3,100 400 0 1,000 1,700 400 200 300; Bank shortfall 100, Savings shortfall 500"
-  expect outcome(short, 1, 3600)
+  expect dollars_and_pools_after(short, 1, 3600)
     == "3,600 3,100 400 100 1,000 1,700 400 200 300; Savings shortfall 400"
 }
 
 test "a fork whose line has stopped at a billion finds the remainder itself" {
   text = "Pay -> Card: as needed\nCard -> A: 900,000,000, fixed\nCard -> B: 5\nCard -> C: 5"
-  expect outcome(text, 3, 100_000_007)
+  expect dollars_and_pools_after(text, 3, 100_000_007)
     == "1,000,000,000 900,000,000 100,000,007 0; Card shortfall 7"
 }
 
 // The second unit takes many lines in words to the limit.
 test "in any preview, the lines in words carry what the sums would give them" (seed: u32) {
   unit = each(10_001, 10_000_000_000)
-  river = river_from(worded_lines(seed, unit))
+  river = river_skipping_mistakes(worded_lines(seed, unit))
   for flow in river.flows {
     expect figures(resize(river, flow.line, flow.cents)) == figures(river)
     for cents in [0, unit * 3 + 1, unit * 10] {
@@ -236,7 +245,7 @@ test "a budget whose sums are all in one period stays in it, whatever is in word
   seed: u32,
   period: Period,
 ) {
-  river = river_from(worded_lines(seed, 10_001, period: period))
+  river = river_skipping_mistakes(worded_lines(seed, 10_001, period: period))
   for flow in river.flows.filter(it => it.words is none) {
     resized = resize(river, flow.line, 123_457 * period.times_a_year)
     expect resized.flows.all(it => it.words is not none or it.exact_period() == period)

@@ -1,5 +1,5 @@
 import ./budget { read }
-import ./helpers { Sketch, figures, river_from, worded_lines, write }
+import ./helpers { Sketch, figures, river_skipping_mistakes, worded_lines, write }
 import ./money { Cents }
 import ./resizing
 
@@ -57,11 +57,11 @@ test "rewriting a line changes only its amount, however oddly it was typed" {
 
 test "a preview that's kept reads back with just the figures that it showed" (seed: u32) {
   text = worded_lines(seed, 10_001, period: :month)
-  river = river_from(text)
+  river = river_skipping_mistakes(text)
   for tried in river.flows {
     shown = resizing.resize(river, tried.line, 500_000)
     changed = changed_sums(river.flows, shown.flows)
-    kept = river_from(rewrite(text, changed, set_aside: read(text).rivals_of(tried)))
+    kept = river_skipping_mistakes(rewrite(text, changed, set_aside: read(text).rivals_of(tried)))
     expect figures(kept) == figures(shown)
     expect kept.flows.map(it => (it.line, it.words, it.is_fixed))
       == river.flows.map(it => (it.line, if it == tried { none } else { it.words }, it.is_fixed))

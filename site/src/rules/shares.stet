@@ -49,7 +49,9 @@ pub fn split(amount: Int, rooms: [Int]) -> List<Int> {
   claim result.size == rooms.size and result.sum() == amount
   claim every i in 0..rooms.size { 0 <= result[i] <= rooms[i] }
   claim if amount > 0 {
-    every i in 0..rooms.size { is_within(1, result[i], amount * rooms[i], rooms.sum()) }
+    every i in 0..rooms.size {
+      is_near_fraction(1, result[i], amount * rooms[i], rooms.sum())
+    }
   }
 
   if amount == 0 { return List.filled(rooms.size, 0) }
@@ -80,7 +82,7 @@ pub spec fn is_shared_out(amount: Int, shares: [Int], rooms: [Int], flows: [Flow
       and if amount == 0 {
         shares[i] == 0
       } else {
-        is_within(rounding(flows, rooms), shares[i], amount * rooms[i], rooms.sum())
+        is_near_fraction(rounding(flows, rooms), shares[i], amount * rooms[i], rooms.sum())
       }
   }
 }
@@ -99,6 +101,6 @@ spec fn rounding(flows: [Flow], rooms: [Int]) -> Int {
 }
 
 // The share is less than this many cents away from numerator / denominator.
-pub spec fn is_within(cents: Int, share: Int, numerator: Int, denominator: Int) -> Bool {
+pub spec fn is_near_fraction(cents: Int, share: Int, numerator: Int, denominator: Int) -> Bool {
   (share - cents) * denominator < numerator < (share + cents) * denominator
 }

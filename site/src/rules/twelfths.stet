@@ -2,13 +2,13 @@
 
 // Half a cent goes away from zero, so a gain and an equal loss look alike.
 pub fn nearest(yearly: Int) -> Int {
-  claim is_within(result, yearly, 6)
+  claim is_near_twelfth(result, yearly, 6)
 
   if yearly < 0 { (yearly - 6) / 12 } else { (yearly + 6) / 12 }
 }
 
 // A leeway is in twelfths of a cent. At 11 or less, a twelfth that's whole cents has to be exact.
-pub spec fn is_within(monthly: Int, yearly: Int, leeway: Int) -> Bool {
+pub spec fn is_near_twelfth(monthly: Int, yearly: Int, leeway: Int) -> Bool {
   -leeway <= monthly * 12 - yearly <= leeway
 }
 
@@ -127,7 +127,7 @@ fn traced_back(reached_by: [(Pass, Int)?], end: Size) -> List<(Pass, Int)> {
 // What the claims above say.
 
 spec fn is_allowed(monthly: Int, yearly: Int, leeway: Int) -> Bool {
-  monthly >= 0 and is_within(monthly, yearly, leeway)
+  monthly >= 0 and is_near_twelfth(monthly, yearly, leeway)
 }
 
 spec fn are_allowed(cents: [Int], yearly: [Int], leeway: Int) -> Bool {

@@ -68,7 +68,7 @@ pub fn balance(fork: Str, over: Span) -> ShownBalance {
   year = preview.shown_delta.balance(fork)
   shown = for_span(over, year, () => @monthly_delta.balance(fork))
   ShownBalance {
-    name: fork,
+    name: year.name,
     money_in: Figure { shown: shown.money_in, yearly: year.money_in },
     money_out: Figure { shown: shown.money_out, yearly: year.money_out },
     surplus: Figure { shown: shown.surplus, yearly: year.surplus },

@@ -6,14 +6,14 @@ proof fn in_grains(amount: Int, grains: [Int], rooms: [Int], grain: Int, limit: 
   require grains.size == rooms.size and grains.sum() == amount / grain
   require if amount / grain > 0 {
     every i in 0..rooms.size {
-      is_within(1, grains[i], amount / grain * rooms[i], rooms.sum())
+      is_near_fraction(1, grains[i], amount / grain * rooms[i], rooms.sum())
     }
   }
 
   claim grains.sum(count => count * grain) == amount
   claim every i in 0..rooms.size {
     if amount > 0 {
-      is_within(limit, grains[i] * grain, amount * rooms[i], rooms.sum())
+      is_near_fraction(limit, grains[i] * grain, amount * rooms[i], rooms.sum())
     }
   }
 }
