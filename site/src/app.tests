@@ -1,4 +1,4 @@
-// The first budget in README.md, step by step.
+// The page from end to end, by the first budget in README.md. Each other subject has its own file.
 import test_tabs { css }
 
 import ./drawn { water_of }
